@@ -1,0 +1,23 @@
+# Notes
+
+## Open questions about the spec
+- **What is the input?** The spec names no format, so the program reads a small text format of its
+  own. Each corner names a vertex of the model as well as a position. Without that, two islands
+  that are stacked couldn't be told from one island.
+- **How close is a "close pair"?** At one pixel to a sheet, every pair on that sheet shares a pixel.
+  So a pair is close if it shares one within `--halvings` of the full resolution, 4 by default.
+- **What does "coincide exactly" mean?** Here, that both islands have the same triangles at the same
+  positions. The same outline cut into different triangles is not excused.
+- **What is a stack excused from?** Only from overlapping and crowding itself. A mirrored copy in a
+  stack is still reported as flipped.
+
+## Rules that must always hold
+1. Triangles that share only an edge or a corner never count as overlapping.
+2. No overlap is missed, however small it is.
+3. Islands that lie on each other are excused only if both are marked as stacked and they coincide
+   exactly.
+4. Even the thinnest triangle claims every pixel that it covers with positive area, and it claims
+   no other.
+5. Every close pair is reported at the first resolution at which it shares a pixel.
+6. Two triangles are in one island exactly when a chain of shared edges joins them.
+7. A file that can't be read in full is never called clean.
