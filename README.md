@@ -1,0 +1,3 @@
+# uvcheck
+
+Checks how a model's triangles are laid out on its textures.

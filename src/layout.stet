@@ -1,0 +1,78 @@
+// A model's texture layout, and the reader of its file format, which README.md describes.
+import ./geometry { Coordinate, Length, Point }
+
+// Where one vertex of the model lies on the texture. A vertex on a seam has several such places.
+pub data Corner { vertex: u64, position: Point }
+
+// One `triangle` line of the file.
+pub data Face { corners: [Corner; 3], is_marked_stacked: Bool, line: Int }
+
+// The faces are in the file's order.
+pub data Layout { sheet_side: Length, faces: List<Face> }
+
+pub table Problem   | message: LogLine {
+  unknown_statement | "expected `sheet` or `triangle`"
+  bad_sheet         | "expected `sheet SIDE`, with a side from 1 to 1000000000"
+  repeated_sheet    | "the sheet's side has already been given"
+  missing_sheet     | "the file has to begin with `sheet SIDE`"
+  bad_triangle      | "expected `triangle`, three corners, and then `stacked` or nothing"
+  bad_corner        | "expected a corner as VERTEX:U,V, with no sign on the vertex"
+  bad_position      | "a position has to be two whole numbers from -1000000000 to 1000000000"
+}
+
+pub data InvalidLine { line: Int, problem: Problem }
+
+// Takes a file one line at a time, so that its text needn't be held in memory.
+pub type Reader { sheet_side: Length? = none, faces: List<Face> = [], lines_read: Int = 0 }
+
+pub fn Reader.new() -> Reader { Reader {} }
+
+pub fn Reader.add_line(edit self, line: [u8]) {
+  @lines_read += 1
+  (statement, _) = line.cut('#')
+  @add_statement(statement.words().list()) catch problem {
+    fail InvalidLine { line: @lines_read, problem }
+  }
+}
+
+pub fn Reader.finish(take self) -> Layout {
+  sheet_side = @sheet_side else fail InvalidLine { line: 1, problem: :missing_sheet }
+  Layout { sheet_side, faces: take @faces }
+}
+
+fn Reader.add_statement(edit self, words: [[u8]]) {
+  keyword = words.first() else return
+  if keyword == "sheet" {
+    if @sheet_side is not none { fail Problem.repeated_sheet }
+    @sheet_side = parse_sheet_side(words[1..]) else fail Problem.bad_sheet
+  } else if keyword == "triangle" {
+    if @sheet_side is none { fail Problem.missing_sheet }
+    @faces.push(parse_face(words[1..], @lines_read))
+  } else {
+    fail Problem.unknown_statement
+  }
+}
+
+fn parse_sheet_side(words: [[u8]]) -> Length? {
+  [side] = words else return none
+  Length.of(try side.to_int())
+}
+
+fn parse_face(words: [[u8]], line: Int) -> Face {
+  is_marked_stacked = words.size == 4 and words[3] == "stacked"
+  if words.size != 3 and not is_marked_stacked { fail Problem.bad_triangle }
+  corners = [parse_corner(words[0]), parse_corner(words[1]), parse_corner(words[2])]
+  Face { corners, is_marked_stacked, line }
+}
+
+fn parse_corner(word: [u8]) -> Corner {
+  (digits, some(pair)) = word.cut(':') else fail Problem.bad_corner
+  vertex = digits.to_u64() else fail Problem.bad_corner
+  position = parse_position(pair) else fail Problem.bad_position
+  Corner { vertex, position }
+}
+
+fn parse_position(pair: [u8]) -> Point? {
+  (u, some(v)) = pair.cut(',') else return none
+  Point { u: try Coordinate.of(try u.to_int()), v: try Coordinate.of(try v.to_int()) }
+}

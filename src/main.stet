@@ -1,0 +1,39 @@
+// The command: it reads a layout, checks it, and prints what it found.
+import cli
+import io
+import ./layout { Layout }
+
+const exit_clean: u8 = 0
+const exit_bad_input: u8 = 2
+const exit_lost_output: u8 = 3
+
+// Checks how a model's triangles are laid out on its textures.
+data Options {
+  file: cli.FileOrDash?,  // the layout, or standard input if it's left out
+}
+
+Options is cli.Cli { file as "FILE" }
+
+fn read_layout(file: cli.FileOrDash?) -> Layout {
+  var reader = layout.Reader.new()
+  path = if file is some(named) { named.path() } else { none }
+  io.reader_or_stdin(path).each_line(line => reader.add_line(line))
+  reader.finish()
+}
+
+fn main() -> u8 {
+  options = cli.read<Options>("uvcheck") catch e { return cli.report(e) }
+  input = read_layout(options.file) catch e {
+    return match e {
+      layout.InvalidLine(invalid) =>
+        io.report(exit_bad_input, "uvcheck: line {invalid.line}: {invalid.problem.message}")
+      io.Error(reason) => io.report(exit_bad_input, "uvcheck: {reason}")
+    }
+  }
+
+  io.with_stdout(add => add("{input.faces.size.with_noun("triangle", "triangles")}\n")) catch e {
+    return io.report(exit_lost_output, "uvcheck: the report is incomplete: {e}")
+  }
+
+  exit_clean
+}
