@@ -1,7 +1,9 @@
 // The command: it reads a layout, checks it, and prints what it found.
 import cli
 import io
+import ./check
 import ./layout { Layout }
+import ./report
 
 const exit_clean: u8 = 0
 const exit_bad_input: u8 = 2
@@ -31,7 +33,8 @@ fn main() -> u8 {
     }
   }
 
-  io.with_stdout(add => add("{input.faces.size.with_noun("triangle", "triangles")}\n")) catch e {
+  findings = check.check(input)
+  io.with_stdout(add => report.each_line(findings, line => add("{line}\n"))) catch e {
     return io.report(exit_lost_output, "uvcheck: the report is incomplete: {e}")
   }
 

@@ -9,7 +9,7 @@ fn with_tool(scene: fn()) {
 
 test "a layout comes from a file or from standard input" with scenarios {
   with_tool(() => {
-    clean = CommandResult { stdout: "1 triangle\n" }
+    clean = CommandResult { stdout: "1 triangle in 1 island\n" }
     expect run_command("clean.uv") == clean
     expect run_command("", input: one_triangle) == clean
     expect run_command("-", input: one_triangle.replace("\n", "\r\n")) == clean
