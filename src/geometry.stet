@@ -8,3 +8,9 @@ pub type Coordinate = Int where -max_coordinate <= it <= max_coordinate
 pub type Length = Int where 1 <= it <= max_coordinate
 
 pub data Point { u: Coordinate, v: Coordinate }
+
+// Positive if `point` is to the left of the line from `from` to `to`, negative if it's to the
+// right, and zero if it's on the line. Its size is twice the area between the three.
+pub fn turn(from: Point, to: Point, point: Point) -> Int {
+  (to.u - from.u) * (point.v - from.v) - (to.v - from.v) * (point.u - from.u)
+}

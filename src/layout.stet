@@ -7,6 +7,11 @@ pub data Corner { vertex: u64, position: Point }
 // One `triangle` line of the file.
 pub data Face { corners: [Corner; 3], is_marked_stacked: Bool, line: Int }
 
+// Positive if the corners run counterclockwise, as they do on a face that isn't flipped.
+pub fn Face.winding(self) -> Int {
+  geometry.turn(@corners[0].position, @corners[1].position, @corners[2].position).sign()
+}
+
 // The faces are in the file's order.
 pub data Layout { sheet_side: Length, faces: List<Face> }
 

@@ -6,6 +6,7 @@ import ./layout { Layout }
 import ./report
 
 const exit_clean: u8 = 0
+const exit_faults: u8 = 1
 const exit_bad_input: u8 = 2
 const exit_lost_output: u8 = 3
 
@@ -38,5 +39,5 @@ fn main() -> u8 {
     return io.report(exit_lost_output, "uvcheck: the report is incomplete: {e}")
   }
 
-  exit_clean
+  if findings.fault_count() == 0 { exit_clean } else { exit_faults }
 }

@@ -9,7 +9,7 @@ fn with_tool(scene: fn()) {
 
 test "a layout comes from a file or from standard input" with scenarios {
   with_tool(() => {
-    clean = CommandResult { stdout: "1 triangle in 1 island\n" }
+    clean = CommandResult { stdout: "1 triangle in 1 island: 0 faults\n" }
     expect run_command("clean.uv") == clean
     expect run_command("", input: one_triangle) == clean
     expect run_command("-", input: one_triangle.replace("\n", "\r\n")) == clean
@@ -26,5 +26,21 @@ test "input that can't be read in full gets no report" with scenarios {
     expect run_command("", input: "") == refusal("line 1: the file has to begin with `sheet SIDE`")
     expect run_command("", input: "{one_triangle}tri")
       == refusal("line 3: expected `sheet` or `triangle`")
+  })
+}
+
+fn faults(lines: [Str]) -> CommandResult {
+  CommandResult { exit_code: 1, stdout: lines.join("\n") + "\n" }
+}
+
+test "each fault is reported with its island and its lines" with scenarios {
+  input = "{one_triangle}triangle 2:8,0 4:1,1 3:0,8\ntriangle 5:40,40 6:41,41 7:42,42\n"
+  with_tool(() => {
+    expect run_command("", input: input) == faults([
+      "collapsed: island 2, line 4: the triangle has no area",
+      "flipped: island 1, line 3: a patch of 1 triangle runs clockwise",
+      "fold: island 1, lines 2 and 3: both lie on the same side of their shared edge",
+      "3 triangles in 2 islands: 3 faults",
+    ])
   })
 }

@@ -6,6 +6,11 @@ import ./layout { Corner, Face }
 pub data HalfEdge { edge: Int, face: Size, start: CornerIndex }
 pub type CornerIndex = Int where 0 <= it < 3
 
+// Step 0 is where the edge starts, 1 is where it ends, and 2 is the corner opposite it.
+pub fn HalfEdge.corner(self, faces: [Face], step: CornerIndex) -> Corner {
+  faces[@face].corners[(@start + step) % 3]
+}
+
 // The half edges are sorted by edge, and then by face.
 pub type Mesh { face_count: Size, half_edges: List<HalfEdge> }
 

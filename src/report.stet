@@ -1,10 +1,30 @@
 // Words the findings for the person who has to mend the layout.
-import ./check { Findings }
+import ./check { Findings, Place }
 
-pub fn each_line<E>(findings: Findings, print: fn(Str) fails E) { print(summary(findings)) }
+pub fn each_line<E>(findings: Findings, print: fn(Str) fails E) {
+  for place in findings.collapsed { print("collapsed: {one(place)}: the triangle has no area") }
+  for patch in findings.flipped {
+    size = patch.triangle_count.with_noun("triangle", "triangles")
+    print("flipped: {one(patch.first)}: a patch of {size} runs clockwise")
+  }
+
+  for (first, second) in findings.folds {
+    print("fold: {two(first, second)}: both lie on the same side of their shared edge")
+  }
+
+  print(summary(findings))
+}
+
+fn one(place: Place) -> Text { "island {place.island}, line {place.line}" }
+
+fn two(first: Place, second: Place) -> Text {
+  lines = "lines {first.line} and {second.line}"
+  if first.island == second.island { return "island {first.island}, {lines}" }
+  "islands {first.island} and {second.island}, {lines}"
+}
 
 fn summary(findings: Findings) -> Text {
   triangles = findings.triangle_count.with_noun("triangle", "triangles")
   islands = findings.island_count.with_noun("island", "islands")
-  "{triangles} in {islands}"
+  "{triangles} in {islands}: {findings.fault_count().with_noun("fault", "faults")}"
 }

@@ -1,0 +1,43 @@
+import ./samples
+
+fn findings_for(triangles: [Str]) -> Findings { check(samples.with_triangles(triangles)) }
+
+fn lines(pairs: [(Place, Place)]) -> List<(Int, Int)> {
+  pairs.map(((first, second)) => (first.line, second.line))
+}
+
+const lower = "1:0,0 2:8,0 3:0,8"
+const upper = "2:8,0 4:8,8 3:0,8"
+
+expect findings_for([lower, upper]).fault_count() == 0
+
+test "a triangle with no area is collapsed, and neither flipped nor folded" {
+  found = findings_for([lower, each("2:8,0 4:4,4 3:0,8", "2:8,0 2:8,0 3:0,8")])
+  expect found.collapsed == [Place { island: 1, line: 3 }]
+  expect found.fault_count() == 1
+}
+
+test "the thinnest triangle isn't collapsed" {
+  sliver = "1:-1000000000,-1000000000 2:1000000000,999999999 3:999999999,999999998"
+  expect findings_for([sliver]).collapsed.is_empty()
+}
+
+test "a mirrored island is one flipped patch, with no fold" {
+  found = findings_for(["1:0,0 3:0,8 2:8,0", "2:8,0 3:0,8 4:8,8"])
+  expect found.flipped == [FlippedPatch { first: Place { island: 1, line: 2 }, triangle_count: 2 }]
+  expect found.folds.is_empty()
+}
+
+test "flipped patches that meet only at a corner are separate" {
+  found = findings_for(["2:8,0 3:0,8 4:8,8", lower, "1:0,0 2:8,0 5:4,-4"])
+  expect found.flipped.map(patch => patch.first.line) == [2, 4]
+}
+
+test "a triangle that's bent back over its neighbor is a fold, whichever way it runs" {
+  found = findings_for([lower, each("2:8,0 4:1,1 3:0,8", "2:8,0 3:0,8 4:1,1")])
+  expect lines(found.folds) == [(2, 3)]
+}
+
+test "of three triangles on one edge, the two on the same side are the fold" {
+  expect lines(findings_for([lower, upper, "2:8,0 5:9,9 3:0,8"]).folds) == [(3, 4)]
+}
