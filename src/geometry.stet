@@ -14,3 +14,28 @@ pub data Point { u: Coordinate, v: Coordinate }
 pub fn turn(from: Point, to: Point, point: Point) -> Int {
   (to.u - from.u) * (point.v - from.v) - (to.v - from.v) * (point.u - from.u)
 }
+
+// A triangle that has some area. Its corners run counterclockwise.
+pub data Triangle { a: Point, b: Point, c: Point } where turn(a, b, c) > 0
+
+// Returns none if the corners are in a line.
+pub fn Triangle.through(a: Point, b: Point, c: Point) -> Triangle? {
+  if turn(a, b, c) > 0 { return Triangle { a, b, c } }
+  if turn(a, c, b) > 0 { return Triangle { a, b: c, c: b } }
+  none
+}
+
+// Whether the two have some area in common. If they don't, an edge of one of them parts them.
+pub fn Triangle.overlaps(self, other: Triangle) -> Bool {
+  other.reaches_past_every_edge(self) and @reaches_past_every_edge(other)
+}
+
+fn Triangle.reaches_past_every_edge(self, other: Triangle) -> Bool {
+  @reaches_left_of(other.a, other.b)
+    and @reaches_left_of(other.b, other.c)
+    and @reaches_left_of(other.c, other.a)
+}
+
+fn Triangle.reaches_left_of(self, from: Point, to: Point) -> Bool {
+  turn(from, to, @a) > 0 or turn(from, to, @b) > 0 or turn(from, to, @c) > 0
+}

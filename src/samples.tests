@@ -1,4 +1,5 @@
 // Helpers with which the tests write their layouts.
+import ./geometry { Point, Triangle }
 import ./layout { Layout }
 
 pub fn parse(text: [u8]) -> Layout {
@@ -10,4 +11,24 @@ pub fn parse(text: [u8]) -> Layout {
 // A layout on sheets of 64 units. The first of these triangles is on line 2.
 pub fn with_triangles(triangles: [Str]) -> Layout {
   parse("sheet 64\n" + triangles.map(triangle => "triangle {triangle}\n").join(""))
+}
+
+// Every triangle whose corners have coordinates from `low` to `high`.
+pub fn all_triangles(low: Int, high: Int) -> List<Triangle> {
+  var points = List<Point>(), triangles = List<Triangle>()
+  for u in low..=high {
+    for v in low..=high { points.push(Point { u, v }) }
+  }
+
+  for i in 0..points.size {
+    for j in 0..i {
+      for k in 0..j {
+        if Triangle.through(points[i], points[j], points[k]) is some(found) {
+          triangles.push(found)
+        }
+      }
+    }
+  }
+
+  triangles
 }
