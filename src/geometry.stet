@@ -39,3 +39,32 @@ fn Triangle.reaches_past_every_edge(self, other: Triangle) -> Bool {
 fn Triangle.reaches_left_of(self, from: Point, to: Point) -> Bool {
   turn(from, to, @a) > 0 or turn(from, to, @b) > 0 or turn(from, to, @c) > 0
 }
+
+// An upright rectangle, in texture units or in pixels.
+pub data Rect { left: Int, bottom: Int, right: Int, top: Int }
+
+pub fn Rect.width(self) -> Int { @right - @left }
+pub fn Rect.height(self) -> Int { @top - @bottom }
+
+// Rectangles that only touch don't overlap.
+pub fn Rect.overlaps(self, other: Rect) -> Bool {
+  @left < other.right and other.left < @right and @bottom < other.top and other.bottom < @top
+}
+
+pub fn Rect.union(self, other: Rect) -> Rect {
+  Rect {
+    left: min(@left, other.left),
+    bottom: min(@bottom, other.bottom),
+    right: max(@right, other.right),
+    top: max(@top, other.top),
+  }
+}
+
+pub fn Triangle.bounds(self) -> Rect {
+  Rect {
+    left: min(@a.u, min(@b.u, @c.u)),
+    bottom: min(@a.v, min(@b.v, @c.v)),
+    right: max(@a.u, max(@b.u, @c.u)),
+    top: max(@a.v, max(@b.v, @c.v)),
+  }
+}

@@ -1,0 +1,52 @@
+import random
+
+// Crowded enough that many of the rectangles touch, overlap or are the same.
+fn scattered(edit rng: random.Rng) -> List<Rect> {
+  List.filled_by(1 + rng.below(60), _ => {
+    (left, bottom) = (rng.below(16) - 8, rng.below(16) - 8)
+    Rect { left, bottom, right: left + 1 + rng.below(5), top: bottom + 1 + rng.below(5) }
+  })
+}
+
+fn overlapping_pairs(first: [Rect], second: [Rect]) -> List<(Int, Int)> {
+  var pairs = List<(Int, Int)>()
+  for i, a in first {
+    for j, b in second {
+      has_width = max(a.left, b.left) < min(a.right, b.right)
+      if has_width and max(a.bottom, b.bottom) < min(a.top, b.top) { pairs.push((i, j)) }
+    }
+  }
+
+  pairs
+}
+
+test "each overlapping pair within a tree is offered once" (seed: u64) {
+  var rng = random.new(seed), offered = List<(Int, Int)>()
+  rects = scattered(edit rng)
+  found = RectTree(rects).find_within((i, j) => {
+    offered.push((min(i, j), max(i, j)))
+    false
+  })
+
+  expect found is none
+  expect offered.sorted() == overlapping_pairs(rects, rects).filter(((i, j)) => i < j)
+}
+
+test "each overlapping pair between two trees is offered once" (seed: u64) {
+  var rng = random.new(seed), offered = List<(Int, Int)>()
+  (first, second) = (scattered(edit rng), scattered(edit rng))
+  found = RectTree(first).find_between(RectTree(second), (i, j) => {
+    offered.push((i, j))
+    false
+  })
+
+  expect found is none
+  expect offered.sorted() == overlapping_pairs(first, second)
+}
+
+test "a search returns the pair that's accepted" (seed: u64) {
+  var rng = random.new(seed)
+  (first, second) = (scattered(edit rng), scattered(edit rng))
+  wanted = overlapping_pairs(first, second).last()
+  expect RectTree(first).find_between(RectTree(second), (i, j) => wanted == (i, j)) == wanted
+}
