@@ -2,9 +2,8 @@
 import ./folds
 import ./layout { Face, Layout }
 import ./mesh { Mesh }
-
-// A triangle as the report names it. Islands are numbered from 1, in the order that they begin.
-pub data Place { island: Int, line: Int }
+import ./overlaps
+import ./shapes { Place }
 
 pub data FlippedPatch { first: Place, triangle_count: Size }
 
@@ -14,15 +13,19 @@ pub data Findings {
   collapsed: List<Place>,
   flipped: List<FlippedPatch>,
   folds: List<(Place, Place)>,
+  overlaps: List<(Place, Place)>,
 }
 
-pub fn Findings.fault_count(self) -> Int { @collapsed.size + @flipped.size + @folds.size }
+pub fn Findings.fault_count(self) -> Int {
+  @collapsed.size + @flipped.size + @folds.size + @overlaps.size
+}
 
 pub fn check(input: Layout) -> Findings {
   faces = input.faces
   joints = Mesh(faces)
   islands = joints.islands()
-  places = place_faces(faces, islands)
+  places = shapes.place_faces(faces, islands)
+  all_shapes = shapes.of_islands(faces, islands, places)
 
   Findings {
     triangle_count: faces.size,
@@ -32,16 +35,8 @@ pub fn check(input: Layout) -> Findings {
       .patches(face => faces[face].winding() < 0)
       .map(patch => FlippedPatch { first: places[patch[0]], triangle_count: patch.size }),
     folds: folds.find(faces, joints).map(((first, second)) => (places[first], places[second])),
+    overlaps: overlaps.find(all_shapes),
   }
-}
-
-fn place_faces(faces: [Face], islands: [List<Int>]) -> List<Place> {
-  var places = faces.map(face => Place { island: 0, line: face.line })
-  for index, island in islands {
-    for face in island { places[face].island = index + 1 }
-  }
-
-  places
 }
 
 fn collapsed_faces(faces: [Face]) -> List<Int> {

@@ -41,3 +41,23 @@ test "a triangle that's bent back over its neighbor is a fold, whichever way it 
 test "of three triangles on one edge, the two on the same side are the fold" {
   expect lines(findings_for([lower, upper, "2:8,0 5:9,9 3:0,8"]).folds) == [(3, 4)]
 }
+
+test "islands that only touch don't overlap" {
+  expect findings_for([lower, "5:8,0 6:8,8 7:0,8"]).overlaps.is_empty()
+}
+
+test "each pair of islands that overlap is reported once" {
+  found = findings_for([lower, upper, "5:1,1 6:30,1 7:1,30", "8:20,2 9:22,2 10:20,4"])
+  expect found.overlaps.map(((first, second)) => (first.island, second.island)) == [(1, 2), (2, 3)]
+}
+
+test "an island that winds past a full turn overlaps itself, with no fold" {
+  found =
+    findings_for(["0:20,20 1:30,20 2:15,29", "0:20,20 2:15,29 3:15,11", "0:20,20 3:15,11 4:30,22"])
+  expect lines(found.overlaps) == [(2, 4)]
+  expect found.folds.is_empty() and found.flipped.is_empty()
+}
+
+test "a collapsed triangle overlaps nothing" {
+  expect findings_for([lower, "5:1,1 6:2,2 7:3,3"]).overlaps.is_empty()
+}

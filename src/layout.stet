@@ -1,5 +1,5 @@
 // A model's texture layout, and the reader of its file format, which README.md describes.
-import ./geometry { Coordinate, Length, Point }
+import ./geometry { Coordinate, Length, Point, Triangle }
 
 // Where one vertex of the model lies on the texture. A vertex on a seam has several such places.
 pub data Corner { vertex: u64, position: Point }
@@ -10,6 +10,11 @@ pub data Face { corners: [Corner; 3], is_marked_stacked: Bool, line: Int }
 // Positive if the corners run counterclockwise, as they do on a face that isn't flipped.
 pub fn Face.winding(self) -> Int {
   geometry.turn(@corners[0].position, @corners[1].position, @corners[2].position).sign()
+}
+
+// Returns none if the face is collapsed.
+pub fn Face.triangle(self) -> Triangle? {
+  Triangle.through(@corners[0].position, @corners[1].position, @corners[2].position)
 }
 
 // The faces are in the file's order.

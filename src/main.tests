@@ -40,7 +40,8 @@ test "each fault is reported with its island and its lines" with scenarios {
       "collapsed: island 2, line 4: the triangle has no area",
       "flipped: island 1, line 3: a patch of 1 triangle runs clockwise",
       "fold: island 1, lines 2 and 3: both lie on the same side of their shared edge",
-      "3 triangles in 2 islands: 3 faults",
+      "overlap: island 1, lines 2 and 3: the triangles have area in common",
+      "3 triangles in 2 islands: 4 faults",
     ])
   })
 }

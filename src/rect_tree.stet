@@ -67,6 +67,14 @@ pub fn RectTree.find_between(
   find_below(self, @root(), other, other.root(), is_wanted)
 }
 
+// Visits each pair of this tree's rectangles that overlap, once.
+pub fn RectTree.each_within(self, visit: fn(Int, Int)) {
+  _ = @find_within((i, j) => {
+    visit(i, j)
+    false
+  })
+}
+
 fn find_below(
   first: RectTree,
   first_at: Int,

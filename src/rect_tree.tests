@@ -23,12 +23,7 @@ fn overlapping_pairs(first: [Rect], second: [Rect]) -> List<(Int, Int)> {
 test "each overlapping pair within a tree is offered once" (seed: u64) {
   var rng = random.new(seed), offered = List<(Int, Int)>()
   rects = scattered(edit rng)
-  found = RectTree(rects).find_within((i, j) => {
-    offered.push((min(i, j), max(i, j)))
-    false
-  })
-
-  expect found is none
+  RectTree(rects).each_within((i, j) => offered.push((min(i, j), max(i, j))))
   expect offered.sorted() == overlapping_pairs(rects, rects).filter(((i, j)) => i < j)
 }
 

@@ -1,5 +1,6 @@
 // Words the findings for the person who has to mend the layout.
-import ./check { Findings, Place }
+import ./check { Findings }
+import ./shapes { Place }
 
 pub fn each_line<E>(findings: Findings, print: fn(Str) fails E) {
   for place in findings.collapsed { print("collapsed: {one(place)}: the triangle has no area") }
@@ -10,6 +11,10 @@ pub fn each_line<E>(findings: Findings, print: fn(Str) fails E) {
 
   for (first, second) in findings.folds {
     print("fold: {two(first, second)}: both lie on the same side of their shared edge")
+  }
+
+  for (first, second) in findings.overlaps {
+    print("overlap: {two(first, second)}: the triangles have area in common")
   }
 
   print(summary(findings))
