@@ -4,6 +4,7 @@ import ./layout { Face, Layout }
 import ./mesh { Mesh }
 import ./overlaps
 import ./shapes { Place }
+import ./stacks
 
 pub data FlippedPatch { first: Place, triangle_count: Size }
 
@@ -14,6 +15,7 @@ pub data Findings {
   flipped: List<FlippedPatch>,
   folds: List<(Place, Place)>,
   overlaps: List<(Place, Place)>,
+  stacked: List<(Place, Place)>,  // These are excused, and aren't faults.
 }
 
 pub fn Findings.fault_count(self) -> Int {
@@ -25,7 +27,7 @@ pub fn check(input: Layout) -> Findings {
   joints = Mesh(faces)
   islands = joints.islands()
   places = shapes.place_faces(faces, islands)
-  all_shapes = shapes.of_islands(faces, islands, places)
+  stacked = stacks.gather(shapes.of_islands(faces, islands, places))
 
   Findings {
     triangle_count: faces.size,
@@ -35,7 +37,8 @@ pub fn check(input: Layout) -> Findings {
       .patches(face => faces[face].winding() < 0)
       .map(patch => FlippedPatch { first: places[patch[0]], triangle_count: patch.size }),
     folds: folds.find(faces, joints).map(((first, second)) => (places[first], places[second])),
-    overlaps: overlaps.find(all_shapes),
+    overlaps: overlaps.find(stacked.distinct),
+    stacked: stacked.copies,
   }
 }
 

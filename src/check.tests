@@ -61,3 +61,36 @@ test "an island that winds past a full turn overlaps itself, with no fold" {
 test "a collapsed triangle overlaps nothing" {
   expect findings_for([lower, "5:1,1 6:2,2 7:3,3"]).overlaps.is_empty()
 }
+
+const marked_square: List<Str> = ["1:0,0 2:8,0 3:0,8 stacked", upper]
+
+test "marked islands that coincide are excused, in whatever order they're written" {
+  found = findings_for(marked_square + ["7:0,8 6:8,0 8:8,8", "6:8,0 7:0,8 5:0,0 stacked"])
+  expect lines(found.stacked) == [(2, 4)]
+  expect found.fault_count() == 0
+}
+
+test "a stack isn't excused unless both are marked and they coincide exactly" {
+  other: List<Str> = each(
+    ["5:0,0 6:8,0 7:0,8", "6:8,0 8:8,8 7:0,8"],          // not marked
+    ["5:0,0 6:8,0 7:0,8 stacked", "6:8,0 8:8,9 7:0,8"],  // one corner is off
+    ["5:0,0 6:8,0 7:0,8 stacked"],                       // only a part
+    ["5:0,0 6:8,0 8:8,8 stacked", "5:0,0 8:8,8 7:0,8"],  // the other diagonal
+  )
+  found = findings_for(marked_square + other)
+  expect found.stacked.is_empty() and found.overlaps.size == 1
+}
+
+test "a mirrored copy is excused from overlapping, but is still flipped" {
+  found = findings_for(["{lower} stacked", "4:0,0 5:0,8 6:8,0 stacked"])
+  expect found.stacked.size == 1 and found.flipped.size == 1 and found.fault_count() == 1
+}
+
+test "an unmarked copy overlaps the stack, which goes by its first island" {
+  found = findings_for(["{lower} stacked", "4:0,0 5:8,0 6:0,8", "7:0,0 8:8,0 9:0,8 stacked"])
+  expect lines(found.stacked) == [(2, 4)] and lines(found.overlaps) == [(2, 3)]
+}
+
+test "a mark doesn't excuse an island from overlapping itself" {
+  expect findings_for(["{lower} stacked", "{lower} stacked"]).overlaps.size == 1
+}

@@ -45,3 +45,15 @@ test "each fault is reported with its island and its lines" with scenarios {
     ])
   })
 }
+
+test "an excused stack is listed, and isn't a fault" with scenarios {
+  input = "sheet 64\ntriangle 1:0,0 2:8,0 3:0,8 stacked\ntriangle 4:0,0 5:8,0 6:0,8 stacked\n"
+  stdout = """
+    stacked: islands 1 and 2, lines 2 and 3: excused, and checked as one island
+    2 triangles in 2 islands: 0 faults
+
+    """
+  with_tool(() => {
+    expect run_command("", input: input) == CommandResult { stdout }
+  })
+}

@@ -17,6 +17,10 @@ pub fn each_line<E>(findings: Findings, print: fn(Str) fails E) {
     print("overlap: {two(first, second)}: the triangles have area in common")
   }
 
+  for (first, second) in findings.stacked {
+    print("stacked: {two(first, second)}: excused, and checked as one island")
+  }
+
   print(summary(findings))
 }
 

@@ -8,7 +8,7 @@ pub data Place { island: Int, line: Int }
 pub data Piece { triangle: Triangle, place: Place }
 
 // The faces of one island that have area, in the file's order.
-pub data Shape { pieces: List<Piece> } where pieces.size > 0
+pub data Shape { pieces: List<Piece>, is_marked_stacked: Bool } where pieces.size > 0
 
 // An island whose faces are all collapsed has no shape.
 pub fn of_islands(faces: [Face], islands: [List<Int>], places: [Place]) -> List<Shape> {
@@ -17,7 +17,8 @@ pub fn of_islands(faces: [Face], islands: [List<Int>], places: [Place]) -> List<
       Piece { triangle: try faces[face].triangle(), place: places[face] }
     })
 
-    if pieces.is_empty() { none } else { Shape { pieces } }
+    is_marked_stacked = island.any(face => faces[face].is_marked_stacked)
+    if pieces.is_empty() { none } else { Shape { pieces, is_marked_stacked } }
   })
 }
 
