@@ -41,3 +41,12 @@ pub fn share_area(first: [HalfPlane], second: [HalfPlane]) -> Bool {
 
   sides.all(side => corners.any(corner => side.depth(corner) > 0))
 }
+
+pub fn pixel(column: Int, row: Int, sheet_side: Int, resolution: Int) -> List<HalfPlane> {
+  [
+    HalfPlane { a: resolution, b: 0, c: -column * sheet_side },
+    HalfPlane { a: -resolution, b: 0, c: (column + 1) * sheet_side },
+    HalfPlane { a: 0, b: resolution, c: -row * sheet_side },
+    HalfPlane { a: 0, b: -resolution, c: (row + 1) * sheet_side },
+  ]
+}

@@ -1,0 +1,54 @@
+import ./regions
+import ./samples
+
+fn one_pixel(column: Int, row: Int) -> Rect {
+  Rect { left: column, bottom: row, right: column + 1, top: row + 1 }
+}
+
+fn is_claimed_in_model(pixels: Grid, column: Int, row: Int, triangle: Triangle) -> Bool {
+  regions.share_area(
+    regions.triangle(triangle.a, triangle.b, triangle.c),
+    regions.pixel(column, row, pixels.sheet_side, pixels.resolution),
+  )
+}
+
+test "a sliver claims each pixel that it passes through, and none that it only touches" {
+  pixels = Grid { sheet_side: 1_000_000_000, resolution: 4 }
+  sliver = Triangle {
+    a: Point { u: 0, v: 0 },
+    b: Point { u: 1_000_000_000, v: 999_999_999 },
+    c: Point { u: 1_000_000_000, v: 1_000_000_000 },
+  }
+
+  for column in -1..5 {
+    for row in -1..5 {
+      is_crossed = 0 <= row and column < 4 and (column == row or column == row + 1)
+      expect pixels.is_claimed(one_pixel(column, row), sliver) == is_crossed
+    }
+  }
+}
+
+test "every small triangle claims the pixels that the model says" {
+  pixels = Grid { sheet_side: each(2, 3), resolution: each(1, 2, 3) }
+  for triangle in samples.all_triangles(-1, 2) {
+    for column in -3..4 {
+      for row in -3..4 {
+        expect pixels.is_claimed(one_pixel(column, row), triangle)
+          == is_claimed_in_model(pixels, column, row, triangle)
+      }
+    }
+  }
+}
+
+test "so does any triangle, around its corners" (pixels: Grid, triangle: Triangle) {
+  for corner in [triangle.a, triangle.b, triangle.c] {
+    near_column = corner.u * pixels.resolution / pixels.sheet_side
+    near_row = corner.v * pixels.resolution / pixels.sheet_side
+    for column in near_column - 2..=near_column + 2 {
+      for row in near_row - 2..=near_row + 2 {
+        expect pixels.is_claimed(one_pixel(column, row), triangle)
+          == is_claimed_in_model(pixels, column, row, triangle)
+      }
+    }
+  }
+}
