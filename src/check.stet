@@ -4,6 +4,7 @@ import ./layout { Face, Layout }
 import ./mesh { Mesh }
 import ./overlaps
 import ./shapes { Place }
+import ./sheets { Straddle }
 import ./stacks
 
 pub data FlippedPatch { first: Place, triangle_count: Size }
@@ -14,12 +15,13 @@ pub data Findings {
   collapsed: List<Place>,
   flipped: List<FlippedPatch>,
   folds: List<(Place, Place)>,
+  straddles: List<Straddle>,
   overlaps: List<(Place, Place)>,
   stacked: List<(Place, Place)>,  // These are excused, and aren't faults.
 }
 
 pub fn Findings.fault_count(self) -> Int {
-  @collapsed.size + @flipped.size + @folds.size + @overlaps.size
+  @collapsed.size + @flipped.size + @folds.size + @straddles.size + @overlaps.size
 }
 
 pub fn check(input: Layout) -> Findings {
@@ -27,7 +29,9 @@ pub fn check(input: Layout) -> Findings {
   joints = Mesh(faces)
   islands = joints.islands()
   places = shapes.place_faces(faces, islands)
-  stacked = stacks.gather(shapes.of_islands(faces, islands, places))
+  all_shapes = shapes.of_islands(faces, islands, places)
+  straddles = sheets.find_straddles(all_shapes, input.sheet_side)
+  stacked = stacks.gather(all_shapes)
 
   Findings {
     triangle_count: faces.size,
@@ -37,6 +41,7 @@ pub fn check(input: Layout) -> Findings {
       .patches(face => faces[face].winding() < 0)
       .map(patch => FlippedPatch { first: places[patch[0]], triangle_count: patch.size }),
     folds: folds.find(faces, joints).map(((first, second)) => (places[first], places[second])),
+    straddles,
     overlaps: overlaps.find(stacked.distinct),
     stacked: stacked.copies,
   }

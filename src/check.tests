@@ -94,3 +94,19 @@ test "an unmarked copy overlaps the stack, which goes by its first island" {
 test "a mark doesn't excuse an island from overlapping itself" {
   expect findings_for(["{lower} stacked", "{lower} stacked"]).overlaps.size == 1
 }
+
+test "an island may fill any one sheet right up to its border" {
+  triangle = each("1:0,0 2:64,0 3:0,64", "1:-64,-64 2:0,-64 3:0,0", "1:128,64 2:192,64 3:192,128")
+  expect findings_for([triangle]).straddles.is_empty()
+}
+
+test "an island straddles if it crosses a border by one unit" {
+  triangle =
+    each("1:0,0 2:65,0 3:0,8", "1:0,0 2:8,0 3:0,65", "1:-1,0 2:8,0 3:0,8", "1:0,-1 2:8,0 3:0,8")
+  expect findings_for([triangle]).straddles.size == 1
+}
+
+test "an island straddles even if each of its triangles is on one sheet" {
+  found = findings_for(["1:56,0 2:64,0 3:64,8", "2:64,0 4:72,0 3:64,8"])
+  expect found.straddles.map(straddle => (straddle.sheets.left, straddle.sheets.right)) == [(0, 2)]
+}

@@ -35,13 +35,15 @@ fn faults(lines: [Str]) -> CommandResult {
 
 test "each fault is reported with its island and its lines" with scenarios {
   input = "{one_triangle}triangle 2:8,0 4:1,1 3:0,8\ntriangle 5:40,40 6:41,41 7:42,42\n"
+    + "triangle 8:60,-4 9:70,-4 10:60,4\n"
   with_tool(() => {
     expect run_command("", input: input) == faults([
       "collapsed: island 2, line 4: the triangle has no area",
       "flipped: island 1, line 3: a patch of 1 triangle runs clockwise",
       "fold: island 1, lines 2 and 3: both lie on the same side of their shared edge",
+      "straddle: island 3, line 5: the island spans sheets 0,-1 to 1,0",
       "overlap: island 1, lines 2 and 3: the triangles have area in common",
-      "3 triangles in 2 islands: 4 faults",
+      "4 triangles in 3 islands: 5 faults",
     ])
   })
 }

@@ -13,6 +13,12 @@ pub fn each_line<E>(findings: Findings, print: fn(Str) fails E) {
     print("fold: {two(first, second)}: both lie on the same side of their shared edge")
   }
 
+  for straddle in findings.straddles {
+    sheets = straddle.sheets
+    span = "{sheets.left},{sheets.bottom} to {sheets.right - 1},{sheets.top - 1}"
+    print("straddle: {one(straddle.first)}: the island spans sheets {span}")
+  }
+
   for (first, second) in findings.overlaps {
     print("overlap: {two(first, second)}: the triangles have area in common")
   }
