@@ -1,5 +1,7 @@
 // Runs every check on a layout, and gathers what they find.
+import ./crowding { ClosePair }
 import ./folds
+import ./geometry { Length }
 import ./layout { Face, Layout }
 import ./mesh { Mesh }
 import ./overlaps
@@ -17,14 +19,16 @@ pub data Findings {
   folds: List<(Place, Place)>,
   straddles: List<Straddle>,
   overlaps: List<(Place, Place)>,
+  close: List<ClosePair>,
   stacked: List<(Place, Place)>,  // These are excused, and aren't faults.
 }
 
 pub fn Findings.fault_count(self) -> Int {
-  @collapsed.size + @flipped.size + @folds.size + @straddles.size + @overlaps.size
+  @collapsed.size + @flipped.size + @folds.size + @straddles.size + @overlaps.size + @close.size
 }
 
-pub fn check(input: Layout) -> Findings {
+// `resolutions` are those at which to look for shared pixels, from the finest down.
+pub fn check(input: Layout, resolutions: [Length]) -> Findings {
   faces = input.faces
   joints = Mesh(faces)
   islands = joints.islands()
@@ -32,6 +36,7 @@ pub fn check(input: Layout) -> Findings {
   all_shapes = shapes.of_islands(faces, islands, places)
   straddles = sheets.find_straddles(all_shapes, input.sheet_side)
   stacked = stacks.gather(all_shapes)
+  overlapping = overlaps.find(stacked.distinct)
 
   Findings {
     triangle_count: faces.size,
@@ -42,7 +47,8 @@ pub fn check(input: Layout) -> Findings {
       .map(patch => FlippedPatch { first: places[patch[0]], triangle_count: patch.size }),
     folds: folds.find(faces, joints).map(((first, second)) => (places[first], places[second])),
     straddles,
-    overlaps: overlaps.find(stacked.distinct),
+    overlaps: overlapping,
+    close: crowding.find(stacked.distinct, input.sheet_side, resolutions, overlapping),
     stacked: stacked.copies,
   }
 }

@@ -1,6 +1,6 @@
 import ./samples
 
-fn findings_for(triangles: [Str]) -> Findings { check(samples.with_triangles(triangles)) }
+fn findings_for(triangles: [Str]) -> Findings { check(samples.with_triangles(triangles), []) }
 
 fn lines(pairs: [(Place, Place)]) -> List<(Int, Int)> {
   pairs.map(((first, second)) => (first.line, second.line))

@@ -51,6 +51,21 @@ pub fn Rect.overlaps(self, other: Rect) -> Bool {
   @left < other.right and other.left < @right and @bottom < other.top and other.bottom < @top
 }
 
+pub fn Rect.holds(self, other: Rect) -> Bool {
+  @left <= other.left and other.right <= @right and @bottom <= other.bottom and other.top <= @top
+}
+
+// Cuts the rectangle across its longer side.
+pub fn Rect.halves(self) -> [Rect; 2] {
+  if @width() >= @height() {
+    middle = @left + @width() / 2
+    [Rect { ..self, right: middle }, Rect { ..self, left: middle }]
+  } else {
+    middle = @bottom + @height() / 2
+    [Rect { ..self, top: middle }, Rect { ..self, bottom: middle }]
+  }
+}
+
 pub fn Rect.union(self, other: Rect) -> Rect {
   Rect {
     left: min(@left, other.left),

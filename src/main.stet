@@ -2,6 +2,8 @@
 import cli
 import io
 import ./check
+import ./crowding
+import ./geometry { Length }
 import ./layout { Layout }
 import ./report
 
@@ -13,9 +15,13 @@ const exit_lost_output: u8 = 3
 // Checks how a model's triangles are laid out on its textures.
 data Options {
   file: cli.FileOrDash?,  // the layout, or standard input if it's left out
+  resolution: Length?,    // pixels along a sheet's side, if that isn't one for each unit
+  halvings: Size = 4,     // how many times to halve the resolution
 }
 
-Options is cli.Cli { file as "FILE" }
+Options is cli.Cli {
+  file as "FILE", resolution as "--resolution PIXELS", halvings as "--halvings N"
+}
 
 fn read_layout(file: cli.FileOrDash?) -> Layout {
   var reader = layout.Reader.new()
@@ -34,7 +40,8 @@ fn main() -> u8 {
     }
   }
 
-  findings = check.check(input)
+  resolutions = crowding.resolutions(options.resolution else input.sheet_side, options.halvings)
+  findings = check.check(input, resolutions)
   io.with_stdout(add => report.each_line(findings, line => add("{line}\n"))) catch e {
     return io.report(exit_lost_output, "uvcheck: the report is incomplete: {e}")
   }

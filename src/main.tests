@@ -59,3 +59,24 @@ test "an excused stack is listed, and isn't a fault" with scenarios {
     expect run_command("", input: input) == CommandResult { stdout }
   })
 }
+
+test "the options choose the resolutions at which a pair is close" with scenarios {
+  input = "sheet 64\ntriangle 1:-64,64 2:-56,64 3:-64,72\ntriangle 4:-56,64 5:-48,64 6:-56,72\n"
+  with_tool(() => {
+    expect run_command("", input: input) == faults([
+      "close: islands 1 and 2, lines 2 and 3: first share a pixel at 4x4 (pixel 0,0 of sheet -1,1)",
+      "2 triangles in 2 islands: 1 fault",
+    ])
+
+    clean = CommandResult { stdout: "2 triangles in 2 islands: 0 faults\n" }
+    expect run_command(each("--halvings 3", "--resolution 128"), input: input) == clean
+  })
+}
+
+test "an option that's out of range is refused" with scenarios {
+  option = each("--halvings -1", "--resolution 0", "--resolution 1000000001")
+  with_tool(() => {
+    outcome = run_command("clean.uv {option}")
+    expect outcome.exit_code == 2 and outcome.stdout == ""
+  })
+}

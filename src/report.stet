@@ -1,5 +1,6 @@
 // Words the findings for the person who has to mend the layout.
 import ./check { Findings }
+import ./crowding { ClosePair }
 import ./shapes { Place }
 
 pub fn each_line<E>(findings: Findings, print: fn(Str) fails E) {
@@ -23,6 +24,10 @@ pub fn each_line<E>(findings: Findings, print: fn(Str) fails E) {
     print("overlap: {two(first, second)}: the triangles have area in common")
   }
 
+  for pair in findings.close {
+    print("close: {two(pair.first, pair.second)}: first share a pixel at {shared_pixel(pair)}")
+  }
+
   for (first, second) in findings.stacked {
     print("stacked: {two(first, second)}: excused, and checked as one island")
   }
@@ -36,6 +41,13 @@ fn two(first: Place, second: Place) -> Text {
   lines = "lines {first.line} and {second.line}"
   if first.island == second.island { return "island {first.island}, {lines}" }
   "islands {first.island} and {second.island}, {lines}"
+}
+
+fn shared_pixel(pair: ClosePair) -> Text {
+  side = pair.resolution
+  pixel = "{pair.column.floor_mod(side)},{pair.row.floor_mod(side)}"
+  sheet = "{pair.column.floor_div(side)},{pair.row.floor_div(side)}"
+  "{side}x{side} (pixel {pixel} of sheet {sheet})"
 }
 
 fn summary(findings: Findings) -> Text {

@@ -1,0 +1,50 @@
+import ./check
+import ./samples
+
+expect resolutions(4096, 4) == [4096, 2048, 1024, 512, 256]
+expect resolutions(4096, 0) == [4096]
+expect resolutions(100, 99) == [100, 50, 25, 12, 6, 3, 1]
+
+// The first resolution of each close pair, on sheets of 64 units.
+fn first_shared(triangles: [Str], full: Length = 64, halvings: Size = 6) -> List<Length> {
+  found = check.check(samples.with_triangles(triangles), resolutions(full, halvings))
+  found.close.map(pair => pair.resolution)
+}
+
+const lower = "1:0,0 2:8,0 3:0,8"
+
+expect first_shared([]).is_empty()
+
+test "a pair is reported once, at the first resolution at which it shares a pixel" {
+  expect first_shared([lower, "4:8,0 5:8,8 6:0,8"]) == [64]
+  expect first_shared([lower, "4:8,1 5:8,8 6:1,8"]) == [32]
+  expect first_shared([lower, "4:8,0 5:16,0 6:8,8"]) == [4]
+}
+
+test "a pair that stays apart through the last halving isn't close" {
+  expect first_shared([lower, "4:8,0 5:16,0 6:8,8"], halvings: 3).is_empty()
+}
+
+test "islands on different sheets never share a pixel, even if they touch" {
+  expect first_shared([lower, "4:0,0 5:0,8 6:-8,0"]).is_empty()
+}
+
+test "a pixel can be shared at an odd resolution and not at the next" {
+  beside_middle: List<Str> = ["1:30,0 2:32,0 3:30,2", "4:32,0 5:34,0 6:32,2"]
+  expect first_shared(beside_middle, full: 10, halvings: 2) == [5]
+  expect first_shared(beside_middle, full: 2, halvings: 0).is_empty()
+}
+
+test "a pair that overlaps, or is an excused stack, isn't close as well" {
+  expect first_shared(["{lower} stacked", each("4:1,1 5:9,1 6:1,9", "4:0,0 5:8,0 6:0,8 stacked")])
+    .is_empty()
+}
+
+test "a collapsed triangle claims no pixel" {
+  expect first_shared([lower, "4:1,1 5:2,2 6:3,3"]).is_empty()
+}
+
+test "a stray corner a billion pixels away doesn't slow the search" {
+  strays: List<Str> = ["1:0,0 2:1000000000,0 3:0,8", "4:0,16 5:0,24 6:-1000000000,999999999"]
+  expect first_shared(strays).is_empty()
+}
