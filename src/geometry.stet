@@ -1,5 +1,6 @@
 // Points and triangles in texture space, where u runs to the right and v runs up. All of the
 // arithmetic is on whole numbers, so every answer is exact.
+part proofs/geometry
 
 // The largest round number for which twice a triangle's area is sure to fit in an Int.
 pub const max_coordinate = 1_000_000_000
