@@ -1,5 +1,7 @@
 // Points and triangles in texture space, where u runs to the right and v runs up. All of the
 // arithmetic is on whole numbers, so every answer is exact.
+import ./proofs/wedges { Vector, Wedge }
+
 part proofs/geometry
 
 // The largest round number for which twice a triangle's area is sure to fit in an Int.

@@ -39,3 +39,91 @@ proof fn a_corner_is_left_too(triangle: Triangle, from: Point, to: Point, spot: 
       + side_of(triangle.c, triangle.a, spot) * turn(from, to, triangle.b)
       + side_of(triangle.a, triangle.b, spot) * turn(from, to, triangle.c)
 }
+
+// The points where cross(direction, point) == level. Scaling both up reaches every rational line.
+pub spec data Line { direction: Vector, level: Int }
+
+pub spec fn is_line(line: Line) -> Bool { line.direction.u != 0 or line.direction.v != 0 }
+
+// Positive if the point is to the left of the line.
+pub spec fn offset(line: Line, point: Point) -> Int {
+  line.direction.u * point.v - line.direction.v * point.u - line.level
+}
+
+// The triangle may touch the line.
+pub spec fn lies_left_of(line: Line, triangle: Triangle) -> Bool {
+  offset(line, triangle.a) >= 0 and offset(line, triangle.b) >= 0 and offset(line, triangle.c) >= 0
+}
+
+pub spec fn lies_right_of(line: Line, triangle: Triangle) -> Bool {
+  offset(line, triangle.a) <= 0 and offset(line, triangle.b) <= 0 and offset(line, triangle.c) <= 0
+}
+
+// Triangles that share only an edge or a corner, or nothing, have such a line between them.
+pub proof fn touching_is_not_overlapping(first: Triangle, second: Triangle, line: Line) {
+  require is_line(line), lies_left_of(line, first), lies_right_of(line, second)
+  claim not first.overlaps(second)
+
+  spec near = starting_nearest(line, first)
+  spec far = starting_nearest(line, second)
+  parted_at_corners(near, far, line)
+  prove first.reaches_past_every_edge(second) == near.reaches_past_every_edge(far)
+  prove second.reaches_past_every_edge(first) == far.reaches_past_every_edge(near)
+}
+
+// The same triangle, with the corner that's nearest to the line as its `a`.
+pub spec fn starting_nearest(line: Line, triangle: Triangle) -> Triangle {
+  opaque
+
+  claim (result.a, result.b, result.c) == (triangle.a, triangle.b, triangle.c)
+    or (result.a, result.b, result.c) == (triangle.b, triangle.c, triangle.a)
+    or (result.a, result.b, result.c) == (triangle.c, triangle.a, triangle.b)
+  claim offset(line, result.a).abs()
+    <= min(offset(line, result.b).abs(), offset(line, result.c).abs())
+
+  (a, b, c) = (triangle.a, triangle.b, triangle.c)
+  (to_a, to_b, to_c) = (offset(line, a).abs(), offset(line, b).abs(), offset(line, c).abs())
+  if to_a <= to_b and to_a <= to_c {
+    triangle
+  } else if to_b <= to_c {
+    Triangle { a: b, b: c, c: a }
+  } else {
+    Triangle { a: c, b: a, c: b }
+  }
+}
+
+pub spec fn between(from: Point, to: Point) -> Vector {
+  Vector { u: to.u - from.u, v: to.v - from.v }
+}
+
+proof fn parted_at_corners(first: Triangle, second: Triangle, line: Line) {
+  require is_line(line)
+  require 0 <= offset(line, first.a) <= min(offset(line, first.b), offset(line, first.c))
+  require 0 >= offset(line, second.a) >= max(offset(line, second.b), offset(line, second.c))
+  claim not first.overlaps(second)
+
+  wedges.some_edge_parts(
+    line.direction,
+    leaving(first),
+    arriving(second),
+    between(first.a, second.a),
+  )
+  parting_edge_is_found(first, second)
+  parting_edge_is_found(second, first)
+  prove wedges.an_edge_parts(arriving(second), leaving(first), between(first.a, second.a))
+    == wedges.an_edge_parts(leaving(second), arriving(first), between(second.a, first.a))
+}
+
+pub spec fn leaving(triangle: Triangle) -> Wedge {
+  Wedge { first: between(triangle.a, triangle.b), last: between(triangle.a, triangle.c) }
+}
+
+spec fn arriving(triangle: Triangle) -> Wedge {
+  Wedge { first: between(triangle.b, triangle.a), last: between(triangle.c, triangle.a) }
+}
+
+proof fn parting_edge_is_found(near: Triangle, far: Triangle) {
+  claim if wedges.an_edge_parts(leaving(near), arriving(far), between(near.a, far.a)) {
+    not far.reaches_left_of(near.a, near.b) or not far.reaches_left_of(near.c, near.a)
+  }
+}
