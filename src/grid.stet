@@ -1,6 +1,9 @@
 // The pixels of the sheets at one resolution. They're numbered across all of the sheets from the
 // origin, so a pixel's column can be negative. A rectangle of them leaves out its right and top.
-import ./geometry { Length, Point, Rect, Triangle }
+import ./geometry { Length, Line, Point, Rect, Spot, Triangle }
+import ./proofs/wedges { Vector, Wedge }
+
+part proofs/grid
 
 // A sheet is `sheet_side` units wide and `resolution` pixels wide. Neither need divide the other.
 pub data Grid { sheet_side: Length, resolution: Length }

@@ -40,6 +40,28 @@ proof fn a_corner_is_left_too(triangle: Triangle, from: Point, to: Point, spot: 
       + side_of(triangle.a, triangle.b, spot) * turn(from, to, triangle.c)
 }
 
+pub proof fn bounds_hold_the_inside(triangle: Triangle, spot: Spot) {
+  require is_inside(triangle, spot)
+  claim triangle.bounds().left * spot.w <= spot.u <= triangle.bounds().right * spot.w
+  claim triangle.bounds().bottom * spot.w <= spot.v <= triangle.bounds().top * spot.w
+
+  spec bounds = triangle.bounds()
+  stays_left(triangle, Line { direction: Vector { u: 0, v: -1 }, level: bounds.left }, spot)
+  stays_left(triangle, Line { direction: Vector { u: 0, v: 1 }, level: -bounds.right }, spot)
+  stays_left(triangle, Line { direction: Vector { u: 1, v: 0 }, level: bounds.bottom }, spot)
+  stays_left(triangle, Line { direction: Vector { u: -1, v: 0 }, level: -bounds.top }, spot)
+}
+
+proof fn stays_left(triangle: Triangle, line: Line, spot: Spot) {
+  require is_inside(triangle, spot), lies_left_of(line, triangle)
+  claim spot_offset(line, spot) >= 0
+
+  prove spot_offset(line, spot) * turn(triangle.a, triangle.b, triangle.c)
+    == side_of(triangle.b, triangle.c, spot) * offset(line, triangle.a)
+      + side_of(triangle.c, triangle.a, spot) * offset(line, triangle.b)
+      + side_of(triangle.a, triangle.b, spot) * offset(line, triangle.c)
+}
+
 // The points where cross(direction, point) == level. Scaling both up reaches every rational line.
 pub spec data Line { direction: Vector, level: Int }
 
@@ -48,6 +70,10 @@ pub spec fn is_line(line: Line) -> Bool { line.direction.u != 0 or line.directio
 // Positive if the point is to the left of the line.
 pub spec fn offset(line: Line, point: Point) -> Int {
   line.direction.u * point.v - line.direction.v * point.u - line.level
+}
+
+pub spec fn spot_offset(line: Line, spot: Spot) -> Int {
+  line.direction.u * spot.v - line.direction.v * spot.u - line.level * spot.w
 }
 
 // The triangle may touch the line.
