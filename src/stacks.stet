@@ -25,8 +25,22 @@ pub fn gather(take all_shapes: List<Shape>) -> Stacks {
 
 // For each shape, the index of the first in its stack. That's its own, unless it's excused.
 fn find_originals(all_shapes: [Shape]) -> List<Int> {
+  claim result.size == all_shapes.size
+  claim every at, original in result { original == at or may_stack(all_shapes, original, at) }
+
   var first_with = Map<List<Corners>, Int>(), originals = List<Int>()
   for at, shape in all_shapes {
+    invariant originals.size == at
+    invariant every key, first in first_with {
+      0 <= first < at
+        and all_shapes[first].is_marked_stacked
+        and key == footprint(all_shapes[first])
+    }
+
+    invariant every done, original in originals {
+      original == done or may_stack(all_shapes, original, done)
+    }
+
     if shape.is_marked_stacked {
       originals.push(first_with.get_or_insert(footprint(shape), at))
     } else {
@@ -35,6 +49,28 @@ fn find_originals(all_shapes: [Shape]) -> List<Int> {
   }
 
   originals
+}
+
+spec fn may_stack(all_shapes: [Shape], original: Int, twin: Int) -> Bool {
+  0 <= original < twin < all_shapes.size
+    and all_shapes[original].is_marked_stacked
+    and all_shapes[twin].is_marked_stacked
+    and footprint(all_shapes[original]) == footprint(all_shapes[twin])
+}
+
+// It holds both ways round, since the two footprints are equal.
+pub proof fn equal_footprints_coincide(first: Shape, second: Shape) {
+  require footprint(first) == footprint(second)
+  claim first.pieces.size == second.pieces.size
+  claim every piece in first.pieces {
+    any other in second.pieces { has_same_corners(piece.triangle, other.triangle) }
+  }
+}
+
+pub spec fn has_same_corners(first: Triangle, second: Triangle) -> Bool {
+  (first.a, first.b, first.c) == (second.a, second.b, second.c)
+    or (first.a, first.b, first.c) == (second.b, second.c, second.a)
+    or (first.a, first.b, first.c) == (second.c, second.a, second.b)
 }
 
 type Corners = ((Int, Int), (Int, Int), (Int, Int))
