@@ -6,6 +6,8 @@ import ./geometry { Length, Rect }
 import ./grid { Grid }
 import ./shapes { Piece, Place, Shape }
 
+const max_tried_in_pairs = 64  // This affects only the speed of the search.
+
 // Two triangles of different islands that both claim the pixel at `column` and `row`.
 pub data ClosePair { first: Place, second: Place, resolution: Length, column: Int, row: Int }
 
@@ -64,6 +66,8 @@ fn Level.search(self, block: Rect, take claimants: List<Int>, edit pairs: Pairs)
   if contenders.is_empty() { return }
   if block.width() == 1 and block.height() == 1 { return @settle(block, contenders, edit pairs) }
 
+  if @are_all_apart(block, contenders, pairs) { return }
+
   for half in block.halves() {
     @search(half, contenders.filter(at => @claims(at, half)), edit pairs)
   }
@@ -79,6 +83,25 @@ fn Level.with_open_pairs(self, take claimants: List<Int>, pairs: Pairs) -> List<
   }
 
   kept
+}
+
+// Long, thin triangles that run side by side, as those with a stray corner do, would stay in one
+// block through millions of halvings. Where there are few of them, it's quicker to try each pair.
+fn Level.are_all_apart(self, block: Rect, contenders: [Int], pairs: Pairs) -> Bool {
+  count = contenders.size
+  if count > max_tried_in_pairs or count * count > max(block.width(), block.height()) {
+    return false
+  }
+
+  for index, at in contenders {
+    for other in contenders[..index] {
+      (first, second) = (@pieces[at], @pieces[other])
+      if not pairs.is_open(first.place.island, second.place.island) { continue }
+      if not @pixels.are_apart(block, first.triangle, second.triangle) { return false }
+    }
+  }
+
+  true
 }
 
 // Only a piece that lies across the block's border needs the exact test.

@@ -48,3 +48,10 @@ test "a stray corner a billion pixels away doesn't slow the search" {
   strays: List<Str> = ["1:0,0 2:1000000000,0 3:0,8", "4:0,16 5:0,24 6:-1000000000,999999999"]
   expect first_shared(strays).is_empty()
 }
+
+test "nor do stray corners that draw two islands out side by side" {
+  stray = "1:0,0 2:8,0 3:1000000000,900000000"
+  expect first_shared([stray, "4:0,100 5:1000000000,900000000 6:0,108"]) == [64]
+  expect first_shared([stray, "4:0,500 5:1000000000,900000500 6:0,508"]).is_empty()
+  expect first_shared(["1:0,0 2:8,-8 3:1000000000,0", "4:0,0 5:1000000000,0 6:8,8"]).is_empty()
+}

@@ -1,6 +1,6 @@
 // The pixels of the sheets at one resolution. They're numbered across all of the sheets from the
 // origin, so a pixel's column can be negative. A rectangle of them leaves out its right and top.
-import ./geometry { Length, Line, Point, Rect, Spot, Triangle }
+import ./geometry { Edge, Length, Line, Point, Rect, Spot, Triangle }
 import ./proofs/wedges { Vector, Wedge }
 
 part proofs/grid
@@ -27,12 +27,32 @@ pub fn Grid.is_claimed(self, block: Rect, triangle: Triangle) -> Bool {
     and @reaches_left_of(block, triangle.c, triangle.a)
 }
 
-// Tests the block's corner that's furthest to the left of the line. Positions are multiplied by the
-// resolution and pixels by the sheet's side, which gives them the same unit with no rounding.
+// If this is true, no pixel of the block is claimed by both triangles. It shows in one step that
+// two long edges stay more than a pixel apart, even where they run side by side.
+pub fn Grid.are_apart(self, block: Rect, first: Triangle, second: Triangle) -> Bool {
+  not @block_around(first).overlaps(@block_around(second))
+    or first.edges().any(e => second.edges().any(f => @edges_are_apart(block, e, f)))
+}
+
+// A shared pixel reaches left of both edges, so any weighted sum of its two reaches is positive.
+// The sum is linear, so it's greatest at a corner. These weights cancel the edges' common slope.
+fn Grid.edges_are_apart(self, block: Rect, e: Edge, f: Edge) -> Bool {
+  [block.left, block.right - 1].all(column => [block.bottom, block.top - 1].all(row => {
+    pixel = Rect { left: column, bottom: row, right: column + 1, top: row + 1 }
+    @reach(pixel, e.from, e.to) * f.span() + @reach(pixel, f.from, f.to) * e.span() <= 0
+  }))
+}
+
 fn Grid.reaches_left_of(self, block: Rect, from: Point, to: Point) -> Bool {
+  @reach(block, from, to) > 0
+}
+
+// Measures the block's corner that's furthest to the left of the line. Positions are multiplied by
+// the resolution and pixels by the sheet's side, which gives them the same unit with no rounding.
+fn Grid.reach(self, block: Rect, from: Point, to: Point) -> i128 {
   column = if to.v > from.v { block.left } else { block.right }
   row = if to.u > from.u { block.top } else { block.bottom }
   across = i128(column) * @sheet_side - from.u * @resolution
   up = i128(row) * @sheet_side - from.v * @resolution
-  (to.u - from.u) * up > (to.v - from.v) * across
+  (to.u - from.u) * up - (to.v - from.v) * across
 }

@@ -52,3 +52,12 @@ test "so does any triangle, around its corners" (pixels: Grid, triangle: Triangl
     }
   }
 }
+
+test "triangles that claim the same pixel aren't apart in a block around it" {
+  pixels = Grid { sheet_side: 2, resolution: 3 }
+  block = Rect { left: 0, bottom: 0, right: each(2, 5), top: each(2, 5) }
+  claimants = samples.all_triangles(0, 3).filter(found => is_claimed_in_model(pixels, 1, 1, found))
+  for first in claimants {
+    for second in claimants { expect not pixels.are_apart(block, first, second) }
+  }
+}
