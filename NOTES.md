@@ -21,3 +21,16 @@
 5. Every close pair is reported at the first resolution at which it shares a pixel.
 6. Two triangles are in one island exactly when a chain of shared edges joins them.
 7. A file that can't be read in full is never called clean.
+
+## Other rules
+- A stack goes by its first island: an overlap or a close pair is reported for that one, and not
+  again for each copy. Flips, folds and straddles are reported for every copy.
+- A mark on an island that coincides with no other marked one does nothing, and isn't a fault.
+- A collapsed triangle still joins islands, but it claims no pixel, overlaps nothing, straddles
+  nothing, and is left out when a stack is compared.
+- An island may touch its sheet's border. Islands on different sheets never share a pixel.
+- An edge may have more than two triangles. All of them are joined, and it's one fold at most.
+- Each pair of islands gets one overlap or close line at most. The triangles and the pixel that it
+  names are one example, and needn't be the first.
+- An island is never close to itself.
+- A file with a sheet and no triangles is clean. An empty file is refused.

@@ -1,3 +1,76 @@
 # uvcheck
 
-Checks how a model's triangles are laid out on its textures.
+Checks how a model's triangles are laid out on its textures. It rebuilds the islands from their
+shared edges, and reports flipped patches, folds, overlaps, islands that straddle sheets, and the
+first resolution at which each close pair of islands shares a pixel. All of its arithmetic is exact.
+
+## Running it
+
+    stet build -o tmp/uvcheck
+    tmp/uvcheck examples/crate.uv
+
+That prints:
+
+    flipped: island 3, line 13: a patch of 1 triangle runs clockwise
+    fold: island 3, lines 12 and 13: both lie on the same side of their shared edge
+    straddle: island 4, line 16: the island spans sheets 0,0 to 1,0
+    overlap: island 3, lines 12 and 13: the triangles have area in common
+    close: islands 1 and 2, lines 4 and 8: first share a pixel at 128x128 (pixel 32,0 of sheet 0,0)
+    stacked: islands 5 and 6, lines 19 and 20: excused, and checked as one island
+    9 triangles in 6 islands: 5 faults
+
+With no file, or with `-`, it reads standard input. The exit code is 0 for a clean layout, 1 if there
+are faults, 2 for bad input or options, and 3 if the report couldn't be written.
+
+| Option | Meaning | Default |
+|-|-|-|
+| `--resolution PIXELS` | The pixels along a sheet's side, at full resolution | One for each unit |
+| `--halvings N` | How many times to halve that. Halving rounds down, and stops at one pixel | 4 |
+
+## The file
+
+    sheet 1024
+    triangle 1:0,0 2:64,0 3:0,64
+    triangle 2:64,0 4:64,64 3:0,64 stacked  # a comment
+
+- `sheet SIDE` comes first, and gives the side of a sheet in the units of the positions. For
+  positions finer than a pixel, use a large side and pass `--resolution`.
+- Each corner is `VERTEX:U,V`, where VERTEX is the number of the model's vertex. U runs right and V
+  runs up, from -1000000000 to 1000000000. Sheet 0,0 begins at the origin, and the others tile the
+  plane.
+- Triangles share an edge if they agree on the vertex and the position at both of its ends.
+- `stacked` on any triangle marks its whole island as deliberately stacked.
+
+## The report
+Islands are numbered in the order that they begin. Each finding gives the file's line for a triangle
+where it can be seen.
+
+| Finding | Meaning |
+|-|-|
+| collapsed | A triangle has no area. |
+| flipped | A connected patch of triangles runs clockwise. |
+| fold | Two triangles lie on the same side of an edge that they share. |
+| straddle | An island has area on more than one sheet. |
+| overlap | Two islands have area in common, or two triangles of one island do. |
+| close | Two islands that don't overlap both cover part of one pixel. |
+| stacked | Two marked islands have exactly the same triangles. This isn't a fault. |
+
+## What's proved, and what's tested
+These are proved for all positions, sheet sides and resolutions:
+- Two triangles count as overlapping if any point is inside both. They never do if a straight line
+  has one on each side, even if both touch it, as when they share only an edge or a corner.
+- A triangle claims a pixel if any point is inside both, however thin the triangle is. It never does
+  if a straight line has one on each side, even if both touch it.
+- The test that picks out a stack's copies picks an island only if it and an earlier one are both
+  marked, have as many triangles with area, and each of those has a twin with the same corners.
+
+The rest is only tested: reading the file, rebuilding islands, finding collapsed triangles, flips,
+folds and straddles, the searches that bring every overlapping or close pair to the proved tests, the
+first resolution of each pair, and the report. The findings are compared with a slow model that tries
+every pair of triangles and every pixel.
+
+## Speed
+A million triangles on twenty 8K sheets take about 4 seconds and 360 MB. Two shapes of input are
+slower. A fan of triangles around one vertex takes time with the square of its size, and 30,000 take
+about 3 seconds. Slanted edges of two islands that stay within about a pixel of each other without
+sharing one take a second or two for each million pixels of their length.

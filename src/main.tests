@@ -80,3 +80,19 @@ test "an option that's out of range is refused" with scenarios {
     expect outcome.exit_code == 2 and outcome.stdout == ""
   })
 }
+
+const crate: [u8] = embed "../examples/crate.uv"
+
+test "the example in README.md" with scenarios {
+  with_tool(() => {
+    expect run_command("", input: crate) == faults([
+      "flipped: island 3, line 13: a patch of 1 triangle runs clockwise",
+      "fold: island 3, lines 12 and 13: both lie on the same side of their shared edge",
+      "straddle: island 4, line 16: the island spans sheets 0,0 to 1,0",
+      "overlap: island 3, lines 12 and 13: the triangles have area in common",
+      "close: islands 1 and 2, lines 4 and 8: first share a pixel at 128x128 (pixel 32,0 of sheet 0,0)",
+      "stacked: islands 5 and 6, lines 19 and 20: excused, and checked as one island",
+      "9 triangles in 6 islands: 5 faults",
+    ])
+  })
+}
