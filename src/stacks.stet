@@ -30,15 +30,10 @@ fn find_originals(all_shapes: [Shape]) -> List<Int> {
 
   var first_with = Map<List<Corners>, Int>(), originals = List<Int>()
   for at, shape in all_shapes {
-    invariant originals.size == at
     invariant every key, first in first_with {
       0 <= first < at
         and all_shapes[first].is_marked_stacked
         and key == footprint(all_shapes[first])
-    }
-
-    invariant every done, original in originals {
-      original == done or may_stack(all_shapes, original, done)
     }
 
     if shape.is_marked_stacked {

@@ -134,8 +134,12 @@ proof fn parted_at_corners(first: Triangle, second: Triangle, line: Line) {
     arriving(second),
     between(first.a, second.a),
   )
+
+  // The parting edge may belong to either triangle.
   parting_edge_is_found(first, second)
   parting_edge_is_found(second, first)
+
+  // Reversing every vector changes no cross product, so the two triangles can swap roles.
   prove wedges.an_edge_parts(arriving(second), leaving(first), between(first.a, second.a))
     == wedges.an_edge_parts(leaving(second), arriving(first), between(second.a, first.a))
 }

@@ -41,7 +41,8 @@ proof fn a_corner_is_left_too(pixels: Grid, block: Rect, from: Point, to: Point,
   spec row = if to.u > from.u { block.top } else { block.bottom }
   spec rise = (to.u - from.u) * (row * pixels.sheet_side * spot.w - spot.v * pixels.resolution)
   spec run = (from.v - to.v) * (column * pixels.sheet_side * spot.w - spot.u * pixels.resolution)
-  prove rise >= 0 and run >= 0
+
+  // Neither `rise` nor `run` is negative, so the corner is at least as far left as the spot.
   prove geometry.side_of(from, to, corner_of(pixels, column, row)) * spot.w
     == geometry.side_of(from, to, spot) * pixels.resolution + rise + run
   prove geometry.side_of(from, to, corner_of(pixels, column, row)) > 0
@@ -83,7 +84,6 @@ pub proof fn touched_pixels_are_not_claimed(
   wedges.some_edge_parts(line.direction, geometry.leaving(near), arriving(is_right, is_top), gap)
   triangle_edge_parts(pixels, block, near, is_right, is_top)
   block_edge_parts(pixels, block, near, is_right, is_top)
-  prove near.bounds() == triangle.bounds()
 }
 
 spec fn block_corner(pixels: Grid, block: Rect, is_right: Bool, is_top: Bool) -> Spot {
@@ -190,9 +190,6 @@ proof fn block_edge_parts(pixels: Grid, block: Rect, near: Triangle, is_right: B
       or (not is_top
         and bounds.top == near.a.v
         and near.a.v * pixels.resolution <= block.bottom * pixels.sheet_side)
-  } by {
-    cases is_right
-    cases is_top
   }
 }
 

@@ -36,7 +36,7 @@ pub proof fn some_edge_parts(line: Vector, a: Wedge, b: Wedge, gap: Vector) {
   earliest_first(line, a, b)
   earliest_first(line, b, a)
   latest_last(line, a, b)
-  latest_last(line, b, a)
+  latest_last(line, b, a)  // Either wedge may have the outermost edge on each side.
   gap_is_outside(line, a, a.last, gap)
   gap_is_outside(line, a, b.last, gap)
   gap_is_outside(line, b, a.last, gap)
