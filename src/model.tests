@@ -1,13 +1,14 @@
 // Compares everything that the program finds with a slow model, which tries every pair of triangles
-// and every pixel. The model calls none of the program's code.
+// and draws each of them pixel by pixel. The model calls none of the program's code.
+import arrays
 import random
 import ./check { Findings }
 import ./crowding
-import ./geometry { Point }
+import ./geometry { Point, max_coordinate }
 import ./layout { Corner, Face, Layout }
 import ./regions { HalfPlane }
 
-const reach = 12  // No generated coordinate is further than this from zero.
+const reach = 12  // No coordinate of `scattered_faces` is further than this from zero.
 
 fn corner_near(center: Point, edit rng: random.Rng) -> Corner {
   position = Point { u: center.u + rng.below(7) - 3, v: center.v + rng.below(7) - 3 }
@@ -70,7 +71,7 @@ fn connected(faces: [Face]) -> List<List<Face>> {
 }
 
 fn is_folded(a: Face, b: Face, p: Corner, q: Corner) -> Bool {
-  sides = [a, b].map(face => face.corners.sum(corner => area(p, q, corner)))
+  sides = [a, b].map(face => face.corners.sum(corner => area(p, q, corner)).sign())
   a.line < b.line and sides[0] * sides[1] > 0
 }
 
@@ -93,19 +94,28 @@ fn folded_edge_count(faces: [Face]) -> Int {
 data Island { number: Int, faces: List<Face>, is_marked: Bool }
 
 fn Island.pixels(self, side: Int, resolution: Int) -> Set<(Int, Int)> {
-  var pixels = Set<(Int, Int)>()
-  limit = reach * resolution / side + 1
-  for face in @faces {
-    for column in -limit..limit {
-      for row in -limit..limit {
-        if regions.share_area(region(face), regions.pixel(column, row, side, resolution)) {
-          pixels.add((column, row))
+  Set.of(@faces.flat_map(face => drawn(face, side, resolution)))
+}
+
+// Spreads out from the pixels around one corner, so a long sliver costs no more than its length.
+fn drawn(face: Face, side: Int, resolution: Int) -> List<(Int, Int)> {
+  (start, inside) = (face.corners[0].position, region(face))
+  var waiting: List<(Int, Int)> = [(start.u * resolution / side, start.v * resolution / side)]
+  var tried = Set<(Int, Int)>(), covered = List<(Int, Int)>()
+  while waiting.pop() is some((near_column, near_row)) {
+    for column in near_column - 1..=near_column + 1 {
+      for row in near_row - 1..=near_row + 1 {
+        if tried.has((column, row)) { continue }
+        tried.add((column, row))
+        if regions.share_area(inside, regions.pixel(column, row, side, resolution)) {
+          covered.push((column, row))
+          waiting.push((column, row))
         }
       }
     }
   }
 
-  pixels
+  covered
 }
 
 fn Island.outline(self) -> List<List<(Int, Int)>> {
@@ -124,6 +134,38 @@ fn faces_overlap(a: Face, b: Face) -> Bool {
 
 fn Island.overlaps(self, other: Island) -> Bool {
   @faces.any(a => other.faces.any(b => faces_overlap(a, b)))
+}
+
+fn expect_folds(found: Findings, faces: [Face]) {
+  expect found.folds.size == folded_edge_count(faces)
+  for (first, second) in found.folds {
+    (a, b) = (faces[first.line], faces[second.line])
+    ends = common_corners(a, b)
+    expect ends.any(p => ends.any(q => is_folded(a, b, p, q)))
+  }
+}
+
+fn expect_straddles(found: Findings, side: Int, islands: [Island]) {
+  straddlers = islands.filter(island => island.pixels(side, 1).size > 1)
+  expect found.straddles.map(straddle => straddle.first.island)
+    == straddlers.map(island => island.number)
+  for at, island in straddlers {
+    (sheets, span) = (island.pixels(side, 1), found.straddles[at].sheets)
+    (columns, rows) = (sheets.map(sheet => sheet.0), sheets.map(sheet => sheet.1))
+    expect columns.min() == span.left and columns.max() == span.right - 1
+    expect rows.min() == span.bottom and rows.max() == span.top - 1
+  }
+}
+
+// Each line that a finding names has to be in the island that it names.
+fn expect_true_places(found: Findings, groups: [List<Face>]) {
+  var places = found.collapsed + found.flipped.map(patch => patch.first)
+  for straddle in found.straddles { places.push(straddle.first) }
+  for pair in found.close { places.extend([pair.first, pair.second]) }
+  for (a, b) in found.folds + found.overlaps + found.stacked { places.extend([a, b]) }
+  for place in places {
+    expect groups[place.island - 1].any(face => face.line == place.line)
+  }
 }
 
 fn expect_overlaps(found: Findings, faces: [Face], islands: [Island]) {
@@ -172,7 +214,8 @@ fn expect_same_as_model(input: Layout, full: Int, halvings: Int) -> Findings {
   expect found.flipped.map(patch => (patch.first.line, Int(patch.triangle_count)))
     == connected(faces.filter(face => area_of(face) < 0))
       .map(patch => (patch[0].line, Int(patch.size)))
-  expect found.folds.size == folded_edge_count(faces)
+  expect_folds(found, faces)
+  expect_true_places(found, groups)
 
   islands = List
     .filled_by(groups.size, at => Island {
@@ -181,10 +224,7 @@ fn expect_same_as_model(input: Layout, full: Int, halvings: Int) -> Findings {
       is_marked: groups[at].any(face => face.is_marked_stacked),
     })
     .filter(island => not island.faces.is_empty())
-  expect found.straddles.map(straddle => straddle.first.island)
-    == islands
-      .filter(island => island.pixels(input.sheet_side, 1).size > 1)
-      .map(island => island.number)
+  expect_straddles(found, input.sheet_side, islands)
   expect found.stacked.map(((original, twin)) => (original.island, twin.island))
     == islands.filter_map(twin => {
       original = try islands.first_where(other => twin.is_stacked_on(other))
@@ -197,23 +237,183 @@ fn expect_same_as_model(input: Layout, full: Int, halvings: Int) -> Findings {
   found
 }
 
+// On a small layout, this checks the model's own drawing against a test of every pixel.
+fn expect_every_pixel_is_drawn(input: Layout, full: Int, halvings: Int) {
+  side = input.sheet_side
+  for halving in 0..=halvings {
+    resolution = max(full >> halving, 1)
+    limit = reach * resolution / side + 1
+    for face in input.faces.filter(face => area_of(face) != 0) {
+      var covered = List<(Int, Int)>()
+      for column in -limit..limit {
+        for row in -limit..limit {
+          if regions.share_area(region(face), regions.pixel(column, row, side, resolution)) {
+            covered.push((column, row))
+          }
+        }
+      }
+
+      expect drawn(face, side, resolution).sorted() == covered
+    }
+  }
+}
+
+// Counts each kind of finding, so that a test can tell that its layouts had them.
+fn tally(edit counts: [Int; 7], found: Findings) {
+  sizes = [
+    found.collapsed.size,
+    found.flipped.size,
+    found.folds.size,
+    found.straddles.size,
+    found.overlaps.size,
+    found.close.size,
+    found.stacked.size,
+  ]
+  for kind, size in sizes { counts[kind] += size }
+}
+
 test "crowded layouts agree with the model, and have every kind of finding" {
   set_time_limit(120s)
   var rng = random.new(1), counts = [0; 7]
   for _ in 0..600 {
     input = Layout { sheet_side: 6 + rng.below(7), faces: scattered_faces(edit rng) }
-    found = expect_same_as_model(input, 1 + rng.below(12), rng.below(5))
-    sizes = [
-      found.collapsed.size,
-      found.flipped.size,
-      found.folds.size,
-      found.straddles.size,
-      found.overlaps.size,
-      found.close.size,
-      found.stacked.size,
-    ]
-    for kind, size in sizes { counts[kind] += size }
+    (full, halvings) = (1 + rng.below(12), rng.below(5))
+    expect_every_pixel_is_drawn(input, full, halvings)
+    tally(edit counts, expect_same_as_model(input, full, halvings))
   }
 
   expect counts.all(count => count >= 50)
+}
+
+// A point up to `distance` away along each axis. One that would be out of range stops at the limit.
+fn point_near(center: Point, distance: Int, edit rng: random.Rng) -> Point {
+  moved(center, rng.below(2 * distance + 1) - distance, rng.below(2 * distance + 1) - distance)
+}
+
+fn moved(point: Point, across: Int, up: Int) -> Point {
+  Point {
+    u: (point.u + across).clamp(-max_coordinate, max_coordinate),
+    v: (point.v + up).clamp(-max_coordinate, max_coordinate),
+  }
+}
+
+// The origin, an end or a corner of the whole range of positions, or anywhere in it.
+fn far_point(edit rng: random.Rng) -> Point {
+  origin = Point { u: 0, v: 0 }
+  if rng.below(2) == 0 { return point_near(origin, max_coordinate, edit rng) }
+  moved(origin, (rng.below(3) - 1) * max_coordinate, (rng.below(3) - 1) * max_coordinate)
+}
+
+// The triangles of one generated island. Those of its corners that coincide are one vertex.
+type Patch = List<[Point; 3]>
+
+// A mesh of squares that are `step` wide, in which a few vertices have been dragged out of place.
+fn quilt(origin: Point, columns: Int, rows: Int, step: Int, edit rng: random.Rng) -> Patch {
+  points = List.filled_by(columns + 1, column => List.filled_by(rows + 1, row => {
+    drag = if rng.below(40) == 0 { 2 * step } else { step / 5 }
+    point_near(moved(origin, column * step, row * step), drag, edit rng)
+  }))
+
+  var patch = Patch()
+  for i in 0..columns {
+    for j in 0..rows {
+      patch.push([points[i][j], points[i + 1][j], points[i][j + 1]])
+      patch.push([points[i + 1][j], points[i + 1][j + 1], points[i][j + 1]])
+    }
+  }
+
+  patch
+}
+
+// Shuffles the faces of all the patches together, and marks most of the patches as stacked.
+fn faces_of(patches: [Patch], edit rng: random.Rng) -> List<Face> {
+  var faces = List<Face>()
+  for vertex, patch in patches {
+    for at, points in patch {
+      first = rng.below(3)
+      corners = arrays.map([0, 1, 2], step => {
+        Corner { vertex: u64(vertex), position: points[(first + step) % 3] }
+      })
+
+      faces.push(Face { corners, is_marked_stacked: at == 0 and rng.below(4) > 0, line: 0 })
+    }
+  }
+
+  rng.shuffle(edit faces)
+  for line in 0..faces.size { faces[line].line = line }
+  faces
+}
+
+// Three far-flung clusters, each with one large island among many small ones, some of them copied.
+fn clustered_faces(step: Int, edit rng: random.Rng) -> List<Face> {
+  var patches = List<Patch>()
+  for _ in 0..3 {
+    center = far_point(edit rng)
+    for at in 0..20 {
+      (least, spread) = if at == 0 { (5, 8) } else { (1, 2) }
+      (columns, rows) = (least + rng.below(spread), least + rng.below(spread))
+      patch = quilt(point_near(center, 12 * step, edit rng), columns, rows, step, edit rng)
+      if rng.below(8) == 0 { patches.push(patch) }
+      patches.push(patch)
+    }
+  }
+
+  faces_of(patches, edit rng)
+}
+
+// Each is a sheet's side, and its full resolution.
+const scales = [
+  (1, 2),
+  (100, 37),
+  (8192, 8192),
+  (1_000_000_000, 1000),
+  (999_999_937, 65_537),
+  (600_000_001, 1_000_000_000),
+]
+
+test "so do hundreds of triangles, all over the range of positions and of resolutions" {
+  set_time_limit(120s)
+  var rng = random.new(2), counts = [0; 7]
+  for (sheet_side, full) in scales {
+    for halvings in [2, 8] {
+      faces = clustered_faces(max(3 * sheet_side / full, 1), edit rng)
+      expect faces.size >= 400
+      tally(edit counts, expect_same_as_model(Layout { sheet_side, faces }, full, halvings))
+    }
+  }
+
+  expect counts.all(count => count >= 20)
+}
+
+// Slivers that run side by side for up to 1,500 pixels, a few pixels apart, in any direction.
+fn sliver_faces(pixel: Int, edit rng: random.Rng) -> List<Face> {
+  from = far_point(edit rng)
+  to = point_near(from, 1500 * pixel, edit rng)
+  patches = List.filled_by(2 + rng.below(4), _ => {
+    shift = point_near(Point { u: 0, v: 0 }, 12 * pixel, edit rng)
+    (base, tip) = if rng.below(2) == 0 { (from, to) } else { (to, from) }
+    sliver: Patch = [
+      arrays.map(
+        [base, base, tip],
+        end => point_near(moved(end, shift.u, shift.v), pixel, edit rng),
+      ),
+    ]
+    sliver
+  })
+
+  faces_of(patches, edit rng)
+}
+
+test "and long slivers that run side by side through large blocks of pixels" {
+  set_time_limit(120s)
+  (sheet_side, full) = each((4096, 4096), (1_000_000_000, 3001), (999_999_937, 100_000_000))
+  var rng = random.new(u64(full)), close_count = 0, apart_count = 0
+  for _ in 0..30 {
+    input = Layout { sheet_side, faces: sliver_faces(sheet_side / full, edit rng) }
+    found = expect_same_as_model(input, full, rng.below(4))
+    close_count += found.close.size
+    if found.close.is_empty() and found.overlaps.is_empty() { apart_count += 1 }
+  }
+
+  expect close_count >= 20 and apart_count >= 3
 }
