@@ -33,4 +33,6 @@
 - Each pair of islands gets one overlap or close line at most. The triangles and the pixel that it
   names are one example, and needn't be the first.
 - An island is never close to itself.
+- Lines end with LF or CR LF. A comment that has text after a CR is refused, since that text may be
+  more lines.
 - A file with a sheet and no triangles is clean. An empty file is refused.

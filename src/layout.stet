@@ -28,6 +28,7 @@ pub table Problem   | message: LogLine {
   bad_triangle      | "expected `triangle`, three corners, and then `stacked` or nothing"
   bad_corner        | "expected a corner as VERTEX:U,V, with no sign on the vertex"
   bad_position      | "a position has to be two whole numbers from -1000000000 to 1000000000"
+  bad_line_ending   | "a line has to end with LF or CR LF, and not with CR alone"
 }
 
 pub data InvalidLine { line: Int, problem: Problem }
@@ -39,7 +40,13 @@ pub fn Reader.new() -> Reader { Reader {} }
 
 pub fn Reader.add_line(edit self, line: [u8]) {
   @lines_read += 1
-  (statement, _) = line.cut('#')
+  (statement, comment) = line.cut('#')
+
+  // If a file's lines end with CR alone, a comment would hide all of the lines that follow it.
+  if comment is some(text) and text.trim_end().has('\r') {
+    fail InvalidLine { line: @lines_read, problem: :bad_line_ending }
+  }
+
   @add_statement(statement.words().list()) catch problem {
     fail InvalidLine { line: @lines_read, problem }
   }

@@ -27,6 +27,16 @@ expect problem_after_sheet("triangle 1:0,0 2:1,0") == :bad_triangle
 expect problem_after_sheet("triangle 1:0,0 2:1,0 3:0,1 4:1,1") == :bad_triangle
 expect problem_after_sheet("triangle 1:0,0 2:1,0 3:0,1 stacked twice") == :bad_triangle
 
+test "a comment can't hide the lines after it in a file whose lines end with CR alone" {
+  expect parse("sheet 8 # units\rtriangle 1:0,0 2:0,1 3:1,0\r") fails InvalidLine {
+    line: 1,
+    problem: :bad_line_ending,
+  }
+
+  expect problem_after_sheet("#\rtriangle 1:0,0 2:0,1 3:1,0") == :bad_line_ending
+  expect problem_after_sheet("# nothing follows\r\r") is none
+}
+
 test "a corner needs a vertex" {
   corner = each("0,1", ":0,1", "-3:0,1", "x:0,1")
   expect problem_after_sheet("triangle 1:0,0 2:1,0 {corner}") == :bad_corner
