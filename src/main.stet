@@ -24,6 +24,11 @@ Options is cli.Cli {
 }
 
 fn read_layout(file: cli.FileOrDash?) -> Layout {
+  // Neither a failed read nor a refused line is passed over.
+  claim if succeeds {
+    io.Reader.each_line returned _ and layout.Reader.add_line never failed
+  }
+
   var reader = layout.Reader.new()
   path = if file is some(named) { named.path() } else { none }
   io.reader_or_stdin(path).each_line(line => reader.add_line(line))
@@ -31,6 +36,13 @@ fn read_layout(file: cli.FileOrDash?) -> Layout {
 }
 
 fn main() -> u8 {
+  // What's checked is a layout that was read in full, and it's called clean only if it has no
+  // fault.
+  claim before check.check(checked, _) { last read_layout returned input and input == checked }
+  claim if result == exit_clean {
+    cli.read failed _ or (last check.check returned found and found.fault_count() == 0)
+  }
+
   options = cli.read<Options>("uvcheck") catch e { return cli.report(e) }
   input = read_layout(options.file) catch e {
     return match e {

@@ -33,6 +33,24 @@ fn faults(lines: [Str]) -> CommandResult {
   CommandResult { exit_code: 1, stdout: lines.join("\n") + "\n" }
 }
 
+test "a fault on the last line is never passed over, whichever call fails" with scenarios {
+  padding = "#{" ".repeat(100_000)}\n".repeat(3)
+  text = "{one_triangle}{padding}triangle 4:20,20 5:20,28 6:28,20\n"
+  scenarios.run(main, autostart: false, files: [("long.uv", text)], () => {
+    outcome = simulate(only: [:error], () => run_command("long.uv"))
+    if outcome.stderr.starts_with("uvcheck: \"long.uv\": ") {
+      expect outcome.exit_code == 2 and outcome.stdout == ""
+    } else if outcome.stderr.starts_with("uvcheck: the report is incomplete: ") {
+      expect outcome.exit_code == 3
+    } else {
+      expect outcome == faults([
+        "flipped: island 2, line 6: a patch of 1 triangle runs clockwise",
+        "2 triangles in 2 islands: 1 fault",
+      ])
+    }
+  })
+}
+
 test "each fault is reported with its island and its lines" with scenarios {
   input = "{one_triangle}triangle 2:8,0 4:1,1 3:0,8\ntriangle 5:40,40 6:41,41 7:42,42\n"
     + "triangle 8:60,-4 9:70,-4 10:60,4\n"

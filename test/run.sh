@@ -25,5 +25,14 @@ expect_text out '1 triangle'
 expect_exit 2 "$PROGRAM" missing
 expect_text err 'no such file or folder'
 
+# A folder can be opened, so this fails only when it's read.
+expect_exit 2 "$PROGRAM" < .
+expect_text err "it's a folder"
+
+if [ -w /dev/full ]; then
+  expect_exit 3 sh -c '"$PROGRAM" clean.uv > /dev/full'
+  expect_text err 'the report is incomplete'
+fi
+
 expect_exit 0 "$PROGRAM" --help
 expect_text out usage
