@@ -1,43 +1,77 @@
 // A tree of bounding rectangles, which finds those that overlap without trying every pair.
-import sorted
 import ./geometry { Rect }
 
-// The root is the last node.
-pub type RectTree { nodes: List<Node> } where nodes.size > 0
+part proofs/rect_tree
 
-data Node { bounds: Rect, content: Content }
+// The root is the last node. `rects` are those that the tree was made from.
+pub type RectTree { nodes: List<Node>, pub readonly rects: ProofOnly<List<Rect>> }
+  where nodes.size > 0
+  claim @rects.size <= Size.max_items(), are_linked(@nodes, @rects)
+  claim every i in 0..@rects.size { @nodes[@nodes.size - 1].below.has(i) }
+
+// `below` has the index of each rectangle in the node's subtree.
+data Node { bounds: Rect, content: Content, below: ProofOnly<List<Int>> }
 type Content = leaf(index: Int) | branch(low: Int, high: Int)
 
 // The searches name each rectangle by its index in `rects`.
 pub fn RectTree.new(rects: [Rect]) -> RectTree {
   require rects.size > 0
+  claim result.rects == rects
 
-  var leaves = List.filled_by(rects.size, at => Node { bounds: rects[at], content: :leaf(at) })
-  var nodes = List<Node>()
+  var leaves = List.filled_by(rects.size, at => at), nodes = List<Node>()
   nodes.reserve(2 * rects.size - 1)
-  _ = add_subtree(edit nodes, edit leaves)
-  RectTree { nodes }
+  prove every i in 0..rects.size { leaves[i] == i and leaves.has(i) }
+  _ = add_subtree(edit nodes, edit leaves, rects)
+  RectTree { nodes, rects: proof_only(rects) }
 }
 
-// Halves the leaves across their longer side, and returns the index of their root.
-fn add_subtree(edit nodes: List<Node>, edit leaves: [Node]) -> Int {
+// Halves the leaves, which are indexes in `rects`, across their longer side. Returns their root.
+fn add_subtree(edit nodes: List<Node>, edit leaves: [Int], rects: [Rect]) -> Int {
+  proved require are_linked(nodes, rects), are_leaves_of(leaves, rects)
+  claim are_linked(nodes, rects), (old nodes).is_prefix_of(nodes)
+  claim 0 <= result == nodes.size - 1 and have_same_items(nodes[result].below, old leaves)
+
   if leaves is [leaf] {
-    nodes.push(leaf)
-    return nodes.size - 1
+    node = Node { bounds: rects[leaf], content: :leaf(leaf), below: proof_only([leaf]) }
+    return add_node(edit nodes, node, rects)
   }
 
-  var bounds = leaves[0].bounds
-  for leaf in leaves { bounds = bounds.union(leaf.bounds) }
-  is_wide = bounds.width() >= bounds.height()
+  bounds = bounds_of(leaves, rects)
   middle = leaves.size / 2
-  sorted.select_nth(edit leaves, middle, (a, b) => {
-    twice_center(a.bounds, is_wide) < twice_center(b.bounds, is_wide)
-  })
+  sort_along(edit leaves, rects, along_u: bounds.width() >= bounds.height())
+  spec split = leaves
+  low = add_subtree(edit nodes, edit leaves[..middle], rects)
+  spec lower = nodes[low].below
+  prove leaves[middle..] == split[middle..]
+  high = add_subtree(edit nodes, edit leaves[middle..], rects)
+  prove nodes[low].below == lower
+  proof halves_join(old leaves, split, middle, lower, nodes[high].below)
+  below: ProofOnly<List<Int>> = proof_only(nodes[low].below + nodes[high].below)
+  add_node(edit nodes, Node { bounds, content: :branch(low, high), below }, rects)
+}
 
-  low = add_subtree(edit nodes, edit leaves[..middle])
-  high = add_subtree(edit nodes, edit leaves[middle..])
-  nodes.push(Node { bounds, content: :branch(low, high) })
+fn add_node(edit nodes: List<Node>, take node: Node, rects: [Rect]) -> Int {
+  proved require are_linked(nodes, rects), is_linked(node, nodes, nodes.size, rects)
+  claim are_linked(nodes, rects), identical(nodes, old nodes + [node]), result == nodes.size - 1
+
+  nodes.push(node)
   nodes.size - 1
+}
+
+fn bounds_of(leaves: [Int], rects: [Rect]) -> Rect {
+  claim holds_all(result, leaves, rects)
+
+  var bounds = rects[leaves[0]]
+  for leaf in leaves { bounds = bounds.union(rects[leaf]) }
+  bounds
+}
+
+// `sorted.select_nth` would do, but the prover can't use its claim with this comparison.
+fn sort_along(edit leaves: [Int], rects: [Rect], along_u: Bool) {
+  proved require are_leaves_of(leaves, rects)
+  claim are_leaves_of(leaves, rects), have_same_items(leaves, old leaves)
+
+  leaves.sort_by_int(leaf => twice_center(rects[leaf], along_u))
 }
 
 fn twice_center(rect: Rect, along_u: Bool) -> Int {
@@ -46,11 +80,30 @@ fn twice_center(rect: Rect, along_u: Bool) -> Int {
 
 fn RectTree.root(self) -> Int { @nodes.size - 1 }
 
-pub fn RectTree.bounds(self) -> Rect { @nodes[@root()].bounds }
+pub fn RectTree.bounds(self) -> Rect {
+  claim every rect in @rects { result.holds(rect) }
+
+  @nodes[@root()].bounds
+}
 
 // Offers `is_wanted` each pair of this tree's rectangles that overlap, once, until it accepts one.
 pub fn RectTree.find_within(self, is_wanted: fn(Int, Int) -> Bool) -> (Int, Int)? {
-  for node in @nodes {
+  claim if result is some((i, j)) {
+    0 <= i < @rects.size and 0 <= j < @rects.size and i != j and is_wanted(i, j)
+  }
+
+  claim if result is none {
+    every i, a in @rects {
+      every j, b in @rects {
+        if i != j and a.overlaps(b) { not is_wanted(i, j) or not is_wanted(j, i) }
+      }
+    }
+  }
+
+  for at, node in @nodes {
+    invariant every k in 0..at { rules_out_within(@rects, @nodes[k].below, is_wanted) }
+
+    proof rules_out_node(self, at, is_wanted)
     :branch(low, high) = node.content else continue
     if find_below(self, low, self, high, is_wanted) is some(pair) { return pair }
   }
@@ -64,6 +117,19 @@ pub fn RectTree.find_between(
   other: RectTree,
   is_wanted: fn(Int, Int) -> Bool,
 ) -> (Int, Int)? {
+  claim if result is some((i, j)) {
+    0 <= i < @rects.size and 0 <= j < other.rects.size and is_wanted(i, j)
+  }
+
+  claim if result is none {
+    every i, a in @rects {
+      every j, b in other.rects {
+        if a.overlaps(b) { not is_wanted(i, j) }
+      }
+    }
+  }
+
+  proof rules_out_all(self, other, is_wanted)
   find_below(self, @root(), other, other.root(), is_wanted)
 }
 
@@ -82,6 +148,22 @@ fn find_below(
   second_at: Int,
   is_wanted: fn(Int, Int) -> Bool,
 ) -> (Int, Int)? {
+  proved require 0 <= first_at < first.nodes.size, 0 <= second_at < second.nodes.size
+  claim if result is some((i, j)) {
+    first.nodes[first_at].below.has(i) and second.nodes[second_at].below.has(j) and is_wanted(i, j)
+  }
+
+  claim if result is none {
+    rules_out(
+      first.rects,
+      first.nodes[first_at].below,
+      second.rects,
+      second.nodes[second_at].below,
+      is_wanted,
+    )
+  }
+
+  proof rules_out_nodes(first, first_at, second, second_at, is_wanted)
   (a, b) = (first.nodes[first_at], second.nodes[second_at])
   if not a.bounds.overlaps(b.bounds) { return none }
 
