@@ -42,8 +42,7 @@ pub fn check(input: Layout, resolutions: [Length]) -> Findings {
     triangle_count: faces.size,
     island_count: islands.size,
     collapsed: collapsed_faces(faces).map(face => places[face]),
-    flipped: joints
-      .patches(face => faces[face].winding() < 0)
+    flipped: joints.patches(faces.map(face => face.winding() < 0))
       .map(patch => FlippedPatch { first: places[patch[0]], triangle_count: patch.size }),
     folds: folds.find(faces, joints).map(((first, second)) => (places[first], places[second])),
     straddles,

@@ -33,5 +33,5 @@ test "a later triangle joins two earlier ones" {
 
 test "a patch joins across a branching edge whose first face is left out" {
   faces = samples.with_triangles([lower, upper, "2:8,0 5:9,9 3:0,8"]).faces
-  expect Mesh(faces).patches(face => face > 0) == [[1, 2]]
+  expect Mesh(faces).patches([false, true, true]) == [[1, 2]]
 }
