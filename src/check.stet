@@ -5,7 +5,7 @@ import ./geometry { Length }
 import ./layout { Face, Layout }
 import ./mesh { Mesh }
 import ./overlaps
-import ./shapes { Place }
+import ./shapes { Place, Shape }
 import ./sheets { Straddle }
 import ./stacks
 
@@ -20,7 +20,9 @@ pub data Findings {
   straddles: List<Straddle>,
   overlaps: List<(Place, Place)>,
   close: List<ClosePair>,
-  stacked: List<(Place, Place)>,  // These are excused, and aren't faults.
+  stacked: List<(Place, Place)>,   // These are excused, and aren't faults.
+  places: ProofOnly<List<Place>>,  // the island and the line of each face
+  all_shapes: ProofOnly<List<Shape>>,
 }
 
 pub fn Findings.fault_count(self) -> Int {
@@ -29,12 +31,18 @@ pub fn Findings.fault_count(self) -> Int {
 
 // `resolutions` are those at which to look for shared pixels, from the finest down.
 pub fn check(input: Layout, resolutions: [Length]) -> Findings {
+  // Faces are in one island exactly when shared edges chain them, and each with area is checked.
+  claim shapes.are_places_of(result.places, input.faces)
+  claim shapes.are_shapes_of(result.all_shapes, input.faces, result.places)
+
   faces = input.faces
+  prove layout.is_in_order(faces)
   joints = Mesh(faces)
   islands = joints.islands()
   places = shapes.place_faces(faces, islands)
   all_shapes = shapes.of_islands(faces, islands, places)
   straddles = sheets.find_straddles(all_shapes, input.sheet_side)
+  before_stacking: ProofOnly<List<Shape>> = proof_only(all_shapes)
   stacked = stacks.gather(all_shapes)
   overlapping = overlaps.find(stacked.distinct)
 
@@ -49,6 +57,8 @@ pub fn check(input: Layout, resolutions: [Length]) -> Findings {
     overlaps: overlapping,
     close: crowding.find(stacked.distinct, input.sheet_side, resolutions, overlapping),
     stacked: stacked.copies,
+    places: proof_only(places),
+    all_shapes: before_stacking,
   }
 }
 

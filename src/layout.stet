@@ -17,8 +17,15 @@ pub fn Face.triangle(self) -> Triangle? {
   Triangle.through(@corners[0].position, @corners[1].position, @corners[2].position)
 }
 
-// The faces are in the file's order.
+// The faces are in the file's order, so a line names just one of them.
 pub data Layout { sheet_side: Length, faces: List<Face> }
+  where every at in 1..faces.size { faces[at - 1].line < faces[at].line }
+
+pub spec fn is_in_order(faces: [Face]) -> Bool {
+  every at, face in faces {
+    every earlier in 0..at { faces[earlier].line < face.line }
+  }
+}
 
 pub table Problem   | message: LogLine {
   unknown_statement | "expected `sheet` or `triangle`"

@@ -1,0 +1,45 @@
+// How the faces' places are tied to the list of islands.
+part of shapes
+
+pub spec fn follow_islands(places: [Place], faces: [Face], islands: [List<Int>]) -> Bool {
+  have_lines(places, faces)
+    and (every place in places { 1 <= place.island <= islands.size })
+    and every index, island in islands { is_numbered(island, index + 1, places) }
+}
+
+pub spec fn have_lines(places: [Place], faces: [Face]) -> Bool {
+  places.size == faces.size and every at, face in faces { places[at].line == face.line }
+}
+
+pub spec fn is_numbered(island: [Int], number: Int, places: [Place]) -> Bool {
+  every at, place in places { (place.island == number) == island.has(at) }
+}
+
+spec fn are_pieces_of(pieces: [Piece], island: [Int], faces: [Face], places: [Place]) -> Bool {
+  places.size == faces.size
+    and (every at in island { 0 <= at < faces.size })
+    and (every piece in pieces {
+      any at in island { is_piece_of(piece, faces[at], places[at]) }
+    })
+    and every at in island {
+      faces[at].triangle() is none
+        or any piece in pieces { is_piece_of(piece, faces[at], places[at]) }
+    }
+}
+
+proof fn numbers_follow_chains(places: [Place], faces: [Face], islands: [List<Int>]) {
+  require mesh.is_partition(islands, faces.size),
+    mesh.are_islands(islands, faces),
+    have_lines(places, faces)
+  require every index, island in islands {
+    every face in island { places[face].island == index + 1 }
+  }
+
+  claim follow_islands(places, faces, islands), are_places_of(places, faces)
+
+  prove every at, place in places {
+    1 <= place.island <= islands.size and islands[place.island - 1].has(at)
+  }
+
+  prove follow_islands(places, faces, islands)
+}
