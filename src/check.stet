@@ -35,6 +35,9 @@ pub fn check(input: Layout, resolutions: [Length]) -> Findings {
   claim shapes.are_places_of(result.places, input.faces)
   claim shapes.are_shapes_of(result.all_shapes, input.faces, result.places)
 
+  // An island is excused exactly when it and an earlier one are both marked, and they coincide.
+  claim result.stacked == stacks.excused(result.all_shapes, result.all_shapes.size)
+
   faces = input.faces
   prove layout.is_in_order(faces)
   joints = Mesh(faces)

@@ -3,16 +3,75 @@
 import ./geometry { Triangle }
 import ./shapes { Place, Shape }
 
+part proofs/stacks
+
 pub data Stacks {
   distinct: List<Shape>,         // every shape that isn't an excused copy
   copies: List<(Place, Place)>,  // the first island of a stack, and one of its copies
 }
 
+pub spec fn may_stack(first: Shape, second: Shape) -> Bool {
+  first.is_marked_stacked and second.is_marked_stacked and coincide(first, second)
+}
+
+// Each triangle comes as often in one as in the other.
+pub spec fn coincide(first: Shape, second: Shape) -> Bool {
+  opaque
+
+  every triangle: Triangle { times_in(first, triangle) == times_in(second, triangle) }
+}
+
+pub spec fn times_in(shape: Shape, triangle: Triangle) -> Int {
+  shape.pieces.count(piece => has_same_corners(piece.triangle, triangle))
+}
+
+pub spec fn has_same_corners(first: Triangle, second: Triangle) -> Bool {
+  (first.a, first.b, first.c) == (second.a, second.b, second.c)
+    or (first.a, first.b, first.c) == (second.b, second.c, second.a)
+    or (first.a, first.b, first.c) == (second.c, second.a, second.b)
+}
+
+// The first earlier shape that the one at `at` may stack on, or else that shape itself.
+pub spec fn original_of(all_shapes: [Shape], at: Int) -> Int {
+  opaque
+
+  require 0 <= at < all_shapes.size
+  claim result == at or (0 <= result < at and may_stack(all_shapes[result], all_shapes[at]))
+  claim every earlier in 0..result { not may_stack(all_shapes[earlier], all_shapes[at]) }
+
+  all_shapes[..at].find_where(earlier => may_stack(earlier, all_shapes[at])) else at
+}
+
+// Of the shapes before `end`, those that are their own originals.
+pub spec fn unexcused(all_shapes: [Shape], end: Int) -> [Shape] {
+  require end <= all_shapes.size
+
+  if end <= 0 { return [] }
+  at = end - 1
+  unexcused(all_shapes, at) + if original_of(all_shapes, at) == at { [all_shapes[at]] } else { [] }
+}
+
+// Where each of the others begins, after where its original does.
+pub spec fn excused(all_shapes: [Shape], end: Int) -> [(Place, Place)] {
+  require end <= all_shapes.size
+
+  if end <= 0 { return [] }
+  (at, original) = (end - 1, original_of(all_shapes, end - 1))
+  pair = (all_shapes[original].pieces[0].place, all_shapes[at].pieces[0].place)
+  excused(all_shapes, at) + if original == at { [] } else { [pair] }
+}
+
 pub fn gather(take all_shapes: List<Shape>) -> Stacks {
+  claim result.distinct == unexcused(all_shapes, all_shapes.size)
+  claim result.copies == excused(all_shapes, all_shapes.size)
+
   originals = find_originals(all_shapes)
   starts = all_shapes.map(shape => shape.pieces[0].place)
   var stacks = Stacks { distinct: [], copies: [] }
   for at, shape in take all_shapes {
+    invariant stacks.distinct == unexcused(old all_shapes, at)
+    invariant stacks.copies == excused(old all_shapes, at)
+
     if originals[at] == at {
       stacks.distinct.push(shape)
     } else {
@@ -26,52 +85,42 @@ pub fn gather(take all_shapes: List<Shape>) -> Stacks {
 // For each shape, the index of the first in its stack. That's its own, unless it's excused.
 fn find_originals(all_shapes: [Shape]) -> List<Int> {
   claim result.size == all_shapes.size
-  claim every at, original in result { original == at or may_stack(all_shapes, original, at) }
+  claim every at, original in result { original == original_of(all_shapes, at) }
 
   var first_with = Map<List<Corners>, Int>(), originals = List<Int>()
-  for at, shape in all_shapes {
-    invariant every key, first in first_with {
-      0 <= first < at
-        and all_shapes[first].is_marked_stacked
-        and key == footprint(all_shapes[first])
-    }
+  for at in 0..all_shapes.size {
+    invariant originals.size == at
+    invariant every done, original in originals { original == original_of(all_shapes, done) }
+    invariant has_first_of_each(first_with, all_shapes, at)
 
-    if shape.is_marked_stacked {
-      originals.push(first_with.get_or_insert(footprint(shape), at))
-    } else {
-      originals.push(at)
-    }
+    originals.push(look_up(edit first_with, all_shapes, at))
   }
 
   originals
 }
 
-spec fn may_stack(all_shapes: [Shape], original: Int, twin: Int) -> Bool {
-  0 <= original < twin < all_shapes.size
-    and all_shapes[original].is_marked_stacked
-    and all_shapes[twin].is_marked_stacked
-    and footprint(all_shapes[original]) == footprint(all_shapes[twin])
-}
+fn look_up(edit first_with: Map<List<Corners>, Int>, all_shapes: [Shape], at: Int) -> Int {
+  proved require 0 <= at < all_shapes.size, has_first_of_each(first_with, all_shapes, at)
+  claim has_first_of_each(first_with, all_shapes, at + 1)
+  claim result == original_of(all_shapes, at)
 
-// It holds both ways round, since the two footprints are equal.
-pub proof fn equal_footprints_coincide(first: Shape, second: Shape) {
-  require footprint(first) == footprint(second)
-  claim first.pieces.size == second.pieces.size
-  claim every piece in first.pieces {
-    any other in second.pieces { has_same_corners(piece.triangle, other.triangle) }
+  if not all_shapes[at].is_marked_stacked { return at }
+  prove every earlier in 0..at {
+    (sorted_corners(all_shapes[earlier]) == sorted_corners(all_shapes[at]))
+      == coincide(all_shapes[earlier], all_shapes[at])
+  } by {
+    footprints_decide(all_shapes[earlier], all_shapes[at])
   }
-}
 
-pub spec fn has_same_corners(first: Triangle, second: Triangle) -> Bool {
-  (first.a, first.b, first.c) == (second.a, second.b, second.c)
-    or (first.a, first.b, first.c) == (second.b, second.c, second.a)
-    or (first.a, first.b, first.c) == (second.c, second.a, second.b)
+  first_with.get_or_insert(footprint(all_shapes[at]), at)
 }
 
 type Corners = ((Int, Int), (Int, Int), (Int, Int))
 
 // The same for two shapes if they have the same triangles, in whatever order they were written.
 fn footprint(shape: Shape) -> List<Corners> {
+  claim result == sorted_corners(shape)
+
   shape.pieces.map(piece => least_first(piece.triangle)).sorted()
 }
 
