@@ -5,7 +5,7 @@ import ./geometry { Length }
 import ./layout { Face, Layout }
 import ./mesh { Mesh }
 import ./overlaps
-import ./shapes { Place, Shape }
+import ./shapes { Piece, Place, Shape }
 import ./sheets { Straddle }
 import ./stacks
 
@@ -29,6 +29,11 @@ pub fn Findings.fault_count(self) -> Int {
   @collapsed.size + @flipped.size + @folds.size + @straddles.size + @overlaps.size + @close.size
 }
 
+// The triangles of every island that isn't excused as a copy.
+pub spec fn Findings.checked_pieces(self) -> [Piece] {
+  shapes.all_pieces(stacks.unexcused(@all_shapes, @all_shapes.size))
+}
+
 // `resolutions` are those at which to look for shared pixels, from the finest down.
 pub fn check(input: Layout, resolutions: [Length]) -> Findings {
   // Faces are in one island exactly when shared edges chain them, and each with area is checked.
@@ -37,6 +42,9 @@ pub fn check(input: Layout, resolutions: [Length]) -> Findings {
 
   // An island is excused exactly when it and an earlier one are both marked, and they coincide.
   claim result.stacked == stacks.excused(result.all_shapes, result.all_shapes.size)
+
+  // Among the other islands, the overlaps that are reported are real, and none is left out.
+  claim overlaps.are_overlaps_of(result.overlaps, result.checked_pieces())
 
   faces = input.faces
   prove layout.is_in_order(faces)

@@ -61,7 +61,7 @@ pub fn Reader.add_line(edit self, line: [u8]) {
 
 pub fn Reader.finish(take self) -> Layout {
   sheet_side = @sheet_side else fail InvalidLine { line: 1, problem: :missing_sheet }
-  Layout { sheet_side, faces: take @faces }
+  Layout { sheet_side, faces: take @faces }  // allow(slow-guard): it's one pass, once in a run
 }
 
 fn Reader.add_statement(edit self, words: [[u8]]) {

@@ -1,28 +1,151 @@
 // Finds the islands that lie on each other, or on themselves.
+import ./geometry
 import ./rect_tree { RectTree }
-import ./shapes { Place, Shape }
+import ./shapes { Piece, Place, Shape }
+
+part proofs/overlaps
+
+// Each pair that's listed does overlap, and wherever two pieces overlap, their islands are listed.
+pub spec fn are_overlaps_of(found: [(Place, Place)], pieces: [Piece]) -> Bool {
+  (every pair in found { is_overlap_of(pair, pieces, pieces) })
+    and lists_overlaps(found, pieces, pieces)
+}
+
+pub spec fn is_overlap_of(pair: (Place, Place), these: [Piece], those: [Piece]) -> Bool {
+  opaque
+
+  any a in these {
+    any b in those { pair == (a.place, b.place) and lie_on_each_other(a, b) }
+  }
+}
+
+pub spec fn lists_overlaps(found: [(Place, Place)], these: [Piece], those: [Piece]) -> Bool {
+  opaque
+
+  every a in these {
+    every b in those {
+      if lie_on_each_other(a, b) { is_listed(found, shapes.island_pair(a.place, b.place)) }
+    }
+  }
+}
+
+pub spec fn lie_on_each_other(a: Piece, b: Piece) -> Bool {
+  opaque
+
+  a.place != b.place and a.triangle.overlaps(b.triangle)
+}
+
+pub spec fn is_listed(found: [(Place, Place)], islands: (Int, Int)) -> Bool {
+  any pair in found { shapes.island_pair(pair.0, pair.1) == islands }
+}
 
 // Returns one pair of overlapping triangles for each pair of islands that has any, and for each
 // island that overlaps itself. They're in the order of the islands.
 pub fn find(all_shapes: [Shape]) -> List<(Place, Place)> {
+  proved require all_shapes.all_distinct(shape => shape.island())
+  claim are_overlaps_of(result, shapes.all_pieces(all_shapes))
+
   if all_shapes.is_empty() { return [] }
 
-  trees = all_shapes.map(shape => RectTree(shape.pieces.map(piece => piece.triangle.bounds())))
+  trees = trees_of(all_shapes)
+  islands = RectTree(trees.map(tree => tree.bounds()))
   var found = List<(Place, Place)>()
-  for at, shape in all_shapes {
-    (i, j) = trees[at].find_within((i, j) => do_overlap(shape, i, shape, j)) else continue
-    found.push((shape.pieces[min(i, j)].place, shape.pieces[max(i, j)].place))
+  for low in 0..all_shapes.size {
+    invariant are_real(found, all_shapes)
+    invariant every done in 0..low { lists_row(found, all_shapes, done) }
+
+    near = islands.overlapping(trees[low].bounds())
+    prove every high, other in all_shapes {
+      near.has(high) or are_clear(all_shapes[low], other)
+    } by {
+      bounds_part_shapes(all_shapes[low], trees[low], other, trees[high])
+    }
+
+    row = find_row(all_shapes, trees, low, near)
+    proof rows_add_up(found, row, all_shapes, low)
+    found.append(row)
   }
 
-  RectTree(trees.map(tree => tree.bounds())).each_within((a, b) => {
-    (low, high) = (min(a, b), max(a, b))
-    (first, second) = (all_shapes[low], all_shapes[high])
-    pair = trees[low].find_between(trees[high], (i, j) => do_overlap(first, i, second, j))
-    if pair is some((i, j)) { found.push((first.pieces[i].place, second.pieces[j].place)) }
-  })
-
+  spec unsorted = found
   found.sort_by(((first, second)) => (first.island, second.island))
+  proof rows_cover_all(unsorted, found, all_shapes)
   found
+}
+
+fn trees_of(all_shapes: [Shape]) -> List<RectTree> {
+  claim are_trees_of(result, all_shapes)
+
+  all_shapes.map(shape => RectTree(shape.pieces.map(piece => piece.triangle.bounds())))
+}
+
+// The overlaps of the shape at `low` with itself, and with the later ones among those `near` it.
+fn find_row(all_shapes: [Shape], trees: [RectTree], low: Int, near: [Int]) -> List<(Place, Place)> {
+  proved require are_trees_of(trees, all_shapes), 0 <= low < all_shapes.size
+  proved require all_shapes.all_distinct(shape => shape.island())
+  proved require every high, other in all_shapes {
+    near.has(high) or are_clear(all_shapes[low], other)
+  }
+
+  claim are_real(result, all_shapes), lists_row(result, all_shapes, low)
+
+  var row = List<(Place, Place)>()
+  for at, high in near {
+    invariant are_real(row, all_shapes)
+    invariant every done in 0..at {
+      if low <= near[done] < all_shapes.size {
+        lists_pair(row, all_shapes[low], all_shapes[near[done]])
+      }
+    }
+
+    if high < low { continue }
+    (first, second) = (all_shapes[low], all_shapes[high])
+    overlap = if high == low {
+      within(first, trees[low])
+    } else {
+      between(first, trees[low], second, trees[high])
+    }
+
+    pair = overlap else continue
+    proof overlap_is_real(pair, all_shapes, low, high)
+    row.push(pair)
+  }
+
+  row
+}
+
+fn within(shape: Shape, tree: RectTree) -> (Place, Place)? {
+  proved require is_tree_of(tree, shape)
+  claim if result is some(pair) {
+    is_overlap_of(pair, shape.pieces, shape.pieces)
+  } else {
+    are_clear(shape, shape)
+  }
+
+  proof rects_overlap_too(shape, tree, shape, tree)
+  (i, j) = try tree.find_within((i, j) => do_overlap(shape, i, shape, j))
+  prove lie_on_each_other(shape.pieces[min(i, j)], shape.pieces[max(i, j)])
+  (shape.pieces[min(i, j)].place, shape.pieces[max(i, j)].place)
+}
+
+fn between(
+  first: Shape,
+  first_tree: RectTree,
+  second: Shape,
+  second_tree: RectTree,
+) -> (Place, Place)? {
+  proved require is_tree_of(first_tree, first),
+    is_tree_of(second_tree, second),
+    first.island() != second.island()
+  claim if result is some(pair) {
+    is_overlap_of(pair, first.pieces, second.pieces)
+  } else {
+    are_clear(first, second)
+  }
+
+  proof rects_overlap_too(first, first_tree, second, second_tree)
+  (i, j) = try first_tree.find_between(second_tree, (i, j) => do_overlap(first, i, second, j))
+  prove lie_on_each_other(first.pieces[i], second.pieces[j])
+  (first.pieces[i].place, second.pieces[j].place)
 }
 
 fn do_overlap(first: Shape, i: Int, second: Shape, j: Int) -> Bool {

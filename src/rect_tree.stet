@@ -133,12 +133,36 @@ pub fn RectTree.find_between(
   find_below(self, @root(), other, other.root(), is_wanted)
 }
 
-// Visits each pair of this tree's rectangles that overlap, once.
-pub fn RectTree.each_within(self, visit: fn(Int, Int)) {
-  _ = @find_within((i, j) => {
-    visit(i, j)
-    false
-  })
+// The indexes of this tree's rectangles that overlap `rect`, each once.
+pub fn RectTree.overlapping(self, rect: Rect) -> List<Int> {
+  claim every i in result { 0 <= i < @rects.size }
+  claim every i, other in @rects {
+    if other.overlaps(rect) { result.has(i) }
+  }
+
+  var found = List<Int>()
+  @add_overlapping(@root(), rect, edit found)
+  found
+}
+
+fn RectTree.add_overlapping(self, at: Int, rect: Rect, edit found: List<Int>) {
+  proved require 0 <= at < @nodes.size
+  claim every i in found { (old found).has(i) or 0 <= i < @rects.size }
+  claim every i in old found { found.has(i) }
+  claim every i in @nodes[at].below {
+    if @rects[i].overlaps(rect) { found.has(i) }
+  }
+
+  node = @nodes[at]
+  prove is_linked(node, @nodes, at, @rects)
+  if not node.bounds.overlaps(rect) { return }
+  match node.content {
+    :leaf(index) => found.push(index)
+    :branch(low, high) => {
+      @add_overlapping(low, rect, edit found)
+      @add_overlapping(high, rect, edit found)
+    }
+  }
 }
 
 fn find_below(

@@ -23,7 +23,12 @@ fn overlapping_pairs(first: [Rect], second: [Rect]) -> List<(Int, Int)> {
 test "each overlapping pair within a tree is offered once" (seed: u64) {
   var rng = random.new(seed), offered = List<(Int, Int)>()
   rects = scattered(edit rng)
-  RectTree(rects).each_within((i, j) => offered.push((min(i, j), max(i, j))))
+  found = RectTree(rects).find_within((i, j) => {
+    offered.push((min(i, j), max(i, j)))
+    false
+  })
+
+  expect found is none
   expect offered.sorted() == overlapping_pairs(rects, rects).filter(((i, j)) => i < j)
 }
 
@@ -44,4 +49,11 @@ test "a search returns the pair that's accepted" (seed: u64) {
   (first, second) = (scattered(edit rng), scattered(edit rng))
   wanted = overlapping_pairs(first, second).last()
   expect RectTree(first).find_between(RectTree(second), (i, j) => wanted == (i, j)) == wanted
+}
+
+test "each rectangle that overlaps a given one is listed once" (seed: u64) {
+  var rng = random.new(seed)
+  (rects, given) = (scattered(edit rng), scattered(edit rng)[0])
+  expect RectTree(rects).overlapping(given).sorted()
+    == overlapping_pairs(rects, [given]).map(pair => pair.0)
 }

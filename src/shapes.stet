@@ -8,6 +8,13 @@ part proofs/shapes
 // A triangle as the report names it. Islands are numbered from 1, in the order that they begin.
 pub data Place { island: Int, line: Int }
 
+// The islands of two places, whichever way round they're given.
+pub fn island_pair(a: Place, b: Place) -> (Int, Int) {
+  claim result == (a.island, b.island) or result == (b.island, a.island)
+
+  (min(a.island, b.island), max(a.island, b.island))
+}
+
 pub data Piece { triangle: Triangle, place: Place }
 
 // The faces of one island that have area, in the file's order.
@@ -17,6 +24,20 @@ pub type Shape { pub readonly pieces: List<Piece>, pub readonly is_marked_stacke
   claim @pieces.all_distinct(piece => piece.place.line)
 
 pub spec fn Shape.island(self) -> Int { @pieces[0].place.island }
+
+pub spec fn all_pieces(all_shapes: [Shape]) -> [Piece] {
+  opaque
+
+  claim every shape in all_shapes {
+    every piece in shape.pieces { result.has(piece) }
+  }
+
+  claim every piece in result {
+    any shape in all_shapes { shape.pieces.has(piece) }
+  }
+
+  all_shapes.flat_map(shape => shape.pieces)
+}
 
 // Each face has its own line, and two have the same island exactly when shared edges chain them.
 pub spec fn are_places_of(places: [Place], faces: [Face]) -> Bool {

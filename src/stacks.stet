@@ -45,6 +45,13 @@ pub spec fn original_of(all_shapes: [Shape], at: Int) -> Int {
 // Of the shapes before `end`, those that are their own originals.
 pub spec fn unexcused(all_shapes: [Shape], end: Int) -> [Shape] {
   require end <= all_shapes.size
+  claim every shape in result {
+    any at in 0..end { shape == all_shapes[at] }
+  }
+
+  claim if all_shapes.all_distinct(shape => shape.island()) {
+    result.all_distinct(shape => shape.island())
+  }
 
   if end <= 0 { return [] }
   at = end - 1

@@ -97,6 +97,34 @@ pub proof fn touching_is_not_overlapping(first: Triangle, second: Triangle, line
   prove second.reaches_past_every_edge(first) == far.reaches_past_every_edge(near)
 }
 
+// This is why a search can pass over triangles whose bounds don't overlap.
+pub proof fn bounds_overlap_too(first: Triangle, second: Triangle) {
+  claim if first.overlaps(second) { first.bounds().overlaps(second.bounds()) }
+
+  starts_before_the_end(first, second)
+  starts_before_the_end(second, first)
+}
+
+proof fn starts_before_the_end(first: Triangle, second: Triangle) {
+  spec near = first.bounds()
+  spec far = second.bounds()
+  claim if first.overlaps(second) { near.left < far.right and near.bottom < far.top }
+
+  if near.left >= far.right {
+    touching_is_not_overlapping(first, second, Line {
+      direction: Vector { u: 0, v: -1 },
+      level: near.left,
+    })
+  }
+
+  if near.bottom >= far.top {
+    touching_is_not_overlapping(first, second, Line {
+      direction: Vector { u: 1, v: 0 },
+      level: near.bottom,
+    })
+  }
+}
+
 // The same triangle, with the corner that's nearest to the line as its `a`.
 pub spec fn starting_nearest(line: Line, triangle: Triangle) -> Triangle {
   opaque
