@@ -59,6 +59,8 @@ fn Pairs.is_open(self, a: Int, b: Int) -> Bool {
 
 // The pieces are in the order of their islands, and `blocks` has the pixels around each.
 type Level { pixels: Grid, pieces: [Piece], blocks: List<Rect> }
+  claim @blocks.size == @pieces.size
+  claim every at, piece in @pieces { @blocks[at] == @pixels.block_around(piece.triangle) }
 
 // `claimants` are the pieces that cover some of the block, as ascending indexes.
 fn Level.search(self, block: Rect, take claimants: List<Int>, edit pairs: Pairs) {
@@ -106,8 +108,11 @@ fn Level.are_all_apart(self, block: Rect, contenders: [Int], pairs: Pairs) -> Bo
 
 // Only a piece that lies across the block's border needs the exact test.
 fn Level.claims(self, at: Int, block: Rect) -> Bool {
+  claim result == @pixels.is_claimed(block, @pieces[at].triangle)
+
   around = @blocks[at]
   if not around.overlaps(block) { return false }
+  proof grid.surrounding_blocks_are_claimed(@pixels, block, @pieces[at].triangle)
   block.holds(around) or @pixels.is_claimed(block, @pieces[at].triangle)
 }
 
