@@ -60,12 +60,23 @@ pub fn Rect.holds(self, other: Rect) -> Bool {
 
 // Cuts the rectangle across its longer side.
 pub fn Rect.halves(self) -> [Rect; 2] {
+  claim are_halves_of(result, self)
+
   if @width() >= @height() {
     middle = @left + @width() / 2
     [Rect { ..self, right: middle }, Rect { ..self, left: middle }]
   } else {
     middle = @bottom + @height() / 2
     [Rect { ..self, top: middle }, Rect { ..self, bottom: middle }]
+  }
+}
+
+// Each unit square of the whole is in one of the halves.
+pub spec fn are_halves_of(halves: [Rect; 2], whole: Rect) -> Bool {
+  every unit: Rect {
+    if unit.right == unit.left + 1 and unit.top == unit.bottom + 1 and whole.holds(unit) {
+      halves[0].holds(unit) or halves[1].holds(unit)
+    }
   }
 }
 

@@ -3,7 +3,7 @@
 import ./geometry { Edge, Length, Line, Point, Rect, Spot, Triangle }
 import ./proofs/wedges { Vector, Wedge }
 
-part proofs/grid
+part proofs/grid, proofs/sharing
 
 // A sheet is `sheet_side` units wide and `resolution` pixels wide. Neither need divide the other.
 pub data Grid { sheet_side: Length, resolution: Length }

@@ -1,0 +1,90 @@
+// What it means for two triangles to share a pixel, and why halving a block never loses one.
+part of grid
+
+pub spec fn Grid.is_shared(self, pixel: Rect, first: Triangle, second: Triangle) -> Bool {
+  opaque
+
+  pixel.right == pixel.left + 1
+    and pixel.top == pixel.bottom + 1
+    and @is_claimed(pixel, first)
+    and @is_claimed(pixel, second)
+}
+
+pub spec fn Grid.has_shared(self, block: Rect, first: Triangle, second: Triangle) -> Bool {
+  opaque
+
+  any pixel: Rect { block.holds(pixel) and @is_shared(pixel, first, second) }
+}
+
+pub proof fn sharing_goes_both_ways(pixels: Grid, block: Rect, first: Triangle, second: Triangle) {
+  claim if pixels.has_shared(block, first, second) { pixels.has_shared(block, second, first) }
+
+  prove every pixel: Rect {
+    if pixels.is_shared(pixel, first, second) { pixels.is_shared(pixel, second, first) }
+  }
+}
+
+pub proof fn shared_pixels_are_near(
+  pixels: Grid,
+  block: Rect,
+  pixel: Rect,
+  first: Triangle,
+  second: Triangle,
+) {
+  require block.holds(pixels.block_around(first)), pixels.is_shared(pixel, first, second)
+  claim pixels.has_shared(block, first, second)
+
+  prove block.holds(pixel)
+}
+
+pub proof fn sharers_claim_the_block(pixels: Grid, block: Rect, first: Triangle, second: Triangle) {
+  claim if pixels.has_shared(block, first, second) {
+    pixels.is_claimed(block, first) and pixels.is_claimed(block, second)
+  }
+
+  prove every pixel: Rect {
+    if block.holds(pixel) and pixels.is_shared(pixel, first, second) {
+      pixels.is_claimed(block, first) and pixels.is_claimed(block, second)
+    }
+  } by {
+    larger_blocks_are_claimed(pixels, block, pixel, first)
+    larger_blocks_are_claimed(pixels, block, pixel, second)
+  }
+}
+
+proof fn larger_blocks_are_claimed(pixels: Grid, block: Rect, inner: Rect, triangle: Triangle) {
+  require block.holds(inner), pixels.is_claimed(inner, triangle)
+  claim pixels.is_claimed(block, triangle)
+
+  larger_blocks_reach_further(pixels, block, inner, triangle.a, triangle.b)
+  larger_blocks_reach_further(pixels, block, inner, triangle.b, triangle.c)
+  larger_blocks_reach_further(pixels, block, inner, triangle.c, triangle.a)
+}
+
+proof fn larger_blocks_reach_further(
+  pixels: Grid,
+  block: Rect,
+  inner: Rect,
+  from: Point,
+  to: Point,
+) {
+  require block.holds(inner)
+  claim pixels.reach(block, from, to) >= pixels.reach(inner, from, to)
+
+  spec columns = if to.v > from.v { block.left - inner.left } else { block.right - inner.right }
+  spec rows = if to.u > from.u { block.top - inner.top } else { block.bottom - inner.bottom }
+  prove pixels.reach(block, from, to) - pixels.reach(inner, from, to)
+    == ((to.u - from.u) * rows + (from.v - to.v) * columns) * pixels.sheet_side
+  prove (to.u - from.u) * rows >= 0 and (from.v - to.v) * columns >= 0
+}
+
+pub proof fn a_half_has_the_pixel(
+  pixels: Grid,
+  block: Rect,
+  halves: [Rect; 2],
+  first: Triangle,
+  second: Triangle,
+) {
+  require geometry.are_halves_of(halves, block), pixels.has_shared(block, first, second)
+  claim pixels.has_shared(halves[0], first, second) or pixels.has_shared(halves[1], first, second)
+}
