@@ -36,6 +36,8 @@ pub spec fn Findings.checked_pieces(self) -> [Piece] {
 
 // `resolutions` are those at which to look for shared pixels, from the finest down.
 pub fn check(input: Layout, resolutions: [Length]) -> Findings {
+  proved require crowding.is_finest_first(resolutions)
+
   // Faces are in one island exactly when shared edges chain them, and each with area is checked.
   claim shapes.are_places_of(result.places, input.faces)
   claim shapes.are_shapes_of(result.all_shapes, input.faces, result.places)
@@ -45,6 +47,15 @@ pub fn check(input: Layout, resolutions: [Length]) -> Findings {
 
   // Among the other islands, the overlaps that are reported are real, and none is left out.
   claim overlaps.are_overlaps_of(result.overlaps, result.checked_pieces())
+
+  // So are the close pairs, and each is reported once, at the first resolution at which it's close.
+  claim crowding.are_close_pairs_of(
+    result.close,
+    result.checked_pieces(),
+    input.sheet_side,
+    resolutions,
+    result.overlaps,
+  )
 
   faces = input.faces
   prove layout.is_in_order(faces)
