@@ -14,6 +14,12 @@ pub fn Face.winding(self) -> Int {
 
 // Returns none if the face is collapsed.
 pub fn Face.triangle(self) -> Triangle? {
+  spec p = @corners[0].position
+  spec q = @corners[1].position
+  spec r = @corners[2].position
+  claim (result is none) == ((q.u - p.u) * (r.v - p.v) == (q.v - p.v) * (r.u - p.u))
+  claim if result is some(Triangle { a, b, c }) { (a, b, c) == (p, q, r) or (a, b, c) == (p, r, q) }
+
   Triangle.through(@corners[0].position, @corners[1].position, @corners[2].position)
 }
 

@@ -1,7 +1,7 @@
 // Excuses the islands that are stacked on purpose. A stack's copies cover just what its first
 // island does, so that one stands for them all in the checks of overlap and pixels.
 import ./geometry { Triangle }
-import ./shapes { Place, Shape }
+import ./shapes { Piece, Place, Shape }
 
 part proofs/stacks
 

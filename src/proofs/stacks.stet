@@ -72,3 +72,65 @@ pub proof fn equal_footprints_coincide(first: Shape, second: Shape) {
     any other in second.pieces { has_same_corners(piece.triangle, other.triangle) }
   }
 }
+
+// Whatever `gather` drops, it keeps a shape with the same triangles.
+pub proof fn originals_are_kept(all_shapes: [Shape], at: Int) {
+  require 0 <= at < all_shapes.size
+
+  spec original = original_of(all_shapes, at)
+  claim coincide(all_shapes[original], all_shapes[at])
+  claim unexcused(all_shapes, all_shapes.size).has(all_shapes[original])
+
+  prove original_of(all_shapes, original) == original
+  prove every end in original + 1..all_shapes.size + 1 {
+    unexcused(all_shapes, end).has(all_shapes[original])
+  }
+}
+
+pub proof fn copies_may_stack(all_shapes: [Shape], a: Int, b: Int) {
+  require 0 <= a < all_shapes.size, 0 <= b < all_shapes.size, a != b
+  claim if original_of(all_shapes, a) == original_of(all_shapes, b) {
+    may_stack(all_shapes[a], all_shapes[b])
+  }
+}
+
+pub spec fn are_twins(first: Piece, second: Piece) -> Bool {
+  opaque
+
+  has_same_corners(first.triangle, second.triangle)
+}
+
+pub proof fn a_piece_has_a_twin(original: Shape, shape: Shape, piece: Piece) {
+  require coincide(original, shape), shape.pieces.has(piece)
+  claim any twin in original.pieces { are_twins(twin, piece) }
+
+  prove times_in(shape, piece.triangle) > 0
+  prove times_in(original, piece.triangle) > 0
+}
+
+// So if a copy overlaps itself, so does its original, even where one triangle is written twice.
+pub proof fn two_pieces_have_two_twins(original: Shape, shape: Shape, a: Piece, b: Piece) {
+  require coincide(original, shape), shape.pieces.has(a), shape.pieces.has(b), a != b
+  claim any p in original.pieces {
+    any q in original.pieces { p.place != q.place and are_twins(p, a) and are_twins(q, b) }
+  }
+
+  a_piece_has_a_twin(original, shape, a)
+  a_piece_has_a_twin(original, shape, b)
+  if are_twins(a, b) {
+    comes_twice(shape.pieces, a.triangle)
+    comes_twice(original.pieces, a.triangle)
+    prove times_in(shape, a.triangle) >= 2
+    prove times_in(original, a.triangle) >= 2
+  }
+}
+
+proof fn comes_twice(pieces: [Piece], triangle: Triangle) {
+  claim (pieces.count(piece => has_same_corners(piece.triangle, triangle)) >= 2)
+    == any i in 0..pieces.size {
+      any j in 0..i {
+        has_same_corners(pieces[i].triangle, triangle)
+          and has_same_corners(pieces[j].triangle, triangle)
+      }
+    }
+}
