@@ -1,13 +1,16 @@
 // Runs every check on a layout, and gathers what they find.
 import ./crowding { ClosePair }
 import ./folds
-import ./geometry { Length }
+import ./geometry { Length, Rect, Spot }
+import ./grid { Grid }
 import ./layout { Face, Layout }
 import ./mesh { Mesh }
 import ./overlaps
 import ./shapes { Piece, Place, Shape }
 import ./sheets { Straddle }
 import ./stacks
+
+part proofs/check
 
 pub data FlippedPatch { first: Place, triangle_count: Size }
 
@@ -34,6 +37,57 @@ pub spec fn Findings.checked_pieces(self) -> [Piece] {
   shapes.all_pieces(stacks.unexcused(@all_shapes, @all_shapes.size))
 }
 
+// The two faces are in different islands, which are both marked, and which coincide.
+pub spec fn Findings.are_stacked(self, a: Int, b: Int) -> Bool {
+  opaque
+
+  @places.get(a) is some(here)
+    and @places.get(b) is some(there)
+    and here.island != there.island
+    and any first in @all_shapes {
+      any second in @all_shapes {
+        (first.island(), second.island()) == (here.island, there.island)
+          and stacks.may_stack(first, second)
+      }
+    }
+}
+
+pub spec fn covers(face: Face, spot: Spot) -> Bool {
+  opaque
+
+  face.triangle() is some(triangle) and geometry.is_inside(triangle, spot)
+}
+
+pub spec fn paints(face: Face, pixels: Grid, pixel: Rect) -> Bool {
+  opaque
+
+  pixel.right == pixel.left + 1
+    and pixel.top == pixel.bottom + 1
+    and any spot: Spot { covers(face, spot) and grid.is_in_block(pixels, pixel, spot) }
+}
+
+pub spec fn Findings.only_stacks_share_points(self, faces: [Face]) -> Bool {
+  every a, first in faces {
+    every b, second in faces {
+      every spot: Spot {
+        if a != b and covers(first, spot) and covers(second, spot) { @are_stacked(a, b) }
+      }
+    }
+  }
+}
+
+pub spec fn Findings.only_stacks_share_pixels(self, faces: [Face], pixels: Grid) -> Bool {
+  every a, first in faces {
+    every b, second in faces {
+      every pixel: Rect {
+        if paints(first, pixels, pixel) and paints(second, pixels, pixel) {
+          mesh.are_chained(faces, a, b) or @are_stacked(a, b)
+        }
+      }
+    }
+  }
+}
+
 // `resolutions` are those at which to look for shared pixels, from the finest down.
 pub fn check(input: Layout, resolutions: [Length]) -> Findings {
   proved require crowding.is_finest_first(resolutions)
@@ -57,6 +111,17 @@ pub fn check(input: Layout, resolutions: [Length]) -> Findings {
     result.overlaps,
   )
 
+  // The harm: in a clean layout, paint that's meant for one face never lands on another, and never
+  // bleeds into another island, unless the two were stacked on purpose.
+  claim if result.fault_count() == 0 {
+    result.only_stacks_share_points(input.faces) and every resolution in resolutions {
+      result.only_stacks_share_pixels(input.faces, Grid {
+        sheet_side: input.sheet_side,
+        resolution,
+      })
+    }
+  }
+
   faces = input.faces
   prove layout.is_in_order(faces)
   joints = Mesh(faces)
@@ -68,7 +133,7 @@ pub fn check(input: Layout, resolutions: [Length]) -> Findings {
   stacked = stacks.gather(all_shapes)
   overlapping = overlaps.find(stacked.distinct)
 
-  Findings {
+  found = Findings {
     triangle_count: faces.size,
     island_count: islands.size,
     collapsed: collapsed_faces(faces).map(face => places[face]),
@@ -82,6 +147,12 @@ pub fn check(input: Layout, resolutions: [Length]) -> Findings {
     places: proof_only(places),
     all_shapes: before_stacking,
   }
+
+  proof if found.fault_count() == 0 {
+    nothing_is_hidden(found, faces, input.sheet_side, resolutions)
+  }
+
+  found
 }
 
 fn collapsed_faces(faces: [Face]) -> List<Int> {
