@@ -29,6 +29,14 @@ pub data Findings {
 }
 
 pub fn Findings.fault_count(self) -> Int {
+  claim (result == 0)
+    == (@collapsed.is_empty()
+      and @flipped.is_empty()
+      and @folds.is_empty()
+      and @straddles.is_empty()
+      and @overlaps.is_empty()
+      and @close.is_empty())
+
   @collapsed.size + @flipped.size + @folds.size + @straddles.size + @overlaps.size + @close.size
 }
 

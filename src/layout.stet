@@ -52,6 +52,13 @@ pub type Reader { sheet_side: Length? = none, faces: List<Face> = [], lines_read
 pub fn Reader.new() -> Reader { Reader {} }
 
 pub fn Reader.add_line(edit self, line: [u8]) {
+  // A line that's accepted is blank, gives the sheet, or adds one face. No face is ever lost.
+  spec words = line.cut('#').0.word_list()
+  claim (old @faces).is_prefix_of(@faces)
+  claim if succeeds {
+    @faces.size == old @faces.size + if words.size == 0 or words[0] == "sheet" { 0 } else { 1 }
+  }
+
   @lines_read += 1
   (statement, comment) = line.cut('#')
 
@@ -66,6 +73,8 @@ pub fn Reader.add_line(edit self, line: [u8]) {
 }
 
 pub fn Reader.finish(take self) -> Layout {
+  claim if succeeds { result.faces == @faces and @sheet_side == result.sheet_side }
+
   sheet_side = @sheet_side else fail InvalidLine { line: 1, problem: :missing_sheet }
   Layout { sheet_side, faces: take @faces }  // allow(slow-guard): it's one pass, once in a run
 }
