@@ -131,7 +131,6 @@ pub fn check(input: Layout, resolutions: [Length]) -> Findings {
   }
 
   faces = input.faces
-  prove layout.is_in_order(faces)
   joints = Mesh(faces)
   islands = joints.islands()
   places = shapes.place_faces(faces, islands)

@@ -109,12 +109,11 @@ pub fn find(
   claim are_close_pairs_of(result, shapes.all_pieces(all_shapes), sheet_side, levels, overlapping)
 
   pieces = all_shapes.flat_map(shape => shape.pieces)
-  prove pieces == shapes.all_pieces(all_shapes)
   if pieces.is_empty() { return [] }
 
   var pairs = Pairs(overlapping)
   for at, resolution in levels {
-    invariant pairs.overlapping == overlapping
+    // What has been found is the whole answer for the levels so far.
     invariant are_close_pairs_of(pairs.found, pieces, sheet_side, levels[..at], overlapping)
 
     spec was = pairs
@@ -216,10 +215,7 @@ fn Level.search_halves(self, block: Rect, contenders: [Int], edit pairs: Pairs) 
   claim @only_adds_real(old pairs, pairs), @is_searched(block, contenders, pairs)
 
   halves = block.halves()
-  for index, half in halves {
-    invariant @only_adds_real(old pairs, pairs)
-    invariant every done in 0..index { @is_searched(halves[done], contenders, pairs) }
-
+  for half in halves {
     spec was = pairs
     claimants = @claimants_of(half, contenders)
     @search(half, claimants, edit pairs)
@@ -283,10 +279,6 @@ fn Level.are_all_apart(self, block: Rect, contenders: [Int], pairs: Pairs) -> Bo
   }
 
   for index, at in contenders {
-    invariant every i in 0..index {
-      every j in 0..i { @is_clear(block, contenders[i], contenders[j], pairs) }
-    }
-
     for tried, other in contenders[..index] {
       invariant every j in 0..tried { @is_clear(block, at, contenders[j], pairs) }
 
@@ -372,14 +364,12 @@ fn Level.settle_with(self, pixel: Rect, at: Int, others: [Int], edit pairs: Pair
 
   (resolution, column, row) = (@pixels.resolution, pixel.left, pixel.bottom)
   for index, other in others {
-    invariant @only_adds_real(old pairs, pairs)
     invariant every done in 0..index { not pairs.is_open(@island(at), @island(others[done])) }
 
     (first, second) = (@pieces[at].place, @pieces[other].place)
     if not pairs.is_open(first.island, second.island) { continue }
     pair = ClosePair { first, second, resolution, column, row }
     prove @pixels.is_shared(pixel, @pieces[at].triangle, @pieces[other].triangle)
-    prove is_real(pair, @pieces, @pixels.sheet_side)
     pairs.report(pair)
   }
 }

@@ -116,9 +116,6 @@ fn list_half_edges(face_count: Size, ids: [Int]) -> List<HalfEdge> {
 
   var half_edges = List<HalfEdge>()
   for at, from in ids {
-    invariant every half in half_edges { is_half_edge(half, ids) }
-    invariant lists_edges_before(half_edges, ids, at)
-
     (face, start) = (at / 3, at % 3)
     to = ids[3 * face + (start + 1) % 3]
     if from == to { continue }  // A corner that's written twice isn't an edge.
@@ -140,7 +137,6 @@ pub fn Mesh.patches(self, is_included: [Bool]) -> List<List<Int>> {
 
   roots = @find_roots(is_included)
   groups = group_by_root(roots, is_included)
-  proof if not is_included.has(false) { groups_are_islands(groups, roots, @faces) }
   groups.values()
 }
 

@@ -51,7 +51,7 @@ pub fn find(all_shapes: [Shape]) -> List<(Place, Place)> {
   islands = RectTree(trees.map(tree => tree.bounds()))
   var found = List<(Place, Place)>()
   for low in 0..all_shapes.size {
-    invariant are_real(found, all_shapes)
+    // Each earlier shape has been tried against itself and every later one.
     invariant every done in 0..low { lists_row(found, all_shapes, done) }
 
     near = islands.overlapping(trees[low].bounds())
@@ -90,7 +90,6 @@ fn find_row(all_shapes: [Shape], trees: [RectTree], low: Int, near: [Int]) -> Li
 
   var row = List<(Place, Place)>()
   for at, high in near {
-    invariant are_real(row, all_shapes)
     invariant every done in 0..at {
       if low <= near[done] < all_shapes.size {
         lists_pair(row, all_shapes[low], all_shapes[near[done]])

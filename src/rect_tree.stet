@@ -20,7 +20,6 @@ pub fn RectTree.new(rects: [Rect]) -> RectTree {
 
   var leaves = List.filled_by(rects.size, at => at), nodes = List<Node>()
   nodes.reserve(2 * rects.size - 1)
-  prove every i in 0..rects.size { leaves[i] == i and leaves.has(i) }
   _ = add_subtree(edit nodes, edit leaves, rects)
   RectTree { nodes, rects: proof_only(rects) }
 }
@@ -42,9 +41,7 @@ fn add_subtree(edit nodes: List<Node>, edit leaves: [Int], rects: [Rect]) -> Int
   spec split = leaves
   low = add_subtree(edit nodes, edit leaves[..middle], rects)
   spec lower = nodes[low].below
-  prove leaves[middle..] == split[middle..]
   high = add_subtree(edit nodes, edit leaves[middle..], rects)
-  prove nodes[low].below == lower
   proof halves_join(old leaves, split, middle, lower, nodes[high].below)
   below: ProofOnly<List<Int>> = proof_only(nodes[low].below + nodes[high].below)
   add_node(edit nodes, Node { bounds, content: :branch(low, high), below }, rects)
@@ -154,7 +151,6 @@ fn RectTree.add_overlapping(self, at: Int, rect: Rect, edit found: List<Int>) {
   }
 
   node = @nodes[at]
-  prove is_linked(node, @nodes, at, @rects)
   if not node.bounds.overlaps(rect) { return }
   match node.content {
     :leaf(index) => found.push(index)

@@ -98,7 +98,6 @@ pub fn of_islands(faces: [Face], islands: [List<Int>], places: [Place]) -> List<
       shape.island() <= index and is_made_from(shape, faces, places)
     }
 
-    invariant all_shapes.all_distinct(shape => shape.island())
     invariant every at, face in faces {
       places[at].island > index
         or face.triangle() is none
@@ -144,11 +143,9 @@ fn pieces_of(faces: [Face], island: [Int], places: [Place]) -> List<Piece> {
   var pieces = List<Piece>()
   pieces.reserve(island.size)
   for at, face in island {
-    invariant pieces.all_distinct(piece => piece.place.line)
     invariant are_pieces_of(pieces, island[..at], faces, places)
 
     triangle = faces[face].triangle() else continue
-    prove every piece in pieces { piece.place.line < places[face].line }
     pieces.push(Piece { triangle, place: places[face] })
   }
 
@@ -161,7 +158,6 @@ pub fn place_faces(faces: [Face], islands: [List<Int>]) -> List<Place> {
 
   var places = faces.map(face => Place { island: 0, line: face.line })
   for index, island in islands {
-    invariant have_lines(places, faces)
     invariant every done in 0..index {
       every face in islands[done] { places[face].island == done + 1 }
     }
@@ -169,7 +165,6 @@ pub fn place_faces(faces: [Face], islands: [List<Int>]) -> List<Place> {
     number_island(edit places, island, index + 1)
   }
 
-  proof numbers_follow_chains(places, faces, islands)
   places
 }
 
@@ -178,11 +173,5 @@ fn number_island(edit places: [Place], island: [Int], number: Int) {
     places[at] == if island.has(at) { Place { ..was, island: number } } else { was }
   }
 
-  for done, face in island {
-    invariant every at, was in old places {
-      places[at] == if island[..done].has(at) { Place { ..was, island: number } } else { was }
-    }
-
-    places[face].island = number
-  }
+  for face in island { places[face].island = number }
 }

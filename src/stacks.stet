@@ -76,9 +76,6 @@ pub fn gather(take all_shapes: List<Shape>) -> Stacks {
   starts = all_shapes.map(shape => shape.pieces[0].place)
   var stacks = Stacks { distinct: [], copies: [] }
   for at, shape in take all_shapes {
-    invariant stacks.distinct == unexcused(old all_shapes, at)
-    invariant stacks.copies == excused(old all_shapes, at)
-
     if originals[at] == at {
       stacks.distinct.push(shape)
     } else {
@@ -97,8 +94,6 @@ fn find_originals(all_shapes: [Shape]) -> List<Int> {
   var first_with = Map<List<Corners>, Int>(), originals = List<Int>()
   for at in 0..all_shapes.size {
     invariant originals.size == at
-    invariant every done, original in originals { original == original_of(all_shapes, done) }
-    invariant has_first_of_each(first_with, all_shapes, at)
 
     originals.push(look_up(edit first_with, all_shapes, at))
   }

@@ -83,9 +83,8 @@ proof fn no_point_is_hidden(found: Findings, faces: [Face]) {
       }
     } by {
       stand_ins_cover_it(p, first, spot)
-      stand_ins_cover_it(q, second, spot)
+      stand_ins_cover_it(q, second, spot)  // Both cover the spot, so they overlap.
       geometry.no_overlap_is_missed(p.triangle, q.triangle, spot)
-      prove not overlaps.lie_on_each_other(p, q)
     }
   }
 }
@@ -114,7 +113,7 @@ proof fn no_pixel_is_hidden(found: Findings, faces: [Face], pixels: Grid) {
       }
     } by {
       stand_ins_claim_it(p, first, pixels, pixel)
-      stand_ins_claim_it(q, second, pixels, pixel)
+      stand_ins_claim_it(q, second, pixels, pixel)  // Both claim the pixel, so they share it.
       prove pixels.is_shared(pixel, p.triangle, q.triangle)
     }
   }
@@ -163,8 +162,6 @@ proof fn faces_are_stood_for(found: Findings, faces: [Face], a: Int, b: Int) {
         }
       }
     } by {
-      prove (i == j) == mesh.are_chained(faces, a, b)
-      prove if i != j and stacks.may_stack(first, second) { found.are_stacked(a, b) }
       prove every twin: Piece {
         if stacks.are_twins(twin, p) { stands_for(twin, faces[a]) }
       }

@@ -181,6 +181,8 @@ proof fn the_whole_has_every_pixel(level: Level, whole: Rect, everything: [Int],
     }
   } by {
     prove whole.holds(level.blocks[i]), level.is_clear(whole, everything[i], everything[j], pairs)
+
+    // No pixel outside the whole can be shared.
     grid.shared_pixels_are_near(level.pixels, whole, pixel, a.triangle, b.triangle)
   }
 }
@@ -232,8 +234,6 @@ proof fn any_order_will_do(
   require is_permutation(now, was), are_close_pairs_of(was, pieces, sheet_side, levels, overlapping)
   claim are_close_pairs_of(now, pieces, sheet_side, levels, overlapping)
 
-  permutation_has_same_items(now, was)
-  permutation_distinct(now, was, pair => pair.islands())
   prove every resolution in levels {
     lists_sharers(now, pieces, Grid { sheet_side, resolution }, overlapping)
   } by {

@@ -240,6 +240,8 @@ proof fn reaches_as_far_as(pixels: Grid, block: Rect, from: Point, to: Point, po
   spec rise = (to.u - from.u) * (row * pixels.sheet_side - point.v * pixels.resolution)
   spec run = (from.v - to.v) * (column * pixels.sheet_side - point.u * pixels.resolution)
   prove rise >= 0 and run >= 0
+
+  // They're how much further left the block's corner is than the point.
   prove pixels.reach(block, from, to)
     == geometry.turn(from, to, point) * pixels.resolution + rise + run
 }

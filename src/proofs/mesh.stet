@@ -87,17 +87,12 @@ proof fn equal_edges_are_shared(
     every half in unsorted { is_half_edge(half, ids) }
   claim are_joints_of(halves, faces)
 
-  permutation_has_same_items(halves, unsorted)
-  prove lists_edges_before(halves, ids, ids.size)
-  prove every half in halves { is_half_edge(half, ids) }
-  prove every half in halves { half.face < faces.size }
   prove every a in halves {
     every b in halves {
       if a.edge == b.edge { share_an_edge(faces[a.face], faces[b.face]) }
     }
   } by {
     numbers_match_ends(faces, ids, a.face, a.start, b.face, b.start)
-    sharing_is_matching(faces[a.face], faces[b.face])
   }
 
   prove every i, first in faces {
@@ -122,15 +117,12 @@ proof fn shared_edge_has_joint(
   require share_an_edge(faces[first], faces[second])
   claim have_joint(halves, first, second)
 
-  sharing_is_matching(faces[first], faces[second])
   prove every i in 0..3 {
     every j in 0..3 {
       if ends_match(faces[first], i, faces[second], j) { have_joint(halves, first, second) }
     }
   } by {
     numbers_match_ends(faces, ids, first, i, second, j)
-    prove any a in halves { a.face == first and edge_at(ids, 3 * first + i) == a.edge }
-    prove any b in halves { b.face == second and edge_at(ids, 3 * second + j) == b.edge }
   }
 }
 
@@ -143,46 +135,11 @@ spec fn ends_match(first: Face, i: Int, second: Face, j: Int) -> Bool {
   from != to and (ends == (from, to) or ends == (to, from))
 }
 
-proof fn sharing_is_matching(first: Face, second: Face) {
-  claim share_an_edge(first, second) == any i in 0..3 {
-    any j in 0..3 { ends_match(first, i, second, j) }
-  }
-}
-
 proof fn numbers_match_ends(faces: [Face], ids: [Int], first: Int, i: Int, second: Int, j: Int) {
   require are_ids_of(ids, faces), 0 <= first < faces.size, 0 <= second < faces.size
   require 0 <= i < 3, 0 <= j < 3
   claim ends_match(faces[first], i, faces[second], j)
     == (edge_at(ids, 3 * first + i) is some(edge) and edge_at(ids, 3 * second + j) == edge)
-
-  spec (a, b) = (3 * first + i, 3 * first + (i + 1) % 3)
-  spec (c, d) = (3 * second + j, 3 * second + (j + 1) % 3)
-  ids_match_corners(faces, ids, first, i, first, (i + 1) % 3)
-  ids_match_corners(faces, ids, first, i, second, j)
-  ids_match_corners(faces, ids, first, i, second, (j + 1) % 3)
-  ids_match_corners(faces, ids, first, (i + 1) % 3, second, j)
-  ids_match_corners(faces, ids, first, (i + 1) % 3, second, (j + 1) % 3)
-  edge_numbers_differ(ids[a], ids[b], ids[c], ids[d], ids.size)
-  prove edge_at(ids, a)
-    == if ids[a] == ids[b] { none } else { some(edge_number(ids[a], ids[b], ids.size)) }
-  prove edge_at(ids, c)
-    == if ids[c] == ids[d] { none } else { some(edge_number(ids[c], ids[d], ids.size)) }
-}
-
-proof fn ids_match_corners(faces: [Face], ids: [Int], first: Int, i: Int, second: Int, j: Int) {
-  require are_ids_of(ids, faces), 0 <= first < faces.size, 0 <= second < faces.size
-  require 0 <= i < 3, 0 <= j < 3
-  claim (ids[3 * first + i] == ids[3 * second + j])
-    == (faces[first].corners[i] == faces[second].corners[j])
-
-  prove corner_at(faces, 3 * first + i) == faces[first].corners[i]
-  prove corner_at(faces, 3 * second + j) == faces[second].corners[j]
-}
-
-proof fn edge_numbers_differ(a: Int, b: Int, c: Int, d: Int, limit: Int) {
-  require 0 <= a < limit, 0 <= b < limit, 0 <= c < limit, 0 <= d < limit
-  claim (edge_number(a, b, limit) == edge_number(c, d, limit))
-    == ((a, b) == (c, d) or (a, b) == (d, c))
 }
 
 // Joining the faces on each edge
@@ -282,7 +239,6 @@ proof fn union_joins_chains(
     }
   } by {
     an_edge_links_chains(faces, a, p, q, b)
-    an_edge_links_chains(faces, a, q, p, b)
   }
 }
 
@@ -324,7 +280,6 @@ proof fn joined_sets_are_islands(
     }
   }
 
-  prove neighbors_agree(roots, faces)
   prove every a in 0..faces.size {
     every b in 0..faces.size {
       if are_chained(faces, a, b) { roots[a] == roots[b] }
@@ -353,7 +308,6 @@ proof fn a_chain_has_one_root(chain: Chain, roots: [Size], faces: [Face], a: Int
     0 <= b < faces.size
   claim roots[a] == roots[b]
 
-  unfold chain.leads(faces, a, b)
   prove every at in 0..chain.links.size { roots[chain.links[at]] == roots[a] }
 }
 
@@ -366,9 +320,4 @@ spec fn are_grouped(groups: Map<Int, List<Int>>, roots: [Size], end: Int) -> Boo
       is_ascending_below(group, end) and every face in group { roots[face] == root }
     })
     and every face in 0..end { groups.get(roots[face]) is some(group) and group.has(face) }
-}
-
-proof fn groups_are_islands(groups: Map<Int, List<Int>>, roots: [Size], faces: [Face]) {
-  require are_grouped(groups, roots, roots.size), are_roots_of(roots, faces)
-  claim is_partition(groups.values(), faces.size), are_islands(groups.values(), faces)
 }

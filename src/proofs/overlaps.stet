@@ -95,7 +95,6 @@ proof fn rows_cover_all(unsorted: [(Place, Place)], found: [(Place, Place)], all
     every j, second in all_shapes { lists_overlaps(found, first.pieces, second.pieces) }
   } by {
     prove lists_row(unsorted, all_shapes, min(i, j))
-    prove lists_pair(unsorted, first, second) or lists_pair(unsorted, second, first)
     one_pair_lists_all(found, first, second)
   }
 }

@@ -26,20 +26,3 @@ spec fn are_pieces_of(pieces: [Piece], island: [Int], faces: [Face], places: [Pl
         or any piece in pieces { is_piece_of(piece, faces[at], places[at]) }
     }
 }
-
-proof fn numbers_follow_chains(places: [Place], faces: [Face], islands: [List<Int>]) {
-  require mesh.is_partition(islands, faces.size),
-    mesh.are_islands(islands, faces),
-    have_lines(places, faces)
-  require every index, island in islands {
-    every face in island { places[face].island == index + 1 }
-  }
-
-  claim follow_islands(places, faces, islands), are_places_of(places, faces)
-
-  prove every at, place in places {
-    1 <= place.island <= islands.size and islands[place.island - 1].has(at)
-  }
-
-  prove follow_islands(places, faces, islands)
-}

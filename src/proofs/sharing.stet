@@ -18,10 +18,6 @@ pub spec fn Grid.has_shared(self, block: Rect, first: Triangle, second: Triangle
 
 pub proof fn sharing_goes_both_ways(pixels: Grid, block: Rect, first: Triangle, second: Triangle) {
   claim if pixels.has_shared(block, first, second) { pixels.has_shared(block, second, first) }
-
-  prove every pixel: Rect {
-    if pixels.is_shared(pixel, first, second) { pixels.is_shared(pixel, second, first) }
-  }
 }
 
 pub proof fn shared_pixels_are_near(
@@ -33,8 +29,6 @@ pub proof fn shared_pixels_are_near(
 ) {
   require block.holds(pixels.block_around(first)), pixels.is_shared(pixel, first, second)
   claim pixels.has_shared(block, first, second)
-
-  prove block.holds(pixel)
 }
 
 pub proof fn sharers_claim_the_block(pixels: Grid, block: Rect, first: Triangle, second: Triangle) {
@@ -70,12 +64,6 @@ proof fn larger_blocks_reach_further(
 ) {
   require block.holds(inner)
   claim pixels.reach(block, from, to) >= pixels.reach(inner, from, to)
-
-  spec columns = if to.v > from.v { block.left - inner.left } else { block.right - inner.right }
-  spec rows = if to.u > from.u { block.top - inner.top } else { block.bottom - inner.bottom }
-  prove pixels.reach(block, from, to) - pixels.reach(inner, from, to)
-    == ((to.u - from.u) * rows + (from.v - to.v) * columns) * pixels.sheet_side
-  prove (to.u - from.u) * rows >= 0 and (from.v - to.v) * columns >= 0
 }
 
 pub proof fn a_half_has_the_pixel(

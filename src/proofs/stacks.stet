@@ -53,15 +53,7 @@ proof fn counts_agree(shape: Shape, triangle: Triangle) {
   prove every piece in shape.pieces {
     has_same_corners(piece.triangle, triangle)
       == (least_first(piece.triangle) == least_first(triangle))
-  } by {
-    rotations_agree(piece.triangle, triangle)
   }
-}
-
-proof fn rotations_agree(first: Triangle, second: Triangle) {
-  claim has_same_corners(first, second) == (least_first(first) == least_first(second))
-
-  prove first.a != first.b and first.b != first.c and first.c != first.a
 }
 
 // It holds both ways round, since the two footprints are equal.
@@ -103,9 +95,6 @@ pub spec fn are_twins(first: Piece, second: Piece) -> Bool {
 pub proof fn a_piece_has_a_twin(original: Shape, shape: Shape, piece: Piece) {
   require coincide(original, shape), shape.pieces.has(piece)
   claim any twin in original.pieces { are_twins(twin, piece) }
-
-  prove times_in(shape, piece.triangle) > 0
-  prove times_in(original, piece.triangle) > 0
 }
 
 // So if a copy overlaps itself, so does its original, even where one triangle is written twice.
@@ -121,7 +110,6 @@ pub proof fn two_pieces_have_two_twins(original: Shape, shape: Shape, a: Piece, 
     comes_twice(shape.pieces, a.triangle)
     comes_twice(original.pieces, a.triangle)
     prove times_in(shape, a.triangle) >= 2
-    prove times_in(original, a.triangle) >= 2
   }
 }
 
