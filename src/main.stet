@@ -36,11 +36,14 @@ fn read_layout(file: cli.FileOrDash?) -> Layout {
 }
 
 fn main() -> u8 {
-  // What's checked is a layout that was read in full, and it's called clean only if it has no
-  // fault.
+  // What's checked is a layout that was read in full.
   claim before check.check(checked, _) { last read_layout returned input and input == checked }
-  claim if result == exit_clean {
-    cli.read failed _ or (last check.check returned found and found.fault_count() == 0)
+
+  // The exit code gives the check's verdict. `--help`, which checks nothing, is a failed
+  // `cli.read`.
+  claim if result == exit_clean or result == exit_faults {
+    cli.read failed _
+      or (last check.check returned found and (found.fault_count() == 0) == (result == exit_clean))
   }
 
   options = cli.read<Options>("uvcheck") catch e { return cli.report(e) }
