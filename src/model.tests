@@ -1,6 +1,5 @@
 // Compares everything that the program finds with a slow model, which tries every pair of triangles
 // and draws each of them pixel by pixel. The model calls none of the program's code.
-import arrays
 import random
 import ./check { Findings }
 import ./crowding
@@ -330,11 +329,9 @@ fn faces_of(patches: [Patch], edit rng: random.Rng) -> List<Face> {
   var faces = List<Face>()
   for vertex, patch in patches {
     for at, points in patch {
+      written = points.map(position => Corner { vertex: u64(vertex), position })
       first = rng.below(3)
-      corners = arrays.map([0, 1, 2], step => {
-        Corner { vertex: u64(vertex), position: points[(first + step) % 3] }
-      })
-
+      corners = [written[first], written[(first + 1) % 3], written[(first + 2) % 3]]
       faces.push(Face { corners, is_marked_stacked: at == 0 and rng.below(4) > 0, line: 0 })
     }
   }
@@ -392,12 +389,8 @@ fn sliver_faces(pixel: Int, edit rng: random.Rng) -> List<Face> {
   patches = List.filled_by(2 + rng.below(4), _ => {
     shift = point_near(Point { u: 0, v: 0 }, 12 * pixel, edit rng)
     (base, tip) = if rng.below(2) == 0 { (from, to) } else { (to, from) }
-    sliver: Patch = [
-      arrays.map(
-        [base, base, tip],
-        end => point_near(moved(end, shift.u, shift.v), pixel, edit rng),
-      ),
-    ]
+    ends = [base, base, tip].map(end => point_near(moved(end, shift.u, shift.v), pixel, edit rng))
+    sliver: Patch = [[ends[0], ends[1], ends[2]]]
     sliver
   })
 
