@@ -49,10 +49,11 @@ pub fn find(all_shapes: [Shape]) -> List<(Place, Place)> {
 
   trees = trees_of(all_shapes)
   islands = RectTree(trees.map(tree => tree.bounds()))
+  order = islands.indexes()  // This keeps the part of the tree that's being searched in the cache.
   var found = List<(Place, Place)>()
-  for low in 0..all_shapes.size {
-    // Each earlier shape has been tried against itself and every later one.
-    invariant every done in 0..low { lists_row(found, all_shapes, done) }
+  for at, low in order {
+    // Each shape so far has been tried against itself and every later one.
+    invariant every done in order[..at] { lists_row(found, all_shapes, done) }
 
     near = islands.overlapping(trees[low].bounds())
     prove every high, other in all_shapes {
@@ -62,7 +63,7 @@ pub fn find(all_shapes: [Shape]) -> List<(Place, Place)> {
     }
 
     row = find_row(all_shapes, trees, low, near)
-    proof rows_add_up(found, row, all_shapes, low)
+    proof rows_add_up(found, row, all_shapes)
     found.append(row)
   }
 

@@ -130,6 +130,23 @@ pub fn RectTree.find_between(
   find_below(self, @root(), other, other.root(), is_wanted)
 }
 
+// Every rectangle's index, in an order that keeps neighbors together.
+pub fn RectTree.indexes(self) -> List<Int> {
+  claim every i in result { 0 <= i < @rects.size }
+  claim every i in 0..@rects.size { result.has(i) }
+
+  var found = List<Int>()
+  for at, node in @nodes {
+    invariant every done in 0..at {
+      every i in @nodes[done].below { found.has(i) }
+    }
+
+    if node.content is :leaf(index) { found.push(index) }
+  }
+
+  found
+}
+
 // The indexes of this tree's rectangles that overlap `rect`, each once.
 pub fn RectTree.overlapping(self, rect: Rect) -> List<Int> {
   claim every i in result { 0 <= i < @rects.size }

@@ -74,15 +74,12 @@ proof fn overlap_is_real(pair: (Place, Place), all_shapes: [Shape], low: Int, hi
   claim pair.0.island == all_shapes[low].island(), pair.1.island == all_shapes[high].island()
 }
 
-proof fn rows_add_up(
-  found: [(Place, Place)],
-  row: [(Place, Place)],
-  all_shapes: [Shape],
-  low: Int,
-) {
-  require 0 <= low < all_shapes.size, lists_row(row, all_shapes, low)
-  require every done in 0..low { lists_row(found, all_shapes, done) }
-  claim every done in 0..low + 1 { lists_row(found + row, all_shapes, done) }
+proof fn rows_add_up(found: [(Place, Place)], row: [(Place, Place)], all_shapes: [Shape]) {
+  claim every low in 0..all_shapes.size {
+    if lists_row(found, all_shapes, low) or lists_row(row, all_shapes, low) {
+      lists_row(found + row, all_shapes, low)
+    }
+  }
 }
 
 proof fn rows_cover_all(unsorted: [(Place, Place)], found: [(Place, Place)], all_shapes: [Shape]) {
