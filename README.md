@@ -56,18 +56,41 @@ where it can be seen.
 | stacked | Two marked islands have exactly the same triangles. This isn't a fault. |
 
 ## What's proved, and what's tested
-These are proved for all positions, sheet sides and resolutions:
-- Two triangles count as overlapping if any point is inside both. They never do if a straight line
-  has one on each side, even if both touch it, as when they share only an edge or a corner.
-- A triangle claims a pixel if any point is inside both, however thin the triangle is. It never does
-  if a straight line has one on each side, even if both touch it.
-- The test that picks out a stack's copies picks an island only if it and an earlier one are both
-  marked, have as many triangles with area, and each of those has a twin with the same corners.
+These are proved of the findings, for every layout, sheet side and resolution. The main claims are
+on `check`, in src/check.stet.
+- **Islands.** Two triangles are in one island exactly when a chain of shared edges joins them.
+- **Stacks.** An island with area is excused exactly when it and an earlier one are both marked, and
+  have the same triangles with area, each as many times. Every other island is searched.
+- **Overlaps.** Among the islands that are searched, if any point is inside two triangles, an overlap
+  is reported for their islands. The two triangles that it names never have a straight line between
+  them, even one that both touch, so sharing only an edge or a corner doesn't count.
+- **Pixels.** A triangle claims a pixel if any point is inside both, however thin the triangle is. It
+  never does if a straight line has one on each side, even if both touch it.
+- **Close pairs.** Two searched islands that don't overlap are reported exactly when both claim some
+  pixel at one of the resolutions. They're reported once, at the first such resolution, with a pixel
+  that both of the named triangles claim. The resolutions are the full one and its halvings.
+- **A clean layout.** If there's no fault, no point is inside two triangles, and no two islands cover
+  part of one pixel at those resolutions, unless they're two marked islands that coincide. This
+  covers the excused copies too.
 
-The rest is only tested: reading the file, rebuilding islands, finding collapsed triangles, flips,
-folds and straddles, the searches that bring every overlapping or close pair to the proved tests, the
-first resolution of each pair, and the report. The findings are compared with a slow model that tries
-every pair of triangles and every pixel.
+It's also proved that a layout is only checked if reading it succeeded and no line was refused, and
+that each `triangle` line which is accepted adds one triangle and loses none. Once the options have
+been accepted, exit code 0 is only given if the check found no fault, and 1 only if it found some.
+
+The proofs are about runs that finish, so they don't rule out a crash or a slow search. They take the
+claims of Stet's own libraries as given. That the triangles' line numbers ascend is checked on every
+run.
+
+These are only tested:
+- Splitting the file into lines, reading their numbers and marks, and passing the options on.
+- Finding collapsed triangles, flips, folds and straddles.
+- That a pair of islands gets only one overlap line, the order of the islands and of the findings,
+  the totals, and printing the report.
+
+The findings are compared with a slow model that tries every pair of triangles, and draws each one
+pixel by pixel. It's given small crowded layouts, layouts of over 400 triangles across the whole range
+of positions and resolutions, and slivers that run side by side for up to 1,500 pixels. Failed reads
+and writes are simulated, and a script checks a million triangles with the built program.
 
 ## Speed
 A million triangles on twenty 8K sheets take about 4 seconds and 360 MB. Two shapes of input are
