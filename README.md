@@ -82,7 +82,7 @@ claims of Stet's own libraries as given. That the triangles' line numbers ascend
 run.
 
 These are only tested:
-- Splitting the file into lines, reading their numbers and marks, and passing the options on.
+- Handing each line to the reader, reading its numbers and its mark, and passing the options on.
 - Finding collapsed triangles, flips, folds and straddles.
 - That a pair of islands gets only one overlap line, the order of the islands and of the findings,
   the totals, and printing the report.
