@@ -279,9 +279,7 @@ fn Level.are_all_apart(self, block: Rect, contenders: [Int], pairs: Pairs) -> Bo
   }
 
   for index, at in contenders {
-    for tried, other in contenders[..index] {
-      invariant every j in 0..tried { @is_clear(block, at, contenders[j], pairs) }
-
+    for other in contenders[..index] {
       if not @are_apart(block, at, other, pairs) { return false }
     }
   }

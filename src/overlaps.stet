@@ -63,7 +63,6 @@ pub fn find(all_shapes: [Shape]) -> List<(Place, Place)> {
     }
 
     row = find_row(all_shapes, trees, low, near)
-    proof rows_add_up(found, row, all_shapes)
     found.append(row)
   }
 

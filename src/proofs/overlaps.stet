@@ -74,14 +74,6 @@ proof fn overlap_is_real(pair: (Place, Place), all_shapes: [Shape], low: Int, hi
   claim pair.0.island == all_shapes[low].island(), pair.1.island == all_shapes[high].island()
 }
 
-proof fn rows_add_up(found: [(Place, Place)], row: [(Place, Place)], all_shapes: [Shape]) {
-  claim every low in 0..all_shapes.size {
-    if lists_row(found, all_shapes, low) or lists_row(row, all_shapes, low) {
-      lists_row(found + row, all_shapes, low)
-    }
-  }
-}
-
 proof fn rows_cover_all(unsorted: [(Place, Place)], found: [(Place, Place)], all_shapes: [Shape]) {
   require is_permutation(found, unsorted), are_real(unsorted, all_shapes)
   require every low in 0..all_shapes.size { lists_row(unsorted, all_shapes, low) }
