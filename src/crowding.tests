@@ -56,3 +56,14 @@ test "nor do stray corners that draw two islands out side by side" {
   expect first_shared([stray, "4:0,500 5:1000000000,900000500 6:0,508"]).is_empty()
   expect first_shared(["1:0,0 2:8,-8 3:1000000000,0", "4:0,0 5:1000000000,0 6:8,8"]).is_empty()
 }
+
+fn first_shared_among(count: Int, triangle: fn(Int) -> Text) -> List<Length> {
+  triangles = List.filled_by(count, triangle)
+  first_shared(triangles.map(text => text[..]))
+}
+
+test "nor do 65 of them" {
+  expect first_shared_among(65, at => {
+    "1:0,{at * 500} 2:1000000000,{900_000_000 + at * 500} 3:0,{at * 500 + 8}"
+  }).is_empty()
+}
