@@ -121,9 +121,22 @@ fn within(shape: Shape, tree: RectTree) -> (Place, Place)? {
   }
 
   proof rects_overlap_too(shape, tree, shape, tree)
-  (i, j) = try tree.find_within((i, j) => do_overlap(shape, i, shape, j))
-  prove lie_on_each_other(shape.pieces[min(i, j)], shape.pieces[max(i, j)])
-  (shape.pieces[min(i, j)].place, shape.pieces[max(i, j)].place)
+  var walk = tree.pairs_within()
+  while walk.next() is some((i, j)) {
+    invariant walk.first.rects == tree.rects, walk.second.rects == tree.rects
+    invariant every p in 0..shape.pieces.size { not walk.is_ahead(p, p) }
+    invariant every p, a in shape.pieces {
+      every q, b in shape.pieces {
+        if p != q and a.triangle.overlaps(b.triangle) { walk.is_ahead(p, q) or walk.is_ahead(q, p) }
+      }
+    }
+
+    if not do_overlap(shape, i, shape, j) { continue }
+    prove lie_on_each_other(shape.pieces[min(i, j)], shape.pieces[max(i, j)])
+    return (shape.pieces[min(i, j)].place, shape.pieces[max(i, j)].place)
+  }
+
+  none
 }
 
 fn between(
@@ -142,9 +155,21 @@ fn between(
   }
 
   proof rects_overlap_too(first, first_tree, second, second_tree)
-  (i, j) = try first_tree.find_between(second_tree, (i, j) => do_overlap(first, i, second, j))
-  prove lie_on_each_other(first.pieces[i], second.pieces[j])
-  (first.pieces[i].place, second.pieces[j].place)
+  var walk = first_tree.pairs_with(second_tree)
+  while walk.next() is some((i, j)) {
+    invariant walk.first.rects == first_tree.rects, walk.second.rects == second_tree.rects
+    invariant every p, a in first.pieces {
+      every q, b in second.pieces {
+        if a.triangle.overlaps(b.triangle) { walk.is_ahead(p, q) }
+      }
+    }
+
+    if not do_overlap(first, i, second, j) { continue }
+    prove lie_on_each_other(first.pieces[i], second.pieces[j])
+    return (first.pieces[i].place, second.pieces[j].place)
+  }
+
+  none
 }
 
 fn do_overlap(first: Shape, i: Int, second: Shape, j: Int) -> Bool {

@@ -83,51 +83,32 @@ pub fn RectTree.bounds(self) -> Rect {
   @nodes[@root()].bounds
 }
 
-// Offers `is_wanted` each pair of this tree's rectangles that overlap, once, until it accepts one.
-pub fn RectTree.find_within(self, is_wanted: fn(Int, Int) -> Bool) -> (Int, Int)? {
-  claim if result is some((i, j)) {
-    0 <= i < @rects.size and 0 <= j < @rects.size and i != j and is_wanted(i, j)
+// Yields each pair of this tree's rectangles that overlap, once.
+pub fn RectTree.pairs_within(self) -> PairWalk {
+  claim result.first.rects == @rects, result.second.rects == @rects
+  claim every i in 0..@rects.size {
+    every j in 0..@rects.size { (i != j) == (result.is_ahead(i, j) or result.is_ahead(j, i)) }
   }
 
-  claim if result is none {
-    every i, a in @rects {
-      every j, b in @rects {
-        if i != j and a.overlaps(b) { not is_wanted(i, j) or not is_wanted(j, i) }
-      }
-    }
+  var waiting = List<(Int, Int)>()
+  for at, node in reverse @nodes {
+    invariant are_branches_from(waiting, @nodes, at)
+
+    if node.content is :branch(low, high) { waiting.push((low, high)) }
   }
 
-  for at, node in @nodes {
-    invariant every k in 0..at { rules_out_within(@rects, @nodes[k].below, is_wanted) }
-
-    proof rules_out_node(self, at, is_wanted)
-    :branch(low, high) = node.content else continue
-    if find_below(self, low, self, high, is_wanted) is some(pair) { return pair }
-  }
-
-  none
+  proof branches_part_every_pair(self, waiting)
+  PairWalk { first: self, second: self, waiting }
 }
 
 // The same, for pairs of one rectangle from this tree and one from `other`.
-pub fn RectTree.find_between(
-  self,
-  other: RectTree,
-  is_wanted: fn(Int, Int) -> Bool,
-) -> (Int, Int)? {
-  claim if result is some((i, j)) {
-    0 <= i < @rects.size and 0 <= j < other.rects.size and is_wanted(i, j)
+pub fn RectTree.pairs_with(self, other: RectTree) -> PairWalk {
+  claim result.first.rects == @rects, result.second.rects == other.rects
+  claim every i in 0..@rects.size {
+    every j in 0..other.rects.size { result.is_ahead(i, j) }
   }
 
-  claim if result is none {
-    every i, a in @rects {
-      every j, b in other.rects {
-        if a.overlaps(b) { not is_wanted(i, j) }
-      }
-    }
-  }
-
-  proof rules_out_all(self, other, is_wanted)
-  find_below(self, @root(), other, other.root(), is_wanted)
+  PairWalk { first: self, second: other, waiting: [(@root(), other.root())] }
 }
 
 // Every rectangle's index, in an order that keeps neighbors together.
@@ -178,44 +159,70 @@ fn RectTree.add_overlapping(self, at: Int, rect: Rect, edit found: List<Int>) {
   }
 }
 
-fn find_below(
-  first: RectTree,
-  first_at: Int,
-  second: RectTree,
-  second_at: Int,
-  is_wanted: fn(Int, Int) -> Bool,
-) -> (Int, Int)? {
-  proved require 0 <= first_at < first.nodes.size, 0 <= second_at < second.nodes.size
+// `waiting` has the pairs of nodes, one from each tree, that haven't been opened yet.
+pub type PairWalk {
+  pub readonly first: read RectTree,
+  pub readonly second: read RectTree,
+  waiting: List<(Int, Int)>,
+}
+
+// The walk has yet to come to this pair of rectangles.
+pub spec fn PairWalk.is_ahead(self, i: Int, j: Int) -> Bool {
+  is_below_any(@first, @second, @waiting, i, j)
+}
+
+// Passes over the pairs that don't overlap, and returns the next one that does.
+pub fn PairWalk.next(edit self) -> (Int, Int)? {
+  claim @first.rects == old @first.rects, @second.rects == old @second.rects
   claim if result is some((i, j)) {
-    first.nodes[first_at].below.has(i) and second.nodes[second_at].below.has(j) and is_wanted(i, j)
+    0 <= i < @first.rects.size and 0 <= j < @second.rects.size and (old self).is_ahead(i, j)
   }
 
-  claim if result is none {
-    rules_out(
-      first.rects,
-      first.nodes[first_at].below,
-      second.rects,
-      second.nodes[second_at].below,
-      is_wanted,
-    )
+  claim every i, a in @first.rects {
+    every j, b in @second.rects {
+      if @is_ahead(i, j) {
+        result is not none and (old self).is_ahead(i, j)
+      } else if (old self).is_ahead(i, j) and a.overlaps(b) {
+        result == (i, j)
+      }
+    }
   }
 
-  proof rules_out_nodes(first, first_at, second, second_at, is_wanted)
+  next_pair(@first, @second, edit @waiting)
+}
+
+fn next_pair(first: RectTree, second: RectTree, edit waiting: List<(Int, Int)>) -> (Int, Int)? {
+  claim is_step(first, second, old waiting, waiting, result)
+  claim result is not none or waiting.is_empty()
+
+  while not waiting.is_empty() {
+    invariant is_step(first, second, old waiting, waiting, none)
+
+    if open_last(first, second, edit waiting) is some(pair) { return pair }
+  }
+
+  none
+}
+
+fn open_last(first: RectTree, second: RectTree, edit waiting: List<(Int, Int)>) -> (Int, Int)? {
+  claim is_step(first, second, old waiting, waiting, result)
+
+  (first_at, second_at) = try waiting.pop()
   (a, b) = (first.nodes[first_at], second.nodes[second_at])
+  proof nodes_open_up(first, first_at, second, second_at)
   if not a.bounds.overlaps(b.bounds) { return none }
+  if a.content is :leaf(i) and b.content is :leaf(j) { return (i, j) }
 
   // Opening the larger node keeps the two about the same size, which rules out the most pairs.
   if a.content is :branch(low, high) and (b.content is :leaf(_) or a.extent() >= b.extent()) {
-    return find_below(first, low, second, second_at, is_wanted)
-      else find_below(first, high, second, second_at, is_wanted)
+    waiting.push((high, second_at))
+    waiting.push((low, second_at))
+  } else if b.content is :branch(low, high) {
+    waiting.push((first_at, high))
+    waiting.push((first_at, low))
   }
 
-  if b.content is :branch(low, high) {
-    return find_below(first, first_at, second, low, is_wanted)
-      else find_below(first, first_at, second, high, is_wanted)
-  }
-
-  if a.content is :leaf(i) and b.content is :leaf(j) and is_wanted(i, j) { (i, j) } else { none }
+  none
 }
 
 fn Node.extent(self) -> Int { @bounds.width() + @bounds.height() }

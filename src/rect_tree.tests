@@ -20,35 +20,24 @@ fn overlapping_pairs(first: [Rect], second: [Rect]) -> List<(Int, Int)> {
   pairs
 }
 
-test "each overlapping pair within a tree is offered once" (seed: u64) {
-  var rng = random.new(seed), offered = List<(Int, Int)>()
-  rects = scattered(edit rng)
-  found = RectTree(rects).find_within((i, j) => {
-    offered.push((min(i, j), max(i, j)))
-    false
-  })
+fn all_of(take walk: PairWalk) -> List<(Int, Int)> {
+  var pairs = List<(Int, Int)>()
+  while walk.next() is some(pair) { pairs.push(pair) }
+  pairs
+}
 
-  expect found is none
+test "each overlapping pair within a tree is offered once" (seed: u64) {
+  var rng = random.new(seed)
+  rects = scattered(edit rng)
+  offered = all_of(RectTree(rects).pairs_within()).map(((i, j)) => (min(i, j), max(i, j)))
   expect offered.sorted() == overlapping_pairs(rects, rects).filter(((i, j)) => i < j)
 }
 
 test "each overlapping pair between two trees is offered once" (seed: u64) {
-  var rng = random.new(seed), offered = List<(Int, Int)>()
-  (first, second) = (scattered(edit rng), scattered(edit rng))
-  found = RectTree(first).find_between(RectTree(second), (i, j) => {
-    offered.push((i, j))
-    false
-  })
-
-  expect found is none
-  expect offered.sorted() == overlapping_pairs(first, second)
-}
-
-test "a search returns the pair that's accepted" (seed: u64) {
   var rng = random.new(seed)
   (first, second) = (scattered(edit rng), scattered(edit rng))
-  wanted = overlapping_pairs(first, second).last()
-  expect RectTree(first).find_between(RectTree(second), (i, j) => wanted == (i, j)) == wanted
+  offered = all_of(RectTree(first).pairs_with(RectTree(second)))
+  expect offered.sorted() == overlapping_pairs(first, second)
 }
 
 test "each rectangle that overlaps a given one is listed once" (seed: u64) {

@@ -35,99 +35,146 @@ proof fn halves_join(whole: [Int], split: [Int], middle: Int, lower: [Int], uppe
   claim every i in lower { not upper.has(i) }
 }
 
-// No rectangle of `these` overlaps one of `those` that it's wanted with.
-spec fn rules_out(
-  first: [Rect],
-  these: [Int],
-  second: [Rect],
-  those: [Int],
-  is_wanted: fn(Int, Int) -> Bool,
+spec fn is_below(first: RectTree, second: RectTree, nodes: (Int, Int), i: Int, j: Int) -> Bool {
+  opaque
+
+  0 <= nodes.0 < first.nodes.size
+    and 0 <= nodes.1 < second.nodes.size
+    and first.nodes[nodes.0].below.has(i)
+    and second.nodes[nodes.1].below.has(j)
+}
+
+spec fn is_below_any(
+  first: RectTree,
+  second: RectTree,
+  waiting: [(Int, Int)],
+  i: Int,
+  j: Int,
 ) -> Bool {
   opaque
 
-  every i in 0..first.size {
-    every j in 0..second.size {
-      if these.has(i) and those.has(j) and first[i].overlaps(second[j]) { not is_wanted(i, j) }
-    }
-  }
+  any nodes in waiting { is_below(first, second, nodes, i, j) }
 }
 
-spec fn rules_out_within(rects: [Rect], these: [Int], is_wanted: fn(Int, Int) -> Bool) -> Bool {
-  opaque
-
-  every i in 0..rects.size {
-    every j in 0..rects.size {
-      if these.has(i) and these.has(j) and i != j and rects[i].overlaps(rects[j]) {
-        not is_wanted(i, j) or not is_wanted(j, i)
+// No pair is added, and the only one that's dropped though it overlaps is the one that's `found`.
+spec fn is_step(
+  first: RectTree,
+  second: RectTree,
+  was: [(Int, Int)],
+  now: [(Int, Int)],
+  found: (Int, Int)?,
+) -> Bool {
+  (if found is some((i, j)) {
+    0 <= i < first.rects.size
+      and 0 <= j < second.rects.size
+      and is_below_any(first, second, was, i, j)
+  } else {
+    true
+  })
+    and every i, a in first.rects {
+      every j, b in second.rects {
+        if is_below_any(first, second, now, i, j) {
+          is_below_any(first, second, was, i, j)
+        } else if is_below_any(first, second, was, i, j) and a.overlaps(b) {
+          found == (i, j)
+        }
       }
     }
-  }
 }
 
-proof fn rules_out_nodes(
-  first: RectTree,
-  first_at: Int,
-  second: RectTree,
-  second_at: Int,
-  is_wanted: fn(Int, Int) -> Bool,
-) {
+proof fn nodes_open_up(first: RectTree, first_at: Int, second: RectTree, second_at: Int) {
   require 0 <= first_at < first.nodes.size, 0 <= second_at < second.nodes.size
 
   spec a = first.nodes[first_at]
   spec b = second.nodes[second_at]
-  spec is_ruled_out = rules_out(first.rects, a.below, second.rects, b.below, is_wanted)
-  claim if not a.bounds.overlaps(b.bounds) { is_ruled_out }
-  claim if a.content is :branch(low, high)
-      and rules_out(first.rects, first.nodes[low].below, second.rects, b.below, is_wanted)
-      and rules_out(first.rects, first.nodes[high].below, second.rects, b.below, is_wanted) {
-    is_ruled_out
+  claim if a.content is :leaf(i) and b.content is :leaf(j) {
+    0 <= i < first.rects.size
+      and 0 <= j < second.rects.size
+      and is_below(first, second, (first_at, second_at), i, j)
   }
 
-  claim if b.content is :branch(low, high)
-      and rules_out(first.rects, a.below, second.rects, second.nodes[low].below, is_wanted)
-      and rules_out(first.rects, a.below, second.rects, second.nodes[high].below, is_wanted) {
-    is_ruled_out
+  claim every i in 0..first.rects.size {
+    every j in 0..second.rects.size {
+      if is_below(first, second, (first_at, second_at), i, j) {
+        a.bounds.holds(first.rects[i])
+          and b.bounds.holds(second.rects[j])
+          and if a.content is :leaf(p) and b.content is :leaf(q) { (p, q) == (i, j) }
+      }
+    }
   }
 
-  claim if a.content is :leaf(i) and b.content is :leaf(j) and not is_wanted(i, j) { is_ruled_out }
+  claim if a.content is :branch(low, high) {
+    every i in 0..first.rects.size {
+      every j in 0..second.rects.size {
+        is_below(first, second, (first_at, second_at), i, j)
+          == (is_below(first, second, (low, second_at), i, j)
+            or is_below(first, second, (high, second_at), i, j))
+      }
+    }
+  }
+
+  claim if b.content is :branch(low, high) {
+    every i in 0..first.rects.size {
+      every j in 0..second.rects.size {
+        is_below(first, second, (first_at, second_at), i, j)
+          == (is_below(first, second, (first_at, low), i, j)
+            or is_below(first, second, (first_at, high), i, j))
+      }
+    }
+  }
 
   prove is_linked(a, first.nodes, first_at, first.rects)
   prove is_linked(b, second.nodes, second_at, second.rects)
 }
 
-proof fn rules_out_node(tree: RectTree, at: Int, is_wanted: fn(Int, Int) -> Bool) {
-  require 0 <= at < tree.nodes.size
-
-  spec node = tree.nodes[at]
-  claim if node.content is :leaf(_) { rules_out_within(tree.rects, node.below, is_wanted) }
-  claim if node.content is :branch(low, high)
-      and rules_out_within(tree.rects, tree.nodes[low].below, is_wanted)
-      and rules_out_within(tree.rects, tree.nodes[high].below, is_wanted)
-      and rules_out(
-        tree.rects,
-        tree.nodes[low].below,
-        tree.rects,
-        tree.nodes[high].below,
-        is_wanted,
-      ) {
-    rules_out_within(tree.rects, node.below, is_wanted)
-  }
-
-  prove is_linked(node, tree.nodes, at, tree.rects)
+// The list has the two children of each branch from `start` on, and nothing else.
+spec fn are_branches_from(waiting: [(Int, Int)], nodes: [Node], start: Int) -> Bool {
+  (every pair in waiting {
+    any node in nodes { node.content is :branch(low, high) and pair == (low, high) }
+  })
+    and every at, node in nodes {
+      if at >= start and node.content is :branch(low, high) { waiting.has((low, high)) }
+    }
 }
 
-proof fn rules_out_all(first: RectTree, second: RectTree, is_wanted: fn(Int, Int) -> Bool) {
-  claim if rules_out(
-    first.rects,
-    first.nodes[first.root()].below,
-    second.rects,
-    second.nodes[second.root()].below,
-    is_wanted,
-  ) {
-    every i, a in first.rects {
-      every j, b in second.rects {
-        if a.overlaps(b) { not is_wanted(i, j) }
-      }
+spec fn are_parted(tree: RectTree, waiting: [(Int, Int)], leaves: [Int]) -> Bool {
+  opaque
+
+  every i in leaves {
+    every j in leaves {
+      i == j or is_below_any(tree, tree, waiting, i, j) or is_below_any(tree, tree, waiting, j, i)
+    }
+  }
+}
+
+proof fn branches_part_every_pair(tree: RectTree, waiting: [(Int, Int)]) {
+  require are_branches_from(waiting, tree.nodes, 0)
+  claim every i in 0..tree.rects.size {
+    every j in 0..tree.rects.size {
+      (i != j)
+        == (is_below_any(tree, tree, waiting, i, j) or is_below_any(tree, tree, waiting, j, i))
+    }
+  }
+
+  prove every i in 0..tree.rects.size { not is_below_any(tree, tree, waiting, i, i) }
+
+  branches_part_leaves(tree, waiting, tree.nodes.size - 1)
+}
+
+proof fn branches_part_leaves(tree: RectTree, waiting: [(Int, Int)], at: Int) {
+  require are_branches_from(waiting, tree.nodes, 0), 0 <= at < tree.nodes.size
+  claim are_parted(tree, waiting, tree.nodes[at].below)
+  decreases at
+
+  prove is_linked(tree.nodes[at], tree.nodes, at, tree.rects)
+
+  if tree.nodes[at].content is :branch(low, high) {
+    branches_part_leaves(tree, waiting, low)
+    branches_part_leaves(tree, waiting, high)
+    prove every i in tree.nodes[low].below {
+      every j in tree.nodes[high].below { is_below_any(tree, tree, waiting, i, j) }
+    } by {
+      prove is_below(tree, tree, (low, high), i, j)
     }
   }
 }
