@@ -1,15 +1,14 @@
 // Finds the islands that share a pixel, and the first resolution at which they do.
 //
-// Drawing every island would take time in proportion to the pixels. So the search keeps halving a
-// block of pixels, and gives up on any half that doesn't hold two islands that might yet be a pair.
+// Drawing every island would take time in proportion to the pixels. So the search tries just the
+// triangles whose blocks of pixels overlap, in the pairs of islands that haven't been reported yet.
 import ./geometry { Length, Rect }
 import ./grid { Grid }
 import ./overlaps
+import ./rect_tree { RectTree }
 import ./shapes { Piece, Place, Shape }
 
 part proofs/crowding
-
-const max_tried_in_pairs = 64  // This affects only the speed of the search.
 
 // Two triangles of different islands that both claim the pixel at `column` and `row`.
 pub data ClosePair { first: Place, second: Place, resolution: Length, column: Int, row: Int }
@@ -108,17 +107,21 @@ pub fn find(
   proved require is_finest_first(levels)
   claim are_close_pairs_of(result, shapes.all_pieces(all_shapes), sheet_side, levels, overlapping)
 
-  pieces = all_shapes.flat_map(shape => shape.pieces)
-  if pieces.is_empty() { return [] }
+  if all_shapes.is_empty() { return [] }
 
-  var pairs = Pairs(overlapping)
+  spec pieces = shapes.all_pieces(all_shapes)
+  var trees = overlaps.trees_of(all_shapes), pairs = Pairs(overlapping)
+  var islands = RectTree(trees.map(tree => tree.bounds()))
   for at, resolution in levels {
     // What has been found is the whole answer for the levels so far.
     invariant are_close_pairs_of(pairs.found, pieces, sheet_side, levels[..at], overlapping)
+    invariant have_sizes_of(trees, all_shapes), islands.rects.size == all_shapes.size
 
     spec was = pairs
-    level = Level(Grid { sheet_side, resolution }, pieces)
-    level.search_all(edit pairs)
+    level = Level { pixels: Grid { sheet_side, resolution }, all_shapes }
+    level.refit(edit trees)
+    islands.refit(trees.map(tree => tree.bounds()))
+    level.search(islands, trees, edit pairs)
     proof one_more_level(level, was, pairs, levels, at)
   }
 
@@ -161,213 +164,103 @@ fn Pairs.report(edit self, pair: ClosePair) {
   @found.push(pair)
 }
 
-// The pieces are in the order of their islands, and `blocks` has the pixels around each.
-type Level { pixels: Grid, pieces: [Piece], blocks: List<Rect> }
-  claim @blocks.size == @pieces.size
-  claim every at, piece in @pieces { @blocks[at] == @pixels.block_around(piece.triangle) }
+// The islands at one resolution.
+data Level { pixels: Grid, all_shapes: [Shape] }
 
-fn Level.new(pixels: Grid, pieces: [Piece]) -> Level {
-  claim result.pixels == pixels, result.pieces == pieces
+// Gives each shape's tree the blocks of pixels around its triangles.
+fn Level.refit(self, edit trees: [RectTree]) {
+  proved require have_sizes_of(trees, @all_shapes)
+  claim have_sizes_of(trees, @all_shapes), @are_fitted(trees)
 
-  Level { pixels, pieces, blocks: pieces.map(piece => pixels.block_around(piece.triangle)) }
+  for at, shape in @all_shapes {
+    invariant have_sizes_of(trees, @all_shapes)
+    invariant every done in 0..at { @is_fitted(trees[done], @all_shapes[done]) }
+
+    trees[at].refit(shape.pieces.map(piece => @pixels.block_around(piece.triangle)))
+  }
 }
 
-fn Level.island(self, at: Int) -> Int { @pieces[at].place.island }
-
-fn Level.search_all(self, edit pairs: Pairs) {
+// `islands` has the bounds of each of the `trees`.
+fn Level.search(self, islands: RectTree, trees: [RectTree], edit pairs: Pairs) {
+  proved require @are_fitted(trees), islands.rects.size == trees.size
+  proved require every at, tree in trees { islands.rects[at] == tree.bounds() }
   claim @only_adds_real(old pairs, pairs), @is_done(pairs)
 
-  var whole = @blocks[0]
-  for at, block in @blocks {
-    invariant every done in 0..at { whole.holds(@blocks[done]) }
+  order = islands.indexes()  // This keeps the part of the tree that's being searched in the cache.
+  for at, low in order {
+    invariant @only_adds_real(old pairs, pairs)
+    invariant every done in order[..at] { @is_row_clear(done, pairs) }
 
-    whole = whole.union(block)
-  }
+    near = islands.overlapping(trees[low].bounds())
+    prove every high, other in @all_shapes {
+      near.has(high) or @are_apart(@all_shapes[low], other)
+    } by {
+      bounds_part_shapes(self, @all_shapes[low], trees[low], other, trees[high])
+    }
 
-  everything = List.filled_by(@pieces.size, at => at)
-  prove every piece in @pieces { @pixels.is_claimed(whole, piece.triangle) } by {
-    grid.surrounding_blocks_are_claimed(@pixels, whole, piece.triangle)
-  }
-
-  @search(whole, everything, edit pairs)
-  proof the_whole_has_every_pixel(self, whole, everything, pairs)
-}
-
-// `claimants` are the pieces that cover some of the block, as ascending indexes.
-fn Level.search(self, block: Rect, claimants: [Int], edit pairs: Pairs) {
-  proved require @all_claim(block, claimants)
-  claim @only_adds_real(old pairs, pairs), @is_searched(block, claimants, pairs)
-
-  contenders = @with_open_pairs(claimants, pairs)
-  proof contenders_are_enough(self, block, claimants, contenders, pairs, pairs)
-  if contenders.is_empty() { return }
-  if block.width() == 1 and block.height() == 1 {
-    @settle(block, contenders, edit pairs)
-  } else if not @are_all_apart(block, contenders, pairs) {
-    @search_halves(block, contenders, edit pairs)
-  }
-
-  proof contenders_are_enough(self, block, claimants, contenders, old pairs, pairs)
-}
-
-fn Level.search_halves(self, block: Rect, contenders: [Int], edit pairs: Pairs) {
-  proved require @has_all(contenders)
-  claim @only_adds_real(old pairs, pairs), @is_searched(block, contenders, pairs)
-
-  halves = block.halves()
-  for half in halves {
     spec was = pairs
-    claimants = @claimants_of(half, contenders)
-    @search(half, claimants, edit pairs)
-    proof claimants_are_enough(self, half, contenders, claimants, pairs)
-    proof stays_searched(self, halves[0], contenders, was, pairs)
+    @search_row(trees, low, near, edit pairs)
+    proof rows_stay_clear(self, was, pairs)
   }
 
-  proof halves_are_enough(self, block, halves, contenders, pairs)
+  proof rows_cover_all(self, pairs)
 }
 
-fn Level.claimants_of(self, block: Rect, contenders: [Int]) -> List<Int> {
-  proved require @has_all(contenders)
-  claim @all_claim(block, result)
-  claim every at in contenders {
-    if @pixels.is_claimed(block, @pieces[at].triangle) { result.has(at) }
+// Tries the shape at `low` against the later ones among those `near` it.
+fn Level.search_row(self, trees: [RectTree], low: Int, near: [Int], edit pairs: Pairs) {
+  proved require @are_fitted(trees), 0 <= low < @all_shapes.size
+  proved require every high, other in @all_shapes {
+    near.has(high) or @are_apart(@all_shapes[low], other)
   }
 
-  contenders.filter(at => @claims(at, block))
+  claim @only_adds_real(old pairs, pairs), @is_row_clear(low, pairs)
+
+  first = @all_shapes[low]
+  for at, high in near {
+    invariant @only_adds_real(old pairs, pairs)
+    invariant every done in 0..at {
+      if low < near[done] < @all_shapes.size { @is_clear(first, @all_shapes[near[done]], pairs) }
+    }
+
+    if high <= low { continue }
+    second = @all_shapes[high]
+    if not pairs.is_open(first.island(), second.island()) { continue }
+    if @between(first, trees[low], second, trees[high]) is some(pair) {
+      proof pair_is_real(self, pair, low, high)
+      pairs.report(pair)
+    }
+  }
 }
 
-// Keeps the pieces of each island that's in an open pair with another of the claimants.
-fn Level.with_open_pairs(self, claimants: [Int], pairs: Pairs) -> List<Int> {
-  proved require @has_all(claimants)
-  claim @are_contenders(result, claimants, pairs)
-
-  runs = claimants.chunks_by(at => @island(at))
-  islands = runs.map(run => @island(run[0]))
-  prove every at in claimants {
-    any run in runs { run.has(at) }
+fn Level.between(
+  self,
+  first: Shape,
+  first_tree: RectTree,
+  second: Shape,
+  second_tree: RectTree,
+) -> ClosePair? {
+  proved require @is_fitted(first_tree, first), @is_fitted(second_tree, second)
+  claim if result is some(pair) {
+    @is_pair_of(pair, first, second)
+  } else {
+    @are_apart(first, second)
   }
 
-  prove every index, run in runs {
-    every at in run { claimants.has(at) and @island(at) == islands[index] }
-  }
-
-  prove every at in claimants { islands.has(@island(at)) }
-  var kept = List<Int>()
-  for index, island in islands {
-    invariant every at in kept { claimants.has(at) }
-    invariant every done in 0..index {
-      if islands.any(other => pairs.is_open(islands[done], other)) {
-        every at in runs[done] { kept.has(at) }
+  proof blocks_overlap_too(self, first, first_tree, second, second_tree)
+  var walk = first_tree.pairs_with(second_tree)
+  while walk.next() is some((i, j)) {
+    invariant walk.first.rects == first_tree.rects, walk.second.rects == second_tree.rects
+    invariant every p, a in first.pieces {
+      every q, b in second.pieces {
+        if @pixels.are_close(a.triangle, b.triangle) { walk.is_ahead(p, q) }
       }
     }
 
-    if islands.any(other => pairs.is_open(island, other)) { kept.extend(runs[index]) }
+    (a, b) = (first.pieces[i], second.pieces[j])
+    pixel = @pixels.shared_pixel(a.triangle, b.triangle) else continue
+    (resolution, column, row) = (@pixels.resolution, pixel.left, pixel.bottom)
+    return ClosePair { first: a.place, second: b.place, resolution, column, row }
   }
 
-  kept
-}
-
-// Long, thin triangles that run side by side, as those with a stray corner do, would stay in one
-// block through millions of halvings. Where there are few of them, it's quicker to try each pair.
-fn Level.are_all_apart(self, block: Rect, contenders: [Int], pairs: Pairs) -> Bool {
-  proved require @has_all(contenders)
-  claim if result { @is_searched(block, contenders, pairs) }
-
-  count = contenders.size
-  if count > max_tried_in_pairs or count * count > max(block.width(), block.height()) {
-    return false
-  }
-
-  for index, at in contenders {
-    for other in contenders[..index] {
-      if not @are_apart(block, at, other, pairs) { return false }
-    }
-  }
-
-  proof one_order_is_enough(self, block, contenders, pairs)
-  true
-}
-
-fn Level.are_apart(self, block: Rect, a: Int, b: Int, pairs: Pairs) -> Bool {
-  claim if result { @is_clear(block, a, b, pairs) }
-
-  if not pairs.is_open(@island(a), @island(b)) { return true }
-  (first, second) = (@pieces[a].triangle, @pieces[b].triangle)
-  are_apart = @pixels.are_apart(block, first, second)
-  prove every pixel: Rect {
-    if block.holds(pixel) and @pixels.is_shared(pixel, first, second) { not are_apart }
-  } by {
-    grid.sharers_are_not_apart(@pixels, block, pixel, first, second)
-  }
-
-  are_apart
-}
-
-// Only a piece that lies across the block's border needs the exact test.
-fn Level.claims(self, at: Int, block: Rect) -> Bool {
-  claim result == @pixels.is_claimed(block, @pieces[at].triangle)
-
-  around = @blocks[at]
-  if not around.overlaps(block) { return false }
-  proof grid.surrounding_blocks_are_claimed(@pixels, block, @pieces[at].triangle)
-  block.holds(around) or @pixels.is_claimed(block, @pieces[at].triangle)
-}
-
-fn Level.settle(self, pixel: Rect, claimants: [Int], edit pairs: Pairs) {
-  proved require pixel.right == pixel.left + 1,
-    pixel.top == pixel.bottom + 1,
-    @all_claim(pixel, claimants)
-  claim @only_adds_real(old pairs, pairs), @is_searched(pixel, claimants, pairs)
-
-  leaders = @first_of_each_island(claimants)
-  for index, first in leaders {
-    invariant @only_adds_real(old pairs, pairs)
-    invariant every i in 0..index {
-      every j in i + 1..leaders.size { not pairs.is_open(@island(leaders[i]), @island(leaders[j])) }
-    }
-
-    @settle_with(pixel, first, leaders[index + 1..], edit pairs)
-  }
-
-  prove every a in leaders {
-    every b in leaders { not pairs.is_open(@island(a), @island(b)) }
-  }
-
-  prove every a in claimants {
-    every b in claimants { not pairs.is_open(@island(a), @island(b)) }
-  }
-}
-
-fn Level.first_of_each_island(self, claimants: [Int]) -> List<Int> {
-  proved require @has_all(claimants)
-  claim every leader in result { claimants.has(leader) }
-  claim every at in claimants {
-    any leader in result { @island(leader) == @island(at) }
-  }
-
-  var leaders = List<Int>()
-  for at in claimants {
-    if leaders.last() is some(leader) and @island(leader) == @island(at) { continue }
-    leaders.push(at)
-  }
-
-  leaders
-}
-
-fn Level.settle_with(self, pixel: Rect, at: Int, others: [Int], edit pairs: Pairs) {
-  proved require pixel.right == pixel.left + 1, pixel.top == pixel.bottom + 1
-  proved require @all_claim(pixel, [at]), @all_claim(pixel, others)
-  claim @only_adds_real(old pairs, pairs)
-  claim every other in others { not pairs.is_open(@island(at), @island(other)) }
-
-  (resolution, column, row) = (@pixels.resolution, pixel.left, pixel.bottom)
-  for index, other in others {
-    invariant every done in 0..index { not pairs.is_open(@island(at), @island(others[done])) }
-
-    (first, second) = (@pieces[at].place, @pieces[other].place)
-    if not pairs.is_open(first.island, second.island) { continue }
-    pair = ClosePair { first, second, resolution, column, row }
-    prove @pixels.is_shared(pixel, @pieces[at].triangle, @pieces[other].triangle)
-    pairs.report(pair)
-  }
+  none
 }

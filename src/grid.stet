@@ -27,6 +27,45 @@ pub fn Grid.is_claimed(self, block: Rect, triangle: Triangle) -> Bool {
     and @reaches_left_of(block, triangle.c, triangle.a)
 }
 
+// Some pixel that both triangles claim, if there is one.
+pub fn Grid.shared_pixel(self, first: Triangle, second: Triangle) -> Rect? {
+  claim if result is some(pixel) { @is_shared(pixel, first, second) }
+  claim (result is not none) == @are_close(first, second)
+
+  block = @block_around(first)
+  proof shared_pixels_are_near(self, first, second)
+  @shared_pixel_in(block, first, second)
+}
+
+// Keeps halving the block, and gives up on any half in which the two are known to be apart.
+fn Grid.shared_pixel_in(self, block: Rect, first: Triangle, second: Triangle) -> Rect? {
+  claim if result is some(pixel) {
+    @is_shared(pixel, first, second)
+  } else {
+    not @has_shared(block, first, second)
+  }
+
+  proof sharers_claim_the_block(self, block, first, second)
+  if not @is_claimed(block, first) or not @is_claimed(block, second) { return none }
+  if block.width() == 1 and block.height() == 1 { return block }
+
+  are_apart = @are_apart(block, first, second)
+  prove every pixel: Rect {
+    if block.holds(pixel) and @is_shared(pixel, first, second) { not are_apart }
+  } by {
+    sharers_are_not_apart(self, block, pixel, first, second)
+  }
+
+  if are_apart { return none }
+
+  halves = block.halves()
+  proof if @has_shared(block, first, second) {
+    a_half_has_the_pixel(self, block, halves, first, second)
+  }
+
+  @shared_pixel_in(halves[0], first, second) else @shared_pixel_in(halves[1], first, second)
+}
+
 // If this is true, no pixel of the block is claimed by both triangles. It shows in one step that
 // two long edges stay more than a pixel apart, even where they run side by side.
 pub fn Grid.are_apart(self, block: Rect, first: Triangle, second: Triangle) -> Bool {

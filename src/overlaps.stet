@@ -72,7 +72,8 @@ pub fn find(all_shapes: [Shape]) -> List<(Place, Place)> {
   found
 }
 
-fn trees_of(all_shapes: [Shape]) -> List<RectTree> {
+// A tree for each shape, of the bounds of its triangles.
+pub fn trees_of(all_shapes: [Shape]) -> List<RectTree> {
   claim are_trees_of(result, all_shapes)
 
   all_shapes.map(shape => RectTree(shape.pieces.map(piece => piece.triangle.bounds())))

@@ -75,6 +75,35 @@ fn twice_center(rect: Rect, along_u: Bool) -> Int {
   if along_u { rect.left + rect.right } else { rect.bottom + rect.top }
 }
 
+// Puts `rects` in place of the tree's own, in one pass. The tree keeps its grouping, so searches
+// stay quick only if neighbors are still neighbors.
+pub fn RectTree.refit(edit self, rects: [Rect]) {
+  proved require rects.size == @rects.size
+  claim @rects == rects
+
+  refit_nodes(edit @nodes, rects, @rects)
+  @rects = proof_only(rects)
+}
+
+fn refit_nodes(edit nodes: [Node], rects: [Rect], old_rects: ProofOnly<List<Rect>>) {
+  proved require are_linked(nodes, old_rects), rects.size == old_rects.size
+  claim are_linked(nodes, rects)
+
+  for at in 0..nodes.size {
+    invariant every k, was in old nodes {
+      nodes[k].content == was.content and nodes[k].below == was.below
+    }
+
+    invariant every done in 0..at { holds_all(nodes[done].bounds, nodes[done].below, rects) }
+
+    prove is_linked((old nodes)[at], old nodes, at, old_rects)
+    nodes[at].bounds = match nodes[at].content {
+      :leaf(index) => rects[index]
+      :branch(low, high) => nodes[low].bounds.union(nodes[high].bounds)
+    }
+  }
+}
+
 fn RectTree.root(self) -> Int { @nodes.size - 1 }
 
 pub fn RectTree.bounds(self) -> Rect {

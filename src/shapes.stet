@@ -23,7 +23,7 @@ pub type Shape { pub readonly pieces: List<Piece>, pub readonly is_marked_stacke
   claim every piece in @pieces { piece.place.island == @pieces[0].place.island }
   claim @pieces.all_distinct(piece => piece.place.line)
 
-pub spec fn Shape.island(self) -> Int { @pieces[0].place.island }
+pub fn Shape.island(self) -> Int { @pieces[0].place.island }
 
 pub spec fn all_pieces(all_shapes: [Shape]) -> [Piece] {
   opaque

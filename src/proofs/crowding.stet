@@ -14,41 +14,67 @@ spec fn Level.only_adds_real(self, was: Pairs, now: Pairs) -> Bool {
     and (every pair in was.found { now.found.has(pair) })
     and every pair in now.found {
       was.found.has(pair)
-        or (pair.resolution == @pixels.resolution and is_real(pair, @pieces, @pixels.sheet_side))
+        or (pair.resolution == @pixels.resolution and is_real(pair, @pieces(), @pixels.sheet_side))
     }
 }
 
-spec fn Level.has_all(self, indexes: [Int]) -> Bool {
-  every at in indexes { 0 <= at < @pieces.size }
+spec fn Level.pieces(self) -> [Piece] { shapes.all_pieces(@all_shapes) }
+
+spec fn have_sizes_of(trees: [RectTree], all_shapes: [Shape]) -> Bool {
+  trees.size == all_shapes.size
+    and every at, shape in all_shapes { trees[at].rects.size == shape.pieces.size }
 }
 
-spec fn Level.all_claim(self, block: Rect, indexes: [Int]) -> Bool {
-  every at in indexes {
-    0 <= at < @pieces.size and @pixels.is_claimed(block, @pieces[at].triangle)
+spec fn Level.is_fitted(self, tree: RectTree, shape: Shape) -> Bool {
+  opaque
+
+  tree.rects.size == shape.pieces.size
+    and every at, piece in shape.pieces { tree.rects[at] == @pixels.block_around(piece.triangle) }
+}
+
+spec fn Level.are_fitted(self, trees: [RectTree]) -> Bool {
+  trees.size == @all_shapes.size and every at, shape in @all_shapes { @is_fitted(trees[at], shape) }
+}
+
+spec fn Level.are_apart(self, first: Shape, second: Shape) -> Bool {
+  opaque
+
+  every a in first.pieces {
+    every b in second.pieces { not @pixels.are_close(a.triangle, b.triangle) }
   }
 }
 
-// These two pieces have nothing left to report in the block.
-spec fn Level.is_clear(self, block: Rect, a: Int, b: Int, pairs: Pairs) -> Bool {
-  0 <= a < @pieces.size
-    and 0 <= b < @pieces.size
-    and not (pairs.is_open(@pieces[a].place.island, @pieces[b].place.island)
-      and @pixels.has_shared(block, @pieces[a].triangle, @pieces[b].triangle))
-}
-
-spec fn Level.is_searched(self, block: Rect, indexes: [Int], pairs: Pairs) -> Bool {
+spec fn Level.is_pair_of(self, pair: ClosePair, first: Shape, second: Shape) -> Bool {
   opaque
 
-  every a in indexes {
-    every b in indexes { @is_clear(block, a, b, pairs) }
+  pair.resolution == @pixels.resolution and any a in first.pieces {
+    any b in second.pieces {
+      (a.place, b.place) == (pair.first, pair.second) and any pixel: Rect {
+        (pixel.left, pixel.bottom) == (pair.column, pair.row)
+          and @pixels.is_shared(pixel, a.triangle, b.triangle)
+      }
+    }
+  }
+}
+
+// These two islands have nothing left to report at this level.
+spec fn Level.is_clear(self, first: Shape, second: Shape, pairs: Pairs) -> Bool {
+  not pairs.is_open(first.island(), second.island()) or @are_apart(first, second)
+}
+
+spec fn Level.is_row_clear(self, low: Int, pairs: Pairs) -> Bool {
+  opaque
+
+  0 <= low and every high in low + 1..@all_shapes.size {
+    @is_clear(@all_shapes[low], @all_shapes[high], pairs)
   }
 }
 
 spec fn Level.is_done(self, pairs: Pairs) -> Bool {
   opaque
 
-  every a in @pieces {
-    every b in @pieces {
+  every a in @pieces() {
+    every b in @pieces() {
       every pixel: Rect {
         if @pixels.is_shared(pixel, a.triangle, b.triangle) {
           not pairs.is_open(a.place.island, b.place.island)
@@ -58,132 +84,81 @@ spec fn Level.is_done(self, pairs: Pairs) -> Bool {
   }
 }
 
-spec fn Level.are_contenders(self, kept: [Int], claimants: [Int], pairs: Pairs) -> Bool {
-  opaque
-
-  @has_all(claimants) and (every at in kept { claimants.has(at) }) and every a in claimants {
-    every b in claimants {
-      if pairs.is_open(@pieces[a].place.island, @pieces[b].place.island) { kept.has(a) }
-    }
-  }
-}
-
-proof fn stays_searched(level: Level, block: Rect, indexes: [Int], was: Pairs, now: Pairs) {
-  require now.keeps_settled(was)
-  claim if level.is_searched(block, indexes, was) { level.is_searched(block, indexes, now) }
-}
-
-proof fn contenders_are_enough(
+proof fn blocks_overlap_too(
   level: Level,
-  block: Rect,
-  claimants: [Int],
-  contenders: [Int],
-  was: Pairs,
-  now: Pairs,
+  first: Shape,
+  first_tree: RectTree,
+  second: Shape,
+  second_tree: RectTree,
 ) {
-  require level.all_claim(block, claimants),
-    level.are_contenders(contenders, claimants, was),
-    now.keeps_settled(was)
-  claim level.all_claim(block, contenders)
-  claim if contenders.size == 0 or level.is_searched(block, contenders, now) {
-    level.is_searched(block, claimants, now)
-  }
-
-  prove every a in claimants {
-    every b in claimants {
-      if now.is_open(level.pieces[a].place.island, level.pieces[b].place.island) {
-        contenders.has(a) and contenders.has(b)
+  require level.is_fitted(first_tree, first), level.is_fitted(second_tree, second)
+  claim first_tree.rects.size == first.pieces.size, second_tree.rects.size == second.pieces.size
+  claim every i, a in first.pieces {
+    every j, b in second.pieces {
+      if level.pixels.are_close(a.triangle, b.triangle) {
+        first_tree.rects[i].overlaps(second_tree.rects[j])
       }
     }
+  } by {
+    grid.shared_pixels_are_near(level.pixels, a.triangle, b.triangle)
   }
 }
 
-proof fn claimants_are_enough(
+proof fn bounds_part_shapes(
   level: Level,
-  block: Rect,
-  contenders: [Int],
-  claimants: [Int],
-  pairs: Pairs,
+  first: Shape,
+  first_tree: RectTree,
+  second: Shape,
+  second_tree: RectTree,
 ) {
-  require level.has_all(contenders), level.is_searched(block, claimants, pairs)
-  require every at in contenders {
-    if level.pixels.is_claimed(block, level.pieces[at].triangle) { claimants.has(at) }
-  }
+  require level.is_fitted(first_tree, first), level.is_fitted(second_tree, second)
+  claim second_tree.bounds().overlaps(first_tree.bounds()) or level.are_apart(first, second)
 
-  claim level.is_searched(block, contenders, pairs)
+  blocks_overlap_too(level, first, first_tree, second, second_tree)
+}
 
-  prove every a in contenders {
-    every b in contenders { level.is_clear(block, a, b, pairs) }
-  } by {
-    grid.sharers_claim_the_block(
-      level.pixels,
-      block,
-      level.pieces[a].triangle,
-      level.pieces[b].triangle,
-    )
+proof fn pair_is_real(level: Level, pair: ClosePair, low: Int, high: Int) {
+  require 0 <= low < high < level.all_shapes.size
+
+  spec first = level.all_shapes[low]
+  spec second = level.all_shapes[high]
+
+  require level.is_pair_of(pair, first, second), first.island() != second.island()
+
+  claim pair.first.island == first.island(), pair.second.island == second.island()
+  claim pair.resolution == level.pixels.resolution
+  claim is_real(pair, level.pieces(), level.pixels.sheet_side)
+}
+
+proof fn rows_stay_clear(level: Level, was: Pairs, now: Pairs) {
+  require now.keeps_settled(was)
+  claim every low: Int {
+    if level.is_row_clear(low, was) { level.is_row_clear(low, now) }
   }
 }
 
-proof fn halves_are_enough(
-  level: Level,
-  block: Rect,
-  halves: [Rect; 2],
-  indexes: [Int],
-  pairs: Pairs,
-) {
-  require level.has_all(indexes), geometry.are_halves_of(halves, block)
-  require level.is_searched(halves[0], indexes, pairs), level.is_searched(halves[1], indexes, pairs)
-  claim level.is_searched(block, indexes, pairs)
-
-  prove every a in indexes {
-    every b in indexes { level.is_clear(block, a, b, pairs) }
-  } by {
-    spec (first, second) = (level.pieces[a].triangle, level.pieces[b].triangle)
-    if level.pixels.has_shared(block, first, second) {
-      grid.a_half_has_the_pixel(level.pixels, block, halves, first, second)
-    }
-  }
-}
-
-proof fn one_order_is_enough(level: Level, block: Rect, indexes: [Int], pairs: Pairs) {
-  require level.has_all(indexes)
-  require every i in 0..indexes.size {
-    every j in 0..i { level.is_clear(block, indexes[i], indexes[j], pairs) }
-  }
-
-  claim level.is_searched(block, indexes, pairs)
-
-  prove every a in indexes {
-    every b in indexes { level.is_clear(block, a, b, pairs) }
-  } by {
-    grid.sharing_goes_both_ways(
-      level.pixels,
-      block,
-      level.pieces[a].triangle,
-      level.pieces[b].triangle,
-    )
-  }
-}
-
-proof fn the_whole_has_every_pixel(level: Level, whole: Rect, everything: [Int], pairs: Pairs) {
-  require everything.size == level.pieces.size, every at, index in everything { index == at }
-  require level.is_searched(whole, everything, pairs),
-    every block in level.blocks { whole.holds(block) }
+proof fn rows_cover_all(level: Level, pairs: Pairs) {
+  require every low in 0..level.all_shapes.size { level.is_row_clear(low, pairs) }
   claim level.is_done(pairs)
 
-  prove every i, a in level.pieces {
-    every j, b in level.pieces {
-      every pixel: Rect {
-        if level.pixels.is_shared(pixel, a.triangle, b.triangle) {
-          not pairs.is_open(a.place.island, b.place.island)
+  prove every i, first in level.all_shapes {
+    every j, second in level.all_shapes {
+      every a in first.pieces {
+        every b in second.pieces {
+          every pixel: Rect {
+            if level.pixels.is_shared(pixel, a.triangle, b.triangle) {
+              not pairs.is_open(a.place.island, b.place.island)
+            }
+          }
         }
       }
     }
   } by {
-    prove whole.holds(level.blocks[i]), level.is_clear(whole, everything[i], everything[j], pairs)
-
-    // No pixel outside the whole can be shared.
-    grid.shared_pixels_are_near(level.pixels, whole, pixel, a.triangle, b.triangle)
+    prove level.pixels.is_shared(pixel, b.triangle, a.triangle)
+    prove level.pixels.are_close(a.triangle, b.triangle),
+      level.pixels.are_close(b.triangle, a.triangle)
+    prove not level.are_apart(first, second), not level.are_apart(second, first)
+    prove level.is_row_clear(min(i, j), pairs)
   }
 }
 
@@ -192,20 +167,20 @@ proof fn one_more_level(level: Level, was: Pairs, now: Pairs, levels: [Length], 
 
   require is_finest_first(levels), 0 <= at < levels.size and levels[at] == level.pixels.resolution
   require level.only_adds_real(was, now), level.is_done(now)
-  require are_close_pairs_of(was.found, level.pieces, sheet_side, levels[..at], was.overlapping)
+  require are_close_pairs_of(was.found, level.pieces(), sheet_side, levels[..at], was.overlapping)
 
-  claim are_close_pairs_of(now.found, level.pieces, sheet_side, levels[..at + 1], now.overlapping)
+  claim are_close_pairs_of(now.found, level.pieces(), sheet_side, levels[..at + 1], now.overlapping)
 
   // Whatever settled a pair was found at this level, or at a finer one.
   prove every pair in now.found { pair.resolution >= levels[at] }
-  prove lists_sharers(now.found, level.pieces, level.pixels, now.overlapping)
+  prove lists_sharers(now.found, level.pieces(), level.pixels, now.overlapping)
   prove every resolution in levels[..at] {
-    lists_sharers(now.found, level.pieces, Grid { sheet_side, resolution }, now.overlapping)
+    lists_sharers(now.found, level.pieces(), Grid { sheet_side, resolution }, now.overlapping)
   } by {
     stays_listed(
       was.found,
       now.found,
-      level.pieces,
+      level.pieces(),
       Grid { sheet_side, resolution },
       now.overlapping,
     )

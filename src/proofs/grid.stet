@@ -199,53 +199,6 @@ proof fn spans_are_apart(pixels: Grid, unit: Int, border: Int) {
   claim if scaled <= border * pixels.sheet_side { scaled.ceil_div(pixels.sheet_side) <= border }
 }
 
-// The search doesn't call `is_claimed` for a block that holds the whole triangle.
-pub proof fn surrounding_blocks_are_claimed(pixels: Grid, block: Rect, triangle: Triangle) {
-  claim if block.holds(pixels.block_around(triangle)) { pixels.is_claimed(block, triangle) }
-
-  if block.holds(pixels.block_around(triangle)) {
-    spec bounds = triangle.bounds()
-    span_is_held(pixels, bounds.left, bounds.right, block.left, block.right)
-    span_is_held(pixels, bounds.bottom, bounds.top, block.bottom, block.top)
-    reaches_as_far_as(pixels, block, triangle.a, triangle.b, triangle.c)
-    reaches_as_far_as(pixels, block, triangle.b, triangle.c, triangle.a)
-    reaches_as_far_as(pixels, block, triangle.c, triangle.a, triangle.b)
-  }
-}
-
-proof fn span_is_held(pixels: Grid, low: Int, high: Int, start: Int, end: Int) {
-  spec first = (low * pixels.resolution).floor_div(pixels.sheet_side)
-  spec last = (high * pixels.resolution).ceil_div(pixels.sheet_side)
-
-  require start <= first, last <= end, low < high
-
-  claim first < last
-  claim start * pixels.sheet_side <= low * pixels.resolution
-  claim high * pixels.resolution <= end * pixels.sheet_side
-}
-
-// A block reaches at least as far left of a line as any point that it holds.
-proof fn reaches_as_far_as(pixels: Grid, block: Rect, from: Point, to: Point, point: Point) {
-  require block.left * pixels.sheet_side
-    <= point.u * pixels.resolution
-    <= block.right * pixels.sheet_side
-  require block.bottom * pixels.sheet_side
-    <= point.v * pixels.resolution
-    <= block.top * pixels.sheet_side
-  require geometry.turn(from, to, point) > 0
-  claim pixels.reaches_left_of(block, from, to)
-
-  spec column = if to.v > from.v { block.left } else { block.right }
-  spec row = if to.u > from.u { block.top } else { block.bottom }
-  spec rise = (to.u - from.u) * (row * pixels.sheet_side - point.v * pixels.resolution)
-  spec run = (from.v - to.v) * (column * pixels.sheet_side - point.u * pixels.resolution)
-  prove rise >= 0 and run >= 0
-
-  // They're how much further left the block's corner is than the point.
-  prove pixels.reach(block, from, to)
-    == geometry.turn(from, to, point) * pixels.resolution + rise + run
-}
-
 // The search's shortcut never hides a shared pixel.
 pub proof fn sharers_are_not_apart(
   pixels: Grid,

@@ -1,12 +1,12 @@
 // Why searching each shape against those that are near it finds every overlap.
 part of overlaps
 
-spec fn is_tree_of(tree: RectTree, shape: Shape) -> Bool {
+pub spec fn is_tree_of(tree: RectTree, shape: Shape) -> Bool {
   tree.rects.size == shape.pieces.size
     and every at, piece in shape.pieces { tree.rects[at] == piece.triangle.bounds() }
 }
 
-spec fn are_trees_of(trees: [RectTree], all_shapes: [Shape]) -> Bool {
+pub spec fn are_trees_of(trees: [RectTree], all_shapes: [Shape]) -> Bool {
   trees.size == all_shapes.size and every at, shape in all_shapes { is_tree_of(trees[at], shape) }
 }
 

@@ -10,28 +10,26 @@ pub spec fn Grid.is_shared(self, pixel: Rect, first: Triangle, second: Triangle)
     and @is_claimed(pixel, second)
 }
 
-pub spec fn Grid.has_shared(self, block: Rect, first: Triangle, second: Triangle) -> Bool {
+spec fn Grid.has_shared(self, block: Rect, first: Triangle, second: Triangle) -> Bool {
   opaque
 
   any pixel: Rect { block.holds(pixel) and @is_shared(pixel, first, second) }
 }
 
-pub proof fn sharing_goes_both_ways(pixels: Grid, block: Rect, first: Triangle, second: Triangle) {
-  claim if pixels.has_shared(block, first, second) { pixels.has_shared(block, second, first) }
+pub spec fn Grid.are_close(self, first: Triangle, second: Triangle) -> Bool {
+  opaque
+
+  any pixel: Rect { @is_shared(pixel, first, second) }
 }
 
-pub proof fn shared_pixels_are_near(
-  pixels: Grid,
-  block: Rect,
-  pixel: Rect,
-  first: Triangle,
-  second: Triangle,
-) {
-  require block.holds(pixels.block_around(first)), pixels.is_shared(pixel, first, second)
-  claim pixels.has_shared(block, first, second)
+pub proof fn shared_pixels_are_near(pixels: Grid, first: Triangle, second: Triangle) {
+  spec block = pixels.block_around(first)
+  claim if pixels.are_close(first, second) {
+    block.overlaps(pixels.block_around(second)) and pixels.has_shared(block, first, second)
+  }
 }
 
-pub proof fn sharers_claim_the_block(pixels: Grid, block: Rect, first: Triangle, second: Triangle) {
+proof fn sharers_claim_the_block(pixels: Grid, block: Rect, first: Triangle, second: Triangle) {
   claim if pixels.has_shared(block, first, second) {
     pixels.is_claimed(block, first) and pixels.is_claimed(block, second)
   }
@@ -66,7 +64,7 @@ proof fn larger_blocks_reach_further(
   claim pixels.reach(block, from, to) >= pixels.reach(inner, from, to)
 }
 
-pub proof fn a_half_has_the_pixel(
+proof fn a_half_has_the_pixel(
   pixels: Grid,
   block: Rect,
   halves: [Rect; 2],
