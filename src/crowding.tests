@@ -67,3 +67,13 @@ test "nor do 65 of them" {
     "1:0,{at * 500} 2:1000000000,{900_000_000 + at * 500} 3:0,{at * 500 + 8}"
   }).is_empty()
 }
+
+test "nor do edges that stay within a pixel of each other for a billion pixels" {
+  below = "1:0,0 2:1000000000,0 3:1000000000,1000000000"
+  expect first_shared([below, "4:0,1 5:999999999,1000000000 6:0,1000000000"]) == [32]
+}
+
+test "nor do 30 islands whose stray corners all went to one place" {
+  expect first_shared_among(30, at => "1:0,{at * 100} 2:1000000000,900000000 3:0,{at * 100 + 8}")
+    == [64; 435]
+}
