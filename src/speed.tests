@@ -51,3 +51,45 @@ test "a bundle of long slivers, some in piles, has only the close pair that's pl
   expect found.overlaps.size == overlap_count
   expect close_islands(found) == [(1, 2)]
 }
+
+// A slope in its lowest terms, and a whole step that moves a line of that slope down by the least
+// that any step can. They're neighbors in the Stern-Brocot tree.
+fn slope_and_nudge(edit rng: random.Rng) -> (Point, Point) {
+  var lower = Point { u: 1, v: 0 }, upper = Point { u: 1, v: 1 }
+  for _ in 0..rng.below(26) {
+    middle = Point { u: lower.u + upper.u, v: lower.v + upper.v }
+    if rng.below(2) == 0 { lower = middle } else { upper = middle }
+  }
+
+  (upper, lower)
+}
+
+test "long edges that just miss each other's pixels aren't close until they're nudged" (
+  seed: u64,
+  facing: Facing,
+) {
+  var rng = random.new(seed)
+  (slope, nudge) = slope_and_nudge(edit rng)
+  repeats = 900_000_000 / slope.u
+  (length, rise) = (slope.u * repeats, slope.v * repeats)
+  below = [facing.point(0, 0), facing.point(length, 0), facing.point(length, rise)]
+  for nudges in 0..=2 {
+    // With no nudge, a pixel just fits between the edges. With one, it can cross either of them.
+    (u, v) = (nudges * nudge.u - 1, nudges * nudge.v + 1)
+    above = [facing.point(u, v), facing.point(u + length, v + rise), facing.point(u, v + rise)]
+    found = findings_for([below, above], 0)
+    expect found.overlaps.is_empty()
+    expect found.close.size == if nudges == 2 { 1 } else { 0 }
+  }
+}
+
+test "slivers that meet only at a far-off corner are all close" (seed: u64, facing: Facing) {
+  var rng = random.new(seed)
+  tip = facing.point(1_000_000_000 - rng.below(900_000_000), 1000 + rng.below(900_000_000))
+  spacing = 2 + rng.below(100)
+  slivers = List.filled_by(3, at => {
+    [facing.point(0, at * spacing), tip, facing.point(0, at * spacing + 1)]
+  })
+
+  expect close_islands(findings_for(slivers, 0)) == [(1, 2), (1, 3), (2, 3)]
+}
