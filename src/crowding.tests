@@ -50,7 +50,6 @@ test "a stray corner a billion pixels away doesn't slow the search" {
 }
 
 test "nor do stray corners that draw two islands out side by side" {
-  set_time_limit(120s)
   stray = "1:0,0 2:8,0 3:1000000000,900000000"
   expect first_shared([stray, "4:0,100 5:1000000000,900000000 6:0,108"]) == [64]
   expect first_shared([stray, "4:0,500 5:1000000000,900000500 6:0,508"]).is_empty()

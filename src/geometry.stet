@@ -100,9 +100,6 @@ pub fn Triangle.bounds(self) -> Rect {
 
 pub data Edge { from: Point, to: Point }
 
-// The edge's length along u or along v, whichever is longer.
-pub fn Edge.span(self) -> Int { max((@to.u - @from.u).abs(), (@to.v - @from.v).abs()) }
-
 pub fn Triangle.edges(self) -> [Edge; 3] {
   [Edge { from: @a, to: @b }, Edge { from: @b, to: @c }, Edge { from: @c, to: @a }]
 }

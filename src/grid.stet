@@ -1,6 +1,7 @@
 // The pixels of the sheets at one resolution. They're numbered across all of the sheets from the
 // origin, so a pixel's column can be negative. A rectangle of them leaves out its right and top.
 import ./geometry { Edge, Length, Line, Point, Rect, Spot, Triangle }
+import ./lattice { Cell, HalfPlane }
 import ./proofs/wedges { Vector, Wedge }
 
 part proofs/grid, proofs/sharing
@@ -48,15 +49,7 @@ fn Grid.shared_pixel_in(self, block: Rect, first: Triangle, second: Triangle) ->
   proof sharers_claim_the_block(self, block, first, second)
   if not @is_claimed(block, first) or not @is_claimed(block, second) { return none }
   if block.width() == 1 and block.height() == 1 { return block }
-
-  are_apart = @are_apart(block, first, second)
-  prove every pixel: Rect {
-    if block.holds(pixel) and @is_shared(pixel, first, second) { not are_apart }
-  } by {
-    sharers_are_not_apart(self, block, pixel, first, second)
-  }
-
-  if are_apart { return none }
+  if @are_apart(block, first, second) { return none }
 
   halves = block.halves()
   proof if @has_shared(block, first, second) {
@@ -66,20 +59,32 @@ fn Grid.shared_pixel_in(self, block: Rect, first: Triangle, second: Triangle) ->
   @shared_pixel_in(halves[0], first, second) else @shared_pixel_in(halves[1], first, second)
 }
 
-// If this is true, no pixel of the block is claimed by both triangles. It shows in one step that
-// two long edges stay more than a pixel apart, even where they run side by side.
+// True if some edge of each has no pixel in common with the other's inner side. This rules out
+// the whole length of a gap, however narrow, so only blocks near a corner or a shared pixel are
+// halved.
 pub fn Grid.are_apart(self, block: Rect, first: Triangle, second: Triangle) -> Bool {
-  not @block_around(first).overlaps(@block_around(second))
-    or first.edges().any(e => second.edges().any(f => @edges_are_apart(block, e, f)))
+  claim if result { not @has_shared(block, first, second) }
+
+  for e in first.edges() {
+    for f in second.edges() {
+      (a, b) = (@pixels_left_of(e), @pixels_left_of(f))
+      proof sharers_meet(self, block, first, second, e, f, a, b)
+      if lattice.are_apart(block, a, b) { return true }
+    }
+  }
+
+  false
 }
 
-// A shared pixel reaches left of both edges, so any weighted sum of its two reaches is positive.
-// The sum is linear, so it's greatest at a corner. These weights cancel the edges' common slope.
-fn Grid.edges_are_apart(self, block: Rect, e: Edge, f: Edge) -> Bool {
-  [block.left, block.right - 1].all(column => [block.bottom, block.top - 1].all(row => {
-    pixel = Rect { left: column, bottom: row, right: column + 1, top: row + 1 }
-    @reach(pixel, e.from, e.to) * f.span() + @reach(pixel, f.from, f.to) * e.span() <= 0
-  }))
+// The pixels that reach to the left of the edge.
+fn Grid.pixels_left_of(self, edge: Edge) -> HalfPlane {
+  claim @has_pixels_left_of(result, edge)
+
+  HalfPlane {
+    per_column: (edge.from.v - edge.to.v) * @sheet_side,
+    per_row: (edge.to.u - edge.from.u) * @sheet_side,
+    at_origin: @reach(Rect { left: 0, bottom: 0, right: 1, top: 1 }, edge.from, edge.to),
+  }
 }
 
 fn Grid.reaches_left_of(self, block: Rect, from: Point, to: Point) -> Bool {

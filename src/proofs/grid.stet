@@ -198,44 +198,3 @@ proof fn spans_are_apart(pixels: Grid, unit: Int, border: Int) {
   claim if scaled >= border * pixels.sheet_side { scaled.floor_div(pixels.sheet_side) >= border }
   claim if scaled <= border * pixels.sheet_side { scaled.ceil_div(pixels.sheet_side) <= border }
 }
-
-// The search's shortcut never hides a shared pixel.
-pub proof fn sharers_are_not_apart(
-  pixels: Grid,
-  block: Rect,
-  pixel: Rect,
-  first: Triangle,
-  second: Triangle,
-) {
-  require pixel.right == pixel.left + 1, pixel.top == pixel.bottom + 1, block.holds(pixel)
-  require pixels.is_claimed(pixel, first), pixels.is_claimed(pixel, second)
-  claim not pixels.are_apart(block, first, second)
-
-  prove every e in first.edges() {
-    every f in second.edges() { not pixels.edges_are_apart(block, e, f) }
-  } by {
-    edges_meet(pixels, block, pixel, e, f)
-  }
-}
-
-proof fn edges_meet(pixels: Grid, block: Rect, pixel: Rect, e: Edge, f: Edge) {
-  require pixel.right == pixel.left + 1, pixel.top == pixel.bottom + 1, block.holds(pixel)
-  require pixels.reaches_left_of(pixel, e.from, e.to), pixels.reaches_left_of(pixel, f.from, f.to)
-  claim not pixels.edges_are_apart(block, e, f)
-
-  spec per_column = (e.from.v - e.to.v) * f.span() + (f.from.v - f.to.v) * e.span()
-  spec per_row = (e.to.u - e.from.u) * f.span() + (f.to.u - f.from.u) * e.span()
-  spec column = if per_column > 0 { block.right - 1 } else { block.left }
-  spec row = if per_row > 0 { block.top - 1 } else { block.bottom }
-  spec corner = Rect { left: column, bottom: row, right: column + 1, top: row + 1 }
-  spec at_pixel =
-    pixels.reach(pixel, e.from, e.to) * f.span() + pixels.reach(pixel, f.from, f.to) * e.span()
-  spec at_corner =
-    pixels.reach(corner, e.from, e.to) * f.span() + pixels.reach(corner, f.from, f.to) * e.span()
-  prove e.span() > 0 and f.span() > 0
-  prove at_pixel > 0
-  prove at_corner - at_pixel
-    == (per_column * (column - pixel.left) + per_row * (row - pixel.bottom)) * pixels.sheet_side
-  prove per_column * (column - pixel.left) >= 0 and per_row * (row - pixel.bottom) >= 0
-  prove at_corner > 0
-}

@@ -74,3 +74,40 @@ proof fn a_half_has_the_pixel(
   require geometry.are_halves_of(halves, block), pixels.has_shared(block, first, second)
   claim pixels.has_shared(halves[0], first, second) or pixels.has_shared(halves[1], first, second)
 }
+
+spec fn Grid.has_pixels_left_of(self, side: HalfPlane, edge: Edge) -> Bool {
+  opaque
+
+  every pixel: Rect {
+    if pixel.right == pixel.left + 1 and pixel.top == pixel.bottom + 1 {
+      side.holds(Cell { column: pixel.left, row: pixel.bottom })
+        == @reaches_left_of(pixel, edge.from, edge.to)
+    }
+  }
+}
+
+// A shared pixel reaches to the left of every edge of both triangles.
+proof fn sharers_meet(
+  pixels: Grid,
+  block: Rect,
+  first: Triangle,
+  second: Triangle,
+  e: Edge,
+  f: Edge,
+  a: HalfPlane,
+  b: HalfPlane,
+) {
+  require first.edges().has(e), second.edges().has(f)
+  require pixels.has_pixels_left_of(a, e), pixels.has_pixels_left_of(b, f)
+  claim if pixels.has_shared(block, first, second) {
+    any cell: Cell { lattice.meet_in(block, a, b, cell) }
+  }
+
+  prove every pixel: Rect {
+    if block.holds(pixel) and pixels.is_shared(pixel, first, second) {
+      lattice.meet_in(block, a, b, Cell { column: pixel.left, row: pixel.bottom })
+    }
+  } by {
+    prove pixels.reaches_left_of(pixel, e.from, e.to), pixels.reaches_left_of(pixel, f.from, f.to)
+  }
+}
