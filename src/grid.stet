@@ -33,9 +33,37 @@ pub fn Grid.shared_pixel(self, first: Triangle, second: Triangle) -> Rect? {
   claim if result is some(pixel) { @is_shared(pixel, first, second) }
   claim (result is not none) == @are_close(first, second)
 
-  block = @block_around(first)
+  // This only saves time. Most pairs are far apart, and it's much quicker than the search.
+  if @is_well_outside(first, second) or @is_well_outside(second, first) { return none }
+
   proof shared_pixels_are_near(self, first, second)
-  @shared_pixel_in(block, first, second)
+  @shared_pixel_in(@block_around(first), first, second)
+}
+
+// Whether a whole pixel fits between `far` and the line of one of `near`'s edges.
+fn Grid.is_well_outside(self, far: Triangle, near: Triangle) -> Bool {
+  claim if result { not @are_close(far, near) and not @are_close(near, far) }
+
+  for edge in near.edges() {
+    if @is_well_right_of(edge, far.a)
+        and @is_well_right_of(edge, far.b)
+        and @is_well_right_of(edge, far.c) {
+      proof no_pixel_spans_the_gap(self, far, near, edge)
+      return true
+    }
+  }
+
+  false
+}
+
+fn Grid.is_well_right_of(self, edge: Edge, point: Point) -> Bool {
+  i128(geometry.turn(edge.from, edge.to, point)) * @resolution + @pixel_depth(edge) <= 0
+}
+
+// How much further left of the edge one corner of a pixel is than the opposite one, in `reach`'s
+// unit.
+fn Grid.pixel_depth(self, edge: Edge) -> Int {
+  ((edge.to.u - edge.from.u).abs() + (edge.to.v - edge.from.v).abs()) * @sheet_side
 }
 
 // Keeps halving the block, and gives up on any half in which the two are known to be apart.

@@ -111,3 +111,48 @@ proof fn sharers_meet(
     prove pixels.reaches_left_of(pixel, e.from, e.to), pixels.reaches_left_of(pixel, f.from, f.to)
   }
 }
+
+// The edge's line, moved out by a pixel's depth and reversed.
+spec fn a_pixel_outside(pixels: Grid, edge: Edge) -> Line {
+  back = geometry.between(edge.to, edge.from)
+  direction = Vector { u: back.u * pixels.resolution, v: back.v * pixels.resolution }
+  level = direction.u * edge.from.v - direction.v * edge.from.u
+  Line { direction, level: level + pixels.pixel_depth(edge) }
+}
+
+proof fn corner_is_inside(pixels: Grid, edge: Edge, pixel: Rect, column: Int, row: Int) {
+  require pixel.right == pixel.left + 1, pixel.top == pixel.bottom + 1
+  require column == pixel.left or column == pixel.right, row == pixel.bottom or row == pixel.top
+  require pixels.reaches_left_of(pixel, edge.from, edge.to)
+
+  spec corner = corner_of(pixels, column, row)
+  claim geometry.spot_offset(a_pixel_outside(pixels, edge), corner) <= 0
+
+  spec margin = geometry.side_of(edge.from, edge.to, corner) + pixels.pixel_depth(edge)
+  prove margin >= pixels.reach(pixel, edge.from, edge.to)
+  prove geometry.spot_offset(a_pixel_outside(pixels, edge), corner) == -margin * pixels.resolution
+}
+
+proof fn no_pixel_spans_the_gap(pixels: Grid, far: Triangle, near: Triangle, edge: Edge) {
+  require near.edges().has(edge)
+  require pixels.is_well_right_of(edge, far.a),
+    pixels.is_well_right_of(edge, far.b),
+    pixels.is_well_right_of(edge, far.c)
+  claim not pixels.are_close(far, near), not pixels.are_close(near, far)
+
+  spec line = a_pixel_outside(pixels, edge)
+  prove geometry.is_line(line), geometry.lies_left_of(line, far)
+  prove every pixel: Rect {
+    if pixel.right == pixel.left + 1
+        and pixel.top == pixel.bottom + 1
+        and pixels.is_claimed(pixel, near) {
+      not pixels.is_claimed(pixel, far)
+    }
+  } by {
+    corner_is_inside(pixels, edge, pixel, pixel.left, pixel.bottom)
+    corner_is_inside(pixels, edge, pixel, pixel.right, pixel.bottom)
+    corner_is_inside(pixels, edge, pixel, pixel.left, pixel.top)
+    corner_is_inside(pixels, edge, pixel, pixel.right, pixel.top)
+    touched_pixels_are_not_claimed(pixels, pixel, far, line)
+  }
+}
