@@ -39,6 +39,12 @@ fn main() -> u8 {
   // What's checked is a layout that was read in full.
   claim before check.check(checked, _) { last read_layout returned input and input == checked }
 
+  // It's checked at the resolutions that were asked for.
+  claim before check.check(checked, levels) {
+    last cli.read<Options> returned asked
+      and levels == crowding.resolutions(asked.resolution else checked.sheet_side, asked.halvings)
+  }
+
   // The exit code gives the check's verdict. `--help`, which checks nothing, is a failed
   // `cli.read`.
   claim if result == exit_clean or result == exit_faults {

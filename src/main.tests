@@ -1,5 +1,8 @@
 // These tests run the real main on a simulated machine.
+import random
 import server/scenarios { CommandResult, run_command }
+import ./model
+import ./shapes { Place }
 
 const one_triangle = "sheet 64\ntriangle 1:0,0 2:8,0 3:0,8\n"
 
@@ -112,5 +115,91 @@ test "the example in README.md" with scenarios {
       "stacked: islands 5 and 6, lines 19 and 20: excused, and checked as one island",
       "9 triangles in 6 islands: 5 faults",
     ])
+  })
+}
+
+// Writes each face on its own line of the file, with blank lines, comments and spaces of all kinds.
+fn written(input: Layout, edit rng: random.Rng) -> Text {
+  var text = "sheet {input.sheet_side}", line = 1
+  for face in input.faces {
+    for _ in line..face.line { text.add(["\n", "\r\n", " # stacked\n"][rng.below(3)]) }
+    line = face.line
+    text.add(["triangle", " triangle", "\ttriangle\t"][rng.below(3)])
+    for corner in face.corners {
+      text.add(" {corner.vertex}:{corner.position.u},{corner.position.v}")
+    }
+
+    if face.is_marked_stacked { text.add(" stacked") }
+  }
+
+  text
+}
+
+// A line of the report, as its first word and its numbers.
+type Gist = (Text, List<Int>)
+
+fn numbers_in(line: Str) -> List<Int> {
+  line.bytes
+    .split_where(byte => byte != '-' and not byte.is_digit())
+    .filter_map(word => word.to_int())
+}
+
+fn both(a: Place, b: Place) -> List<Int> {
+  if a.island == b.island {
+    [a.island, a.line, b.line]
+  } else {
+    [a.island, b.island, a.line, b.line]
+  }
+}
+
+fn gists_of(found: check.Findings) -> List<Gist> {
+  var gists = List<Gist>()
+  for place in found.collapsed { gists.push(("collapsed", [place.island, place.line])) }
+  for patch in found.flipped {
+    gists.push(("flipped", [patch.first.island, patch.first.line, patch.triangle_count]))
+  }
+
+  for (a, b) in found.folds { gists.push(("fold", both(a, b))) }
+  for straddle in found.straddles {
+    (place, span) = (straddle.first, straddle.sheets)
+    gists.push(
+      ("straddle", [place.island, place.line, span.left, span.bottom, span.right - 1, span.top - 1])
+    )
+  }
+
+  for (a, b) in found.overlaps { gists.push(("overlap", both(a, b))) }
+  for pair in found.close {
+    side = pair.resolution
+    (across, up) = (pair.column.floor_div(side), pair.row.floor_div(side))
+    pixel: List<Int> = [side, side, pair.column - across * side, pair.row - up * side, across, up]
+    gists.push(("close", both(pair.first, pair.second) + pixel))
+  }
+
+  for (a, b) in found.stacked { gists.push(("stacked", both(a, b))) }
+  gists
+}
+
+test "the command reports all that's found in a layout, at the resolutions asked for"
+    with scenarios {
+  set_time_limit(120s)
+  with_tool(() => {
+    var rng = random.new(3)
+    for _ in 0..300 {
+      var faces = model.scattered_faces(edit rng)
+      for edit face in faces { face.line = 2 * face.line + 2 + rng.below(2) }
+      input = Layout { sheet_side: 6 + rng.below(7), faces }
+      (full, halvings) = (1 + rng.below(1 << rng.below(30)), rng.below(32))
+      found = check.check(input, crowding.resolutions(full, halvings))
+      expected = gists_of(found)
+      fault_count = expected.count(gist => gist.0 != "stacked")
+
+      outcome =
+        run_command("--resolution {full} --halvings {halvings}", input: written(input, edit rng))
+      var lines = outcome.stdout.lines()
+      summary = lines.pop() else panic("every report ends with its totals")
+      expect lines.map(line => ("{line.cut(':').0}", numbers_in(line))) == expected
+      expect numbers_in(summary) == [input.faces.size, found.island_count, fault_count]
+      expect outcome.stderr == "" and outcome.exit_code == if fault_count == 0 { 0 } else { 1 }
+    }
   })
 }

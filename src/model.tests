@@ -15,7 +15,7 @@ fn corner_near(center: Point, edit rng: random.Rng) -> Corner {
 }
 
 // Each face starts an island, grows from an earlier face's edge, or lies on an earlier face.
-fn scattered_faces(edit rng: random.Rng) -> List<Face> {
+pub fn scattered_faces(edit rng: random.Rng) -> List<Face> {
   var faces = List<Face>()
   for line in 0..rng.below(12) {
     center = Point { u: rng.below(13) - 4, v: rng.below(13) - 4 }
