@@ -119,6 +119,14 @@ pub fn check(input: Layout, resolutions: [Length]) -> Findings {
     result.overlaps,
   )
 
+  // An island straddles exactly when no one sheet holds it.
+  claim sheets.are_straddles_of(result.straddles, result.all_shapes, input.sheet_side)
+
+  // In a clean layout, every face has area to paint on, and none would show its paint mirrored.
+  claim if result.fault_count() == 0 {
+    every face in input.faces { face.winding() > 0 }
+  }
+
   // The harm: in a clean layout, paint that's meant for one face never lands on another, and never
   // bleeds into another island, unless the two were stacked on purpose.
   claim if result.fault_count() == 0 {
@@ -163,6 +171,8 @@ pub fn check(input: Layout, resolutions: [Length]) -> Findings {
 }
 
 fn collapsed_faces(faces: [Face]) -> List<Int> {
+  claim every index, face in faces { result.has(index) == (face.winding() == 0) }
+
   var collapsed = List<Int>()
   for index, face in faces {
     if face.winding() == 0 { collapsed.push(index) }

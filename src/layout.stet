@@ -9,6 +9,11 @@ pub data Face { corners: [Corner; 3], is_marked_stacked: Bool, line: Int }
 
 // Positive if the corners run counterclockwise, as they do on a face that isn't flipped.
 pub fn Face.winding(self) -> Int {
+  spec p = @corners[0].position
+  spec q = @corners[1].position
+  spec r = @corners[2].position
+  claim (result > 0) == (p.u * (q.v - r.v) + q.u * (r.v - p.v) + r.u * (p.v - q.v) > 0)
+
   geometry.turn(@corners[0].position, @corners[1].position, @corners[2].position).sign()
 }
 

@@ -135,6 +135,8 @@ pub fn Mesh.patches(self, is_included: [Bool]) -> List<List<Int>> {
     is_partition(result, @faces.size) and are_islands(result, @faces)
   }
 
+  claim if is_included.size == @faces.size and is_included.has(true) { not result.is_empty() }
+
   roots = @find_roots(is_included)
   groups = group_by_root(roots, is_included)
   groups.values()
@@ -194,6 +196,9 @@ fn join_sides(
 
 fn group_by_root(roots: [Size], is_included: [Bool]) -> Map<Int, List<Int>> {
   claim if not is_included.has(false) { are_grouped(result, roots, roots.size) }
+  claim every face, is_in in is_included {
+    if is_in and face < roots.size { result.has(roots[face]) }
+  }
 
   var by_root = Map<Int, List<Int>>()
   for face, root in roots {
