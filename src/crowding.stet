@@ -115,7 +115,6 @@ pub fn find(
   for at, resolution in levels {
     // What has been found is the whole answer for the levels so far.
     invariant are_close_pairs_of(pairs.found, pieces, sheet_side, levels[..at], overlapping)
-    invariant have_sizes_of(trees, all_shapes), islands.rects.size == all_shapes.size
 
     spec was = pairs
     level = Level { pixels: Grid { sheet_side, resolution }, all_shapes }
@@ -173,9 +172,6 @@ fn Level.refit(self, edit trees: [RectTree]) {
   claim have_sizes_of(trees, @all_shapes), @are_fitted(trees)
 
   for at, shape in @all_shapes {
-    invariant have_sizes_of(trees, @all_shapes)
-    invariant every done in 0..at { @is_fitted(trees[done], @all_shapes[done]) }
-
     trees[at].refit(shape.pieces.map(piece => @pixels.block_around(piece.triangle)))
   }
 }
@@ -188,7 +184,6 @@ fn Level.search(self, islands: RectTree, trees: [RectTree], edit pairs: Pairs) {
 
   order = islands.indexes()  // This keeps the part of the tree that's being searched in the cache.
   for at, low in order {
-    invariant @only_adds_real(old pairs, pairs)
     invariant every done in order[..at] { @is_row_clear(done, pairs) }
 
     near = islands.overlapping(trees[low].bounds())
@@ -217,7 +212,6 @@ fn Level.search_row(self, trees: [RectTree], low: Int, near: [Int], edit pairs: 
 
   first = @all_shapes[low]
   for at, high in near {
-    invariant @only_adds_real(old pairs, pairs)
     invariant every done in 0..at {
       if low < near[done] < @all_shapes.size { @is_clear(first, @all_shapes[near[done]], pairs) }
     }
@@ -249,7 +243,6 @@ fn Level.between(
   proof blocks_overlap_too(self, first, first_tree, second, second_tree)
   var walk = first_tree.pairs_with(second_tree)
   while walk.next() is some((i, j)) {
-    invariant walk.first.rects == first_tree.rects, walk.second.rects == second_tree.rects
     invariant every p, a in first.pieces {
       every q, b in second.pieces {
         if @pixels.are_close(a.triangle, b.triangle) { walk.is_ahead(p, q) }

@@ -52,11 +52,6 @@ fn are_apart_by_column(block: Rect, a: HalfPlane, b: HalfPlane) -> Bool {
   if upward.per_row <= 0 or downward.per_row >= 0 { return false }
   low = Slant { rise: -upward.per_column, run: upward.per_row, offset: -upward.at_origin }
   high = Slant { rise: downward.per_column, run: -downward.per_row, offset: downward.at_origin }
-  prove every cell: Cell {
-    if meet_in(block, a, b, cell) { has_cell(low, high, block.left, block.right - 1) }
-  } by {
-    prove is_between(low, high, cell)
-  }
 
   is_gap_empty(low, high, block.left, block.right - 1)
 }

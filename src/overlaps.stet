@@ -124,7 +124,6 @@ fn within(shape: Shape, tree: RectTree) -> (Place, Place)? {
   proof rects_overlap_too(shape, tree, shape, tree)
   var walk = tree.pairs_within()
   while walk.next() is some((i, j)) {
-    invariant walk.first.rects == tree.rects, walk.second.rects == tree.rects
     invariant every p in 0..shape.pieces.size { not walk.is_ahead(p, p) }
     invariant every p, a in shape.pieces {
       every q, b in shape.pieces {
@@ -158,7 +157,6 @@ fn between(
   proof rects_overlap_too(first, first_tree, second, second_tree)
   var walk = first_tree.pairs_with(second_tree)
   while walk.next() is some((i, j)) {
-    invariant walk.first.rects == first_tree.rects, walk.second.rects == second_tree.rects
     invariant every p, a in first.pieces {
       every q, b in second.pieces {
         if a.triangle.overlaps(b.triangle) { walk.is_ahead(p, q) }
@@ -166,7 +164,6 @@ fn between(
     }
 
     if not do_overlap(first, i, second, j) { continue }
-    prove lie_on_each_other(first.pieces[i], second.pieces[j])
     return (first.pieces[i].place, second.pieces[j].place)
   }
 

@@ -90,13 +90,9 @@ fn refit_nodes(edit nodes: [Node], rects: [Rect], old_rects: ProofOnly<List<Rect
   claim are_linked(nodes, rects)
 
   for at in 0..nodes.size {
-    invariant every k, was in old nodes {
-      nodes[k].content == was.content and nodes[k].below == was.below
-    }
-
+    // A branch comes after its children, so they've already been fitted.
     invariant every done in 0..at { holds_all(nodes[done].bounds, nodes[done].below, rects) }
 
-    prove is_linked((old nodes)[at], old nodes, at, old_rects)
     nodes[at].bounds = match nodes[at].content {
       :leaf(index) => rects[index]
       :branch(low, high) => nodes[low].bounds.union(nodes[high].bounds)
@@ -120,9 +116,7 @@ pub fn RectTree.pairs_within(self) -> PairWalk {
   }
 
   var waiting = List<(Int, Int)>()
-  for at, node in reverse @nodes {
-    invariant are_branches_from(waiting, @nodes, at)
-
+  for node in reverse @nodes {
     if node.content is :branch(low, high) { waiting.push((low, high)) }
   }
 

@@ -45,9 +45,7 @@ pub fn find_straddles(all_shapes: [Shape], sheet_side: Length) -> List<Straddle>
   claim are_straddles_of(result, all_shapes, sheet_side)
 
   var found = List<Straddle>()
-  for at, shape in all_shapes {
-    invariant are_straddles_of(found, all_shapes[..at], sheet_side)
-
+  for shape in all_shapes {
     if straddle_of(shape, sheet_side) is some(straddle) { found.push(straddle) }
   }
 

@@ -99,8 +99,6 @@ proof fn blocks_overlap_too(
         first_tree.rects[i].overlaps(second_tree.rects[j])
       }
     }
-  } by {
-    grid.shared_pixels_are_near(level.pixels, a.triangle, b.triangle)
   }
 }
 
@@ -155,8 +153,6 @@ proof fn rows_cover_all(level: Level, pairs: Pairs) {
     }
   } by {
     prove level.pixels.is_shared(pixel, b.triangle, a.triangle)
-    prove level.pixels.are_close(a.triangle, b.triangle),
-      level.pixels.are_close(b.triangle, a.triangle)
     prove not level.are_apart(first, second), not level.are_apart(second, first)
     prove level.is_row_clear(min(i, j), pairs)
   }

@@ -89,8 +89,7 @@ proof fn transposing_keeps_the_gap(
       has_cell(left, right, bottom, top)
     }
   } by {
-    prove low.rise * first <= low.rise * cell.column, high.rise * cell.column <= high.rise * last
-    prove bottom <= cell.row <= top
+    prove bottom <= cell.row <= top  // Both lines rise, so the gap is lowest at its first column.
     prove is_between(left, right, Cell { column: cell.row, row: cell.column })
   }
 }

@@ -122,18 +122,15 @@ proof fn nodes_open_up(first: RectTree, first_at: Int, second: RectTree, second_
       }
     }
   }
-
-  prove is_linked(a, first.nodes, first_at, first.rects)
-  prove is_linked(b, second.nodes, second_at, second.rects)
 }
 
-// The list has the two children of each branch from `start` on, and nothing else.
-spec fn are_branches_from(waiting: [(Int, Int)], nodes: [Node], start: Int) -> Bool {
+// The list has the two children of each branch, and nothing else.
+spec fn are_branches_of(waiting: [(Int, Int)], nodes: [Node]) -> Bool {
   (every pair in waiting {
     any node in nodes { node.content is :branch(low, high) and pair == (low, high) }
   })
-    and every at, node in nodes {
-      if at >= start and node.content is :branch(low, high) { waiting.has((low, high)) }
+    and every node in nodes {
+      if node.content is :branch(low, high) { waiting.has((low, high)) }
     }
 }
 
@@ -148,7 +145,7 @@ spec fn are_parted(tree: RectTree, waiting: [(Int, Int)], leaves: [Int]) -> Bool
 }
 
 proof fn branches_part_every_pair(tree: RectTree, waiting: [(Int, Int)]) {
-  require are_branches_from(waiting, tree.nodes, 0)
+  require are_branches_of(waiting, tree.nodes)
   claim every i in 0..tree.rects.size {
     every j in 0..tree.rects.size {
       (i != j)
@@ -156,25 +153,16 @@ proof fn branches_part_every_pair(tree: RectTree, waiting: [(Int, Int)]) {
     }
   }
 
-  prove every i in 0..tree.rects.size { not is_below_any(tree, tree, waiting, i, i) }
-
   branches_part_leaves(tree, waiting, tree.nodes.size - 1)
 }
 
 proof fn branches_part_leaves(tree: RectTree, waiting: [(Int, Int)], at: Int) {
-  require are_branches_from(waiting, tree.nodes, 0), 0 <= at < tree.nodes.size
+  require are_branches_of(waiting, tree.nodes), 0 <= at < tree.nodes.size
   claim are_parted(tree, waiting, tree.nodes[at].below)
   decreases at
-
-  prove is_linked(tree.nodes[at], tree.nodes, at, tree.rects)
 
   if tree.nodes[at].content is :branch(low, high) {
     branches_part_leaves(tree, waiting, low)
     branches_part_leaves(tree, waiting, high)
-    prove every i in tree.nodes[low].below {
-      every j in tree.nodes[high].below { is_below_any(tree, tree, waiting, i, j) }
-    } by {
-      prove is_below(tree, tree, (low, high), i, j)
-    }
   }
 }

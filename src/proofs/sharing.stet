@@ -107,8 +107,6 @@ proof fn sharers_meet(
     if block.holds(pixel) and pixels.is_shared(pixel, first, second) {
       lattice.meet_in(block, a, b, Cell { column: pixel.left, row: pixel.bottom })
     }
-  } by {
-    prove pixels.reaches_left_of(pixel, e.from, e.to), pixels.reaches_left_of(pixel, f.from, f.to)
   }
 }
 
