@@ -61,3 +61,18 @@ test "triangles that claim the same pixel aren't apart in a block around it" {
     for second in claimants { expect not pixels.are_apart(block, first, second) }
   }
 }
+
+test "the search for a shared pixel doesn't overflow at any size" (
+  pixels: Grid,
+  first: Triangle,
+  second: Triangle,
+) {
+  pixel = pixels.shared_pixel(first, second) else {
+    expect not first.overlaps(second)
+    return
+  }
+
+  for triangle in [first, second] {
+    expect is_claimed_in_model(pixels, pixel.left, pixel.bottom, triangle)
+  }
+}

@@ -75,6 +75,7 @@ spec fn has_cell(low: Slant, high: Slant, first: Int, last: Int) -> Bool {
 
 // Whether the columns from `first` to `last` have no point between the lines. This is Euclid's
 // algorithm on the slopes, so its steps go by their digits and not by the number of columns.
+// For the edges of a layout, no product passes about 2e37, which is an eighth of an i128's range.
 fn is_gap_empty(low: Slant, high: Slant, first: i128, last: i128) -> Bool {
   claim if result { not has_cell(low, high, first, last) }
 

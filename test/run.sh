@@ -34,5 +34,10 @@ if [ -w /dev/full ]; then
   expect_text err 'the report is incomplete'
 fi
 
+# This report is far larger than a pipe holds.
+awk 'BEGIN { print "sheet 8"; for (i = 0; i < 100000; i++) print "triangle 1:0,0 1:0,0 1:0,0" }' > flat.uv
+{ "$PROGRAM" flat.uv || echo $? > code; } | head -n 1 > out
+expect_text code 141
+
 expect_exit 0 "$PROGRAM" --help
 expect_text out usage

@@ -64,22 +64,23 @@ spec fn is_step(
   now: [(Int, Int)],
   found: (Int, Int)?,
 ) -> Bool {
-  (if found is some((i, j)) {
+  is_known = if found is some((i, j)) {
     0 <= i < first.rects.size
       and 0 <= j < second.rects.size
       and is_below_any(first, second, was, i, j)
   } else {
     true
-  })
-    and every i, a in first.rects {
-      every j, b in second.rects {
-        if is_below_any(first, second, now, i, j) {
-          is_below_any(first, second, was, i, j)
-        } else if is_below_any(first, second, was, i, j) and a.overlaps(b) {
-          found == (i, j)
-        }
+  }
+
+  is_known and every i, a in first.rects {
+    every j, b in second.rects {
+      if is_below_any(first, second, now, i, j) {
+        is_below_any(first, second, was, i, j)
+      } else if is_below_any(first, second, was, i, j) and a.overlaps(b) {
+        found == (i, j)
       }
     }
+  }
 }
 
 proof fn nodes_open_up(first: RectTree, first_at: Int, second: RectTree, second_at: Int) {
