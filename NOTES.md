@@ -10,6 +10,14 @@
   positions. The same outline cut into different triangles is not excused.
 - **What is a stack excused from?** Only from overlapping and crowding itself. A mirrored copy in a
   stack is still reported as flipped.
+- **Should a file that was cut short be noticed?** The format has no end mark or count, so a file is
+  checked as it stands if its last line still reads as one, even with no triangles. A required `end`
+  line would catch an exporter that died, but every existing file would need it.
+- **Should a large pile get a line for each pair?** It does, so 20,000 copies that nobody marked as
+  stacked would make 200 million lines and need about 15 GB. The alternative is one line for the pile.
+- **How large can a fan or a diagonal strip of slivers be?** The spec gives no sizes. Tens of thousands
+  of triangles in one take seconds, but a million would take half an hour or more. Doing better needs
+  a search that can part triangles along slanted lines.
 
 ## Rules that must always hold
 1. Triangles that share only an edge or a corner never count as overlapping.

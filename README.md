@@ -20,7 +20,8 @@ That prints:
     9 triangles in 6 islands: 5 faults
 
 With no file, or with `-`, it reads standard input. The exit code is 0 for a clean layout, 1 if there
-are faults, 2 for bad input or options, and 3 if the report couldn't be written.
+are faults, 2 for bad input or options, and 3 if the report couldn't be written. If the report's
+reader stops early, as `| head` does, it ends quietly with 141.
 
 | Option | Meaning | Default |
 |-|-|-|
@@ -69,31 +70,38 @@ on `check`, in src/check.stet.
 - **Close pairs.** Two searched islands that don't overlap are reported exactly when both claim some
   pixel at one of the resolutions. They're reported once, at the first such resolution, with a pixel
   that both of the named triangles claim. The resolutions are the full one and its halvings.
-- **A clean layout.** If there's no fault, no point is inside two triangles, and no two islands cover
-  part of one pixel at those resolutions, unless they're two marked islands that coincide. This
-  covers the excused copies too.
+- **Straddles.** An island is reported exactly when no one sheet holds all its triangles with area.
+- **A clean layout.** If there's no fault, every triangle has area and runs counterclockwise. No point
+  is inside two triangles, and no two islands cover part of one pixel at those resolutions, unless
+  they're two marked islands that coincide. This covers the excused copies too.
 
 It's also proved that a layout is only checked if reading it succeeded and no line was refused, and
 that each `triangle` line which is accepted adds one triangle and loses none. Once the options have
-been accepted, exit code 0 is only given if the check found no fault, and 1 only if it found some.
+been accepted, the check is given the resolutions that they ask for. Exit code 0 is then only given
+if the check found no fault, and 1 only if it found some.
 
 The proofs are about runs that finish, so they don't rule out a crash or a slow search. They take the
 claims of Stet's own libraries as given. That the triangles' line numbers ascend is checked on every
 run.
 
 These are only tested:
-- Handing each line to the reader, reading its numbers and its mark, and passing the options on.
-- Finding collapsed triangles, flips, folds and straddles.
+- Handing each line to the reader, and reading its numbers and its mark.
+- Finding folds, which collapsed triangles and flipped patches are named, and a straddle's span.
 - That a pair of islands gets only one overlap line, the order of the islands and of the findings,
   the totals, and printing the report.
+- That the search stays quick however many pixels a layout spans.
 
 The findings are compared with a slow model that tries every pair of triangles, and draws each one
 pixel by pixel. It's given small crowded layouts, layouts of over 400 triangles across the whole range
-of positions and resolutions, and slivers that run side by side for up to 1,500 pixels. Failed reads
-and writes are simulated, and a script checks a million triangles with the built program.
+of positions and resolutions, and slivers that run side by side for up to 1,500 pixels. Layouts of up
+to a billion pixels across are built so that their findings are known. The whole command is run on
+generated files, and every number that it prints is compared with the findings. Failed reads and writes
+are simulated, and scripts give the built program a million triangles, and a pile of 1,000 islands.
 
 ## Speed
-A million triangles on twenty 8K sheets take about 4 seconds and 360 MB. Two shapes of input are
-slower. A fan of triangles around one vertex takes time with the square of its size, and 30,000 take
-about 3 seconds. Slanted edges of two islands that stay within about a pixel of each other without
-sharing one take a second or two for each million pixels of their length.
+A million triangles on twenty 8K sheets take under 2 seconds and 360 MB. The number of pixels makes
+little difference. Two shapes of input take time with the square of their size:
+- Long slanted triangles whose upright bounding boxes all overlap, as in a fan around one vertex or a
+  diagonal strip. A fan of 60,000, or a strip of 30,000, takes about 5 seconds.
+- A pile of islands that aren't excused, since each pair gets a line. A pile of 4,000 makes 8 million
+  lines, in about 5 seconds and 620 MB.
