@@ -41,6 +41,9 @@ reader stops early, as `| head` does, it ends quietly with 141.
   plane.
 - Triangles share an edge if they agree on the vertex and the position at both of its ends.
 - `stacked` on any triangle marks its whole island as deliberately stacked.
+- A file with no `triangle` line is refused.
+- There is no `end` line, and the last line needs no line ending. So a file that was cut short is
+  checked as it stands, if what's left still reads as a layout.
 
 ## The report
 Islands are numbered in the order that they begin. Each finding gives the file's line for a triangle
@@ -75,10 +78,10 @@ on `check`, in src/check.stet.
   is inside two triangles, and no two islands cover part of one pixel at those resolutions, unless
   they're two marked islands that coincide. This covers the excused copies too.
 
-It's also proved that a layout is only checked if reading it succeeded and no line was refused, and
-that each `triangle` line which is accepted adds one triangle and loses none. Once the options have
-been accepted, the check is given the resolutions that they ask for. Exit code 0 is then only given
-if the check found no fault, and 1 only if it found some.
+It's also proved that a layout is only checked if reading it succeeded, no line was refused and it has
+a triangle, and that each `triangle` line which is accepted adds one triangle and loses none. Once the
+options have been accepted, the check is given the resolutions that they ask for. Exit code 0 is then
+only given if the check found no fault, and 1 only if it found some.
 
 The proofs are about runs that finish, so they don't rule out a crash or a slow search. They take the
 claims of Stet's own libraries as given. That the triangles' line numbers ascend is checked on every

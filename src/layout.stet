@@ -50,6 +50,7 @@ pub table Problem   | message: LogLine {
 }
 
 pub data InvalidLine { line: Int, problem: Problem }
+pub data NoTriangles {}
 
 // Takes a file one line at a time, so that its text needn't be held in memory.
 pub type Reader { sheet_side: Length? = none, faces: List<Face> = [], lines_read: Int = 0 }
@@ -79,8 +80,10 @@ pub fn Reader.add_line(edit self, line: [u8]) {
 
 pub fn Reader.finish(take self) -> Layout {
   claim if succeeds { result.faces == @faces and @sheet_side == result.sheet_side }
+  claim fails == (@sheet_side is none or @faces.is_empty())
 
   sheet_side = @sheet_side else fail InvalidLine { line: 1, problem: :missing_sheet }
+  if @faces.is_empty() { fail NoTriangles {} }
   Layout { sheet_side, faces: take @faces }  // allow(slow-guard): it's one pass, once in a run
 }
 

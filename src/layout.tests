@@ -13,7 +13,7 @@ test "comments and blank lines are skipped, but counted" {
 }
 
 fn problem_after_sheet(line: Str) -> Problem? {
-  _ = parse("sheet 8\n{line}") catch e {
+  _ = parse("sheet 8\n{line}\ntriangle 1:0,0 2:1,0 3:0,1") catch InvalidLine(e) {
     expect e.line == 2
     return e.problem
   }
@@ -57,14 +57,24 @@ test "the sheet comes first" {
   expect parse(text) fails InvalidLine { line: 1, problem: :missing_sheet }
 }
 
+test "a layout needs a triangle, though a collapsed one will do" {
+  text = each("sheet 8", "sheet 8\n\n", "sheet 8\n# nothing follows\r\r")
+  expect parse(text) fails NoTriangles {}
+  expect parse("{text}\ntriangle 1:0,0 1:0,0 1:0,0").faces.size == 1
+}
+
 test "a damaged file is read or refused, and never panics" (position: u16, new_byte: u8?) {
   var text = copy "sheet 8 # units\ntriangle 1:0,0 2:-1,0 3:0,1 stacked\n".bytes
   index = Int(position) % text.size
   if new_byte is some(byte) { text[index] = byte } else { text.truncate(index) }
   found = parse(text) catch e {
-    expect 1 <= e.line <= 3
+    match e {
+      InvalidLine(invalid) => { expect 1 <= invalid.line <= 3 }
+      NoTriangles(_) => { expect not text.contains("\ntriangle") }
+    }
+
     return
   }
 
-  expect found.faces.size <= 1
+  expect found.faces.size == 1
 }

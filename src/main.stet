@@ -39,6 +39,9 @@ fn main() -> u8 {
   // What's checked is a layout that was read in full.
   claim before check.check(checked, _) { last read_layout returned input and input == checked }
 
+  // It has a triangle, so an export that died before its first one is never called clean.
+  claim before check.check(checked, _) { not checked.faces.is_empty() }
+
   // It's checked at the resolutions that were asked for.
   claim before check.check(checked, levels) {
     last cli.read<Options> returned asked
@@ -57,6 +60,7 @@ fn main() -> u8 {
     return match e {
       layout.InvalidLine(invalid) =>
         io.report(exit_bad_input, "uvcheck: line {invalid.line}: {invalid.problem.message}")
+      layout.NoTriangles(_) => io.report(exit_bad_input, "uvcheck: the layout has no triangles")
       io.Error(reason) => io.report(exit_bad_input, "uvcheck: {reason}")
     }
   }

@@ -36,6 +36,31 @@ fn faults(lines: [Str]) -> CommandResult {
   CommandResult { exit_code: 1, stdout: lines.join("\n") + "\n" }
 }
 
+test "a layout with no triangles is refused" with scenarios {
+  input = each("sheet 64", "sheet 64\n", "sheet 64\n# triangle 1:0,0 2:4,0 3:0,4\n")
+  with_tool(() => {
+    expect run_command("", input: input) == refusal("the layout has no triangles")
+  })
+}
+
+test "a bad line is named, even if there are no triangles" with scenarios {
+  with_tool(() => {
+    expect run_command("", input: "sheet 64\ntri")
+      == refusal("line 2: expected `sheet` or `triangle`")
+  })
+}
+
+test "collapsed triangles count as triangles, and the last line needs no ending" with scenarios {
+  input = "sheet 64\ntriangle 1:0,0 2:2,0 3:4,0\ntriangle 4:0,0 5:2,0 6:4,0"
+  with_tool(() => {
+    expect run_command("", input: input) == faults([
+      "collapsed: island 1, line 2: the triangle has no area",
+      "collapsed: island 2, line 3: the triangle has no area",
+      "2 triangles in 2 islands: 2 faults",
+    ])
+  })
+}
+
 test "a fault on the last line is never passed over, whichever call fails" with scenarios {
   padding = "#{" ".repeat(100_000)}\n".repeat(3)
   text = "{one_triangle}{padding}triangle 4:20,20 5:20,28 6:28,20\n"
@@ -195,6 +220,11 @@ test "the command reports all that's found in a layout, at the resolutions asked
 
       outcome =
         run_command("--resolution {full} --halvings {halvings}", input: written(input, edit rng))
+      if input.faces.is_empty() {
+        expect outcome == refusal("the layout has no triangles")
+        continue
+      }
+
       var lines = outcome.stdout.lines()
       summary = lines.pop() else panic("every report ends with its totals")
       expect lines.map(line => ("{line.cut(':').0}", numbers_in(line))) == expected

@@ -10,6 +10,7 @@ pub fn parse(text: [u8]) -> Layout {
 
 // A layout on sheets of 64 units. The first of these triangles is on line 2.
 pub fn with_triangles(triangles: [Str]) -> Layout {
+  if triangles.is_empty() { return Layout { sheet_side: 64, faces: [] } }  // `parse` refuses this.
   parse("sheet 64\n" + triangles.map(triangle => "triangle {triangle}\n").join(""))
 }
 
