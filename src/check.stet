@@ -6,9 +6,9 @@ import ./grid { Grid }
 import ./layout { Face, Layout }
 import ./mesh { Mesh }
 import ./overlaps
+import ./piles
 import ./shapes { Piece, Place, Shape }
 import ./sheets { Straddle }
-import ./stacks
 
 part proofs/check
 
@@ -42,7 +42,7 @@ pub fn Findings.fault_count(self) -> Int {
 
 // The triangles of every island that isn't excused as a copy.
 pub spec fn Findings.checked_pieces(self) -> [Piece] {
-  shapes.all_pieces(stacks.unexcused(@all_shapes, @all_shapes.size))
+  shapes.all_pieces(piles.unexcused(@all_shapes, @all_shapes.size))
 }
 
 // The two faces are in different islands, which are both marked, and which coincide.
@@ -55,7 +55,7 @@ pub spec fn Findings.are_stacked(self, a: Int, b: Int) -> Bool {
     and any first in @all_shapes {
       any second in @all_shapes {
         (first.island(), second.island()) == (here.island, there.island)
-          and stacks.may_stack(first, second)
+          and piles.may_stack(first, second)
       }
     }
 }
@@ -105,7 +105,7 @@ pub fn check(input: Layout, resolutions: [Length]) -> Findings {
   claim shapes.are_shapes_of(result.all_shapes, input.faces, result.places)
 
   // An island is excused exactly when it and an earlier one are both marked, and they coincide.
-  claim result.stacked == stacks.excused(result.all_shapes, result.all_shapes.size)
+  claim result.stacked == piles.excused(result.all_shapes, result.all_shapes.size)
 
   // Among the other islands, the overlaps that are reported are real, and none is left out.
   claim overlaps.are_overlaps_of(result.overlaps, result.checked_pieces())
@@ -145,7 +145,7 @@ pub fn check(input: Layout, resolutions: [Length]) -> Findings {
   all_shapes = shapes.of_islands(faces, islands, places)
   straddles = sheets.find_straddles(all_shapes, input.sheet_side)
   before_stacking: ProofOnly<List<Shape>> = proof_only(all_shapes)
-  stacked = stacks.gather(all_shapes)
+  stacked = piles.gather(all_shapes)
   overlapping = overlaps.find(stacked.distinct)
 
   found = Findings {

@@ -36,7 +36,7 @@ proof fn nothing_is_hidden(found: Findings, faces: [Face], sheet_side: Length, l
 spec fn stands_for(piece: Piece, face: Face) -> Bool {
   opaque
 
-  face.triangle() is some(triangle) and stacks.has_same_corners(piece.triangle, triangle)
+  face.triangle() is some(triangle) and piles.has_same_corners(piece.triangle, triangle)
 }
 
 // Two different pieces that were searched stand for the faces. They're in different islands if the
@@ -163,11 +163,11 @@ proof fn faces_are_stood_for(found: Findings, faces: [Face], a: Int, b: Int) {
       }
     } by {
       prove every twin: Piece {
-        if stacks.are_twins(twin, p) { stands_for(twin, faces[a]) }
+        if piles.are_twins(twin, p) { stands_for(twin, faces[a]) }
       }
 
       prove every twin: Piece {
-        if stacks.are_twins(twin, q) { stands_for(twin, faces[b]) }
+        if piles.are_twins(twin, q) { stands_for(twin, faces[b]) }
       }
 
       pieces_are_stood_for(found, i, p, j, q)
@@ -183,25 +183,25 @@ proof fn pieces_are_stood_for(found: Findings, i: Int, a: Piece, j: Int, b: Piec
     all_shapes.all_distinct(shape => shape.island())
   require all_shapes[i].pieces.has(a), all_shapes[j].pieces.has(b), a != b
 
-  claim (i != j and stacks.may_stack(all_shapes[i], all_shapes[j]))
+  claim (i != j and piles.may_stack(all_shapes[i], all_shapes[j]))
     or any p in found.checked_pieces() {
       any q in found.checked_pieces() {
-        stacks.are_twins(p, a)
-          and stacks.are_twins(q, b)
+        piles.are_twins(p, a)
+          and piles.are_twins(q, b)
           and p.place != q.place
           and (i == j or p.place.island != q.place.island)
       }
     }
 
-  spec first = all_shapes[stacks.original_of(all_shapes, i)]
-  spec second = all_shapes[stacks.original_of(all_shapes, j)]
-  stacks.originals_are_kept(all_shapes, i)
-  stacks.originals_are_kept(all_shapes, j)
+  spec first = all_shapes[piles.original_of(all_shapes, i)]
+  spec second = all_shapes[piles.original_of(all_shapes, j)]
+  piles.originals_are_kept(all_shapes, i)
+  piles.originals_are_kept(all_shapes, j)
   if i == j {
-    stacks.two_pieces_have_two_twins(first, all_shapes[i], a, b)
+    piles.two_pieces_have_two_twins(first, all_shapes[i], a, b)
   } else {
-    stacks.copies_may_stack(all_shapes, i, j)
-    stacks.a_piece_has_a_twin(first, all_shapes[i], a)
-    stacks.a_piece_has_a_twin(second, all_shapes[j], b)
+    piles.copies_may_stack(all_shapes, i, j)
+    piles.a_piece_has_a_twin(first, all_shapes[i], a)
+    piles.a_piece_has_a_twin(second, all_shapes[j], b)
   }
 }

@@ -1,5 +1,5 @@
 // Why two shapes have equal footprints exactly when they coincide.
-part of stacks
+part of piles
 
 spec fn corner_list(shape: Shape) -> [Corners] {
   shape.pieces.map(piece => least_first(piece.triangle))

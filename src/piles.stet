@@ -3,7 +3,7 @@
 import ./geometry { Triangle }
 import ./shapes { Piece, Place, Shape }
 
-part proofs/stacks
+part proofs/piles
 
 pub data Stacks {
   distinct: List<Shape>,         // every shape that isn't an excused copy
