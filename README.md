@@ -1,8 +1,9 @@
 # uvcheck
 
 Checks how a model's triangles are laid out on its textures. It rebuilds the islands from their
-shared edges, and reports flipped patches, folds, overlaps, islands that straddle sheets, and the
-first resolution at which each close pair of islands shares a pixel. All of its arithmetic is exact.
+shared edges, and reports flipped patches, folds, unmarked copies, overlaps, islands that straddle
+sheets, and the first resolution at which each close pair of islands shares a pixel. All of its
+arithmetic is exact.
 
 ## Running it
 
@@ -55,9 +56,14 @@ where it can be seen.
 | flipped | A connected patch of triangles runs clockwise. |
 | fold | Two triangles lie on the same side of an edge that they share. |
 | straddle | An island has area on more than one sheet. |
+| copy | An island has exactly the same triangles as an earlier one, and isn't excused. |
 | overlap | Two islands have area in common, or two triangles of one island do. |
 | close | Two islands that don't overlap both cover part of one pixel. |
 | stacked | Two marked islands have exactly the same triangles. This isn't a fault. |
+
+Islands with area that have exactly the same triangles form a pile, whether or not they're marked. Each
+island after the pile's first gets one line: `stacked` if it and an earlier one are both marked, and
+otherwise `copy`. Only a pile's first island appears in `overlap` and `close` lines.
 
 ## What's proved, and what's tested
 These are proved of the findings, for every layout, sheet side and resolution. The main claims are
@@ -106,5 +112,7 @@ A million triangles on twenty 8K sheets take under 2 seconds and 360 MB. The num
 little difference. Two shapes of input take time with the square of their size:
 - Long slanted triangles whose upright bounding boxes all overlap, as in a fan around one vertex or a
   diagonal strip. A fan of 60,000, or a strip of 30,000, takes about 5 seconds.
-- A pile of islands that aren't excused, since each pair gets a line. A pile of 4,000 makes 8 million
-  lines, in about 5 seconds and 620 MB.
+- Islands that only nearly coincide, since they form no pile, and each pair gets an `overlap` line.
+  4,000 of them make 8 million lines, in about 5 seconds and 620 MB.
+
+A pile of 100,000 exact copies of a triangle takes about a tenth of a second, marked or not.

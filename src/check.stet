@@ -21,6 +21,7 @@ pub data Findings {
   flipped: List<FlippedPatch>,
   folds: List<(Place, Place)>,
   straddles: List<Straddle>,
+  copies: List<(Place, Place)>,
   overlaps: List<(Place, Place)>,
   close: List<ClosePair>,
   stacked: List<(Place, Place)>,   // These are excused, and aren't faults.
@@ -34,15 +35,22 @@ pub fn Findings.fault_count(self) -> Int {
       and @flipped.is_empty()
       and @folds.is_empty()
       and @straddles.is_empty()
+      and @copies.is_empty()
       and @overlaps.is_empty()
       and @close.is_empty())
 
-  @collapsed.size + @flipped.size + @folds.size + @straddles.size + @overlaps.size + @close.size
+  @collapsed.size
+    + @flipped.size
+    + @folds.size
+    + @straddles.size
+    + @copies.size
+    + @overlaps.size
+    + @close.size
 }
 
-// The triangles of every island that isn't excused as a copy.
+// The triangles of every island that's the first of its pile.
 pub spec fn Findings.checked_pieces(self) -> [Piece] {
-  shapes.all_pieces(piles.unexcused(@all_shapes, @all_shapes.size))
+  shapes.all_pieces(piles.firsts(@all_shapes, @all_shapes.size))
 }
 
 // The two faces are in different islands, which are both marked, and which coincide.
@@ -107,7 +115,10 @@ pub fn check(input: Layout, resolutions: [Length]) -> Findings {
   // An island is excused exactly when it and an earlier one are both marked, and they coincide.
   claim result.stacked == piles.excused(result.all_shapes, result.all_shapes.size)
 
-  // Among the other islands, the overlaps that are reported are real, and none is left out.
+  // Each other island that coincides with an earlier one is a copy of the first in its pile.
+  claim result.copies == piles.unexcused(result.all_shapes, result.all_shapes.size)
+
+  // Among the piles' first islands, the overlaps that are reported are real, and none is left out.
   claim overlaps.are_overlaps_of(result.overlaps, result.checked_pieces())
 
   // So are the close pairs, and each is reported once, at the first resolution at which it's close.
@@ -145,8 +156,8 @@ pub fn check(input: Layout, resolutions: [Length]) -> Findings {
   all_shapes = shapes.of_islands(faces, islands, places)
   straddles = sheets.find_straddles(all_shapes, input.sheet_side)
   before_stacking: ProofOnly<List<Shape>> = proof_only(all_shapes)
-  stacked = piles.gather(all_shapes)
-  overlapping = overlaps.find(stacked.distinct)
+  piled = piles.gather(all_shapes)
+  overlapping = overlaps.find(piled.distinct)
 
   found = Findings {
     triangle_count: faces.size,
@@ -156,9 +167,10 @@ pub fn check(input: Layout, resolutions: [Length]) -> Findings {
       .map(patch => FlippedPatch { first: places[patch[0]], triangle_count: patch.size }),
     folds: folds.find(faces, joints).map(((first, second)) => (places[first], places[second])),
     straddles,
+    copies: piled.copies,
     overlaps: overlapping,
-    close: crowding.find(stacked.distinct, input.sheet_side, resolutions, overlapping),
-    stacked: stacked.copies,
+    close: crowding.find(piled.distinct, input.sheet_side, resolutions, overlapping),
+    stacked: piled.stacked,
     places: proof_only(places),
     all_shapes: before_stacking,
   }

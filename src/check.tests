@@ -70,15 +70,20 @@ test "marked islands that coincide are excused, in whatever order they're writte
   expect found.fault_count() == 0
 }
 
-test "a stack isn't excused unless both are marked and they coincide exactly" {
+test "islands that coincide aren't excused unless both are marked" {
+  square: List<Str> = ["5:0,0 6:8,0 7:0,8", "6:8,0 8:8,8 7:0,8"]
+  found = findings_for(each(marked_square + square, square + marked_square))
+  expect found.stacked.is_empty() and lines(found.copies) == [(2, 4)] and found.fault_count() == 1
+}
+
+test "marked islands that don't coincide exactly are an overlap" {
   other: List<Str> = each(
-    ["5:0,0 6:8,0 7:0,8", "6:8,0 8:8,8 7:0,8"],          // not marked
     ["5:0,0 6:8,0 7:0,8 stacked", "6:8,0 8:8,9 7:0,8"],  // one corner is off
     ["5:0,0 6:8,0 7:0,8 stacked"],                       // only a part
     ["5:0,0 6:8,0 8:8,8 stacked", "5:0,0 8:8,8 7:0,8"],  // the other diagonal
   )
   found = findings_for(marked_square + other)
-  expect found.stacked.is_empty() and found.overlaps.size == 1
+  expect found.stacked.is_empty() and found.copies.is_empty() and found.overlaps.size == 1
 }
 
 test "a mirrored copy is excused from overlapping, but is still flipped" {
@@ -86,9 +91,21 @@ test "a mirrored copy is excused from overlapping, but is still flipped" {
   expect found.stacked.size == 1 and found.flipped.size == 1 and found.fault_count() == 1
 }
 
-test "an unmarked copy overlaps the stack, which goes by its first island" {
+test "an unmarked copy in the middle of a stack is one fault" {
   found = findings_for(["{lower} stacked", "4:0,0 5:8,0 6:0,8", "7:0,0 8:8,0 9:0,8 stacked"])
-  expect lines(found.stacked) == [(2, 4)] and lines(found.overlaps) == [(2, 3)]
+  expect lines(found.stacked) == [(2, 4)] and lines(found.copies) == [(2, 3)]
+  expect found.fault_count() == 1
+}
+
+test "a collapsed triangle is left out when a copy is compared and named" {
+  found = findings_for([lower, "4:0,0 5:8,0 7:4,0", "4:0,0 5:8,0 6:0,8"])
+  expect lines(found.copies) == [(2, 4)] and found.collapsed == [Place { island: 2, line: 3 }]
+}
+
+test "an island that has a triangle twice isn't a copy of one that has it once" {
+  found = findings_for([lower, "4:0,0 5:8,0 6:0,8", "4:0,0 5:8,0 6:0,8"])
+  expect found.copies.is_empty()
+  expect found.overlaps.map(((first, second)) => (first.island, second.island)) == [(1, 2), (2, 2)]
 }
 
 test "a mark doesn't excuse an island from overlapping itself" {

@@ -123,8 +123,12 @@ fn Island.outline(self) -> List<List<(Int, Int)>> {
     .sorted()
 }
 
+fn Island.is_piled_on(self, other: Island) -> Bool {
+  other.number < @number and @outline() == other.outline()
+}
+
 fn Island.is_stacked_on(self, other: Island) -> Bool {
-  other.number < @number and @is_marked and other.is_marked and @outline() == other.outline()
+  @is_marked and other.is_marked and @is_piled_on(other)
 }
 
 fn faces_overlap(a: Face, b: Face) -> Bool {
@@ -161,10 +165,27 @@ fn expect_true_places(found: Findings, groups: [List<Face>]) {
   var places = found.collapsed + found.flipped.map(patch => patch.first)
   for straddle in found.straddles { places.push(straddle.first) }
   for pair in found.close { places.extend([pair.first, pair.second]) }
-  for (a, b) in found.folds + found.overlaps + found.stacked { places.extend([a, b]) }
+  for (a, b) in found.folds + found.copies + found.overlaps + found.stacked {
+    places.extend([a, b])
+  }
+
   for place in places {
     expect groups[place.island - 1].any(face => face.line == place.line)
   }
+}
+
+fn expect_piles(found: Findings, islands: [Island]) {
+  var stacked = List<(Int, Int)>(), copies = List<(Int, Int)>()
+  for island in islands {
+    if islands.first_where(other => island.is_stacked_on(other)) is some(base) {
+      stacked.push((base.faces[0].line, island.faces[0].line))
+    } else if islands.first_where(other => island.is_piled_on(other)) is some(first) {
+      copies.push((first.faces[0].line, island.faces[0].line))
+    }
+  }
+
+  expect found.stacked.map(((a, b)) => (a.line, b.line)) == stacked
+  expect found.copies.map(((a, b)) => (a.line, b.line)) == copies
 }
 
 fn expect_overlaps(found: Findings, faces: [Face], islands: [Island]) {
@@ -224,13 +245,9 @@ fn expect_same_as_model(input: Layout, full: Int, halvings: Int) -> Findings {
     })
     .filter(island => not island.faces.is_empty())
   expect_straddles(found, input.sheet_side, islands)
-  expect found.stacked.map(((original, twin)) => (original.island, twin.island))
-    == islands.filter_map(twin => {
-      original = try islands.first_where(other => twin.is_stacked_on(other))
-      (original.number, twin.number)
-    })
+  expect_piles(found, islands)
 
-  distinct = islands.filter(island => not islands.any(other => island.is_stacked_on(other)))
+  distinct = islands.filter(island => not islands.any(other => island.is_piled_on(other)))
   expect_overlaps(found, faces, distinct)
   expect_close_pairs(found, input, distinct, full, halvings)
   found
@@ -258,12 +275,13 @@ fn expect_every_pixel_is_drawn(input: Layout, full: Int, halvings: Int) {
 }
 
 // Counts each kind of finding, so that a test can tell that its layouts had them.
-fn tally(edit counts: [Int; 7], found: Findings) {
+fn tally(edit counts: [Int; 8], found: Findings) {
   sizes = [
     found.collapsed.size,
     found.flipped.size,
     found.folds.size,
     found.straddles.size,
+    found.copies.size,
     found.overlaps.size,
     found.close.size,
     found.stacked.size,
@@ -273,7 +291,7 @@ fn tally(edit counts: [Int; 7], found: Findings) {
 
 test "crowded layouts agree with the model, and have every kind of finding" {
   set_time_limit(120s)
-  var rng = random.new(1), counts = [0; 7]
+  var rng = random.new(1), counts = [0; 8]
   for _ in 0..600 {
     input = Layout { sheet_side: 6 + rng.below(7), faces: scattered_faces(edit rng) }
     (full, halvings) = (1 + rng.below(12), rng.below(5))
@@ -370,7 +388,7 @@ const scales = [
 
 test "so do hundreds of triangles, all over the range of positions and of resolutions" {
   set_time_limit(120s)
-  var rng = random.new(2), counts = [0; 7]
+  var rng = random.new(2), counts = [0; 8]
   for (sheet_side, full) in scales {
     for halvings in [2, 8] {
       faces = clustered_faces(max(3 * sheet_side / full, 1), edit rng)
@@ -380,6 +398,21 @@ test "so do hundreds of triangles, all over the range of positions and of resolu
   }
 
   expect counts.all(count => count >= 20)
+}
+
+test "and several piles that crowd each other, with any mix of marks" {
+  var rng = random.new(4), counts = [0; 8]
+  for _ in 0..100 {
+    kinds = List.filled_by(4, _ => {
+      quilt(point_near(Point { u: 0, v: 0 }, 12, edit rng), 1 + rng.below(2), 1, 5, edit rng)
+    })
+
+    var faces = faces_of(List.filled_by(12, _ => kinds[rng.below(4)]), edit rng)
+    for edit face in faces { face.is_marked_stacked = rng.below(5) == 0 }
+    tally(edit counts, expect_same_as_model(Layout { sheet_side: 32, faces }, 16, 2))
+  }
+
+  expect counts[4..].all(count => count >= 50)  // copies, overlaps, close pairs and stacks
 }
 
 // Slivers that run side by side for up to 1,500 pixels, a few pixels apart, in any direction.

@@ -1,13 +1,15 @@
-// Excuses the islands that are stacked on purpose. A stack's copies cover just what its first
-// island does, so that one stands for them all in the checks of overlap and pixels.
+// Gathers the islands that coincide into piles. A pile's copies cover just what its first island
+// does, so that one stands for them all in the checks of overlap and pixels. The marked islands of
+// a pile are its stack, and are excused from each other.
 import ./geometry { Triangle }
 import ./shapes { Piece, Place, Shape }
 
 part proofs/piles
 
-pub data Stacks {
-  distinct: List<Shape>,         // every shape that isn't an excused copy
-  copies: List<(Place, Place)>,  // the first island of a stack, and one of its copies
+pub data Piles {
+  distinct: List<Shape>,          // the first shape of each pile, which may be its only one
+  copies: List<(Place, Place)>,   // the first island of a pile, and a later one that isn't excused
+  stacked: List<(Place, Place)>,  // the first island of a stack, and a later one
 }
 
 pub spec fn may_stack(first: Shape, second: Shape) -> Bool {
@@ -31,8 +33,19 @@ pub spec fn has_same_corners(first: Triangle, second: Triangle) -> Bool {
     or (first.a, first.b, first.c) == (second.c, second.a, second.b)
 }
 
-// The first earlier shape that the one at `at` may stack on, or else that shape itself.
+// The first shape in the pile of the one at `at`, which may be that shape itself.
 pub spec fn original_of(all_shapes: [Shape], at: Int) -> Int {
+  opaque
+
+  require 0 <= at < all_shapes.size
+  claim result == at or (0 <= result < at and coincide(all_shapes[result], all_shapes[at]))
+  claim every earlier in 0..result { not coincide(all_shapes[earlier], all_shapes[at]) }
+
+  all_shapes[..at].find_where(earlier => coincide(earlier, all_shapes[at])) else at
+}
+
+// The first earlier shape that the one at `at` may stack on, or else that shape itself.
+pub spec fn base_of(all_shapes: [Shape], at: Int) -> Int {
   opaque
 
   require 0 <= at < all_shapes.size
@@ -43,7 +56,7 @@ pub spec fn original_of(all_shapes: [Shape], at: Int) -> Int {
 }
 
 // Of the shapes before `end`, those that are their own originals.
-pub spec fn unexcused(all_shapes: [Shape], end: Int) -> [Shape] {
+pub spec fn firsts(all_shapes: [Shape], end: Int) -> [Shape] {
   require end <= all_shapes.size
   claim every shape in result {
     any at in 0..end { shape == all_shapes[at] }
@@ -55,38 +68,69 @@ pub spec fn unexcused(all_shapes: [Shape], end: Int) -> [Shape] {
 
   if end <= 0 { return [] }
   at = end - 1
-  unexcused(all_shapes, at) + if original_of(all_shapes, at) == at { [all_shapes[at]] } else { [] }
+  firsts(all_shapes, at) + if original_of(all_shapes, at) == at { [all_shapes[at]] } else { [] }
 }
 
-// Where each of the others begins, after where its original does.
+// Where each shape that may stack on an earlier one begins, after where its base does.
 pub spec fn excused(all_shapes: [Shape], end: Int) -> [(Place, Place)] {
+  require end <= all_shapes.size
+
+  if end <= 0 { return [] }
+  (at, base) = (end - 1, base_of(all_shapes, end - 1))
+  pair = (all_shapes[base].pieces[0].place, all_shapes[at].pieces[0].place)
+  excused(all_shapes, at) + if base == at { [] } else { [pair] }
+}
+
+// Where each of the other copies begins, after where its original does.
+pub spec fn unexcused(all_shapes: [Shape], end: Int) -> [(Place, Place)] {
   require end <= all_shapes.size
 
   if end <= 0 { return [] }
   (at, original) = (end - 1, original_of(all_shapes, end - 1))
   pair = (all_shapes[original].pieces[0].place, all_shapes[at].pieces[0].place)
-  excused(all_shapes, at) + if original == at { [] } else { [pair] }
+  is_fault = original != at and base_of(all_shapes, at) == at
+  unexcused(all_shapes, at) + if is_fault { [pair] } else { [] }
 }
 
-pub fn gather(take all_shapes: List<Shape>) -> Stacks {
-  claim result.distinct == unexcused(all_shapes, all_shapes.size)
-  claim result.copies == excused(all_shapes, all_shapes.size)
+pub fn gather(take all_shapes: List<Shape>) -> Piles {
+  claim result.distinct == firsts(all_shapes, all_shapes.size)
+  claim result.copies == unexcused(all_shapes, all_shapes.size)
+  claim result.stacked == excused(all_shapes, all_shapes.size)
 
   originals = find_originals(all_shapes)
+  bases = find_bases(all_shapes, originals)
   starts = all_shapes.map(shape => shape.pieces[0].place)
-  var stacks = Stacks { distinct: [], copies: [] }
+  var piles = Piles { distinct: [], copies: [], stacked: [] }
   for at, shape in take all_shapes {
-    if originals[at] == at {
-      stacks.distinct.push(shape)
+    if bases[at] != at {
+      piles.stacked.push((starts[bases[at]], starts[at]))
+    } else if originals[at] != at {
+      piles.copies.push((starts[originals[at]], starts[at]))
     } else {
-      stacks.copies.push((starts[originals[at]], starts[at]))
+      piles.distinct.push(shape)
     }
   }
 
-  stacks
+  piles
 }
 
 // For each shape, the index of the first in its stack. That's its own, unless it's excused.
+fn find_bases(all_shapes: [Shape], originals: [Int]) -> List<Int> {
+  proved require originals.size == all_shapes.size
+  proved require every at, original in originals { original == original_of(all_shapes, at) }
+  claim result.size == all_shapes.size
+  claim every at, base in result { base == base_of(all_shapes, at) }
+
+  var first_marked = Map<Int, Int>(), bases = List<Int>()
+  for at, shape in all_shapes {
+    base = if shape.is_marked_stacked { first_marked.get_or_insert(originals[at], at) } else { at }
+    bases.push(base)
+  }
+
+  bases
+}
+
+// For each shape, the index of the first in its pile.
 fn find_originals(all_shapes: [Shape]) -> List<Int> {
   claim result.size == all_shapes.size
   claim every at, original in result { original == original_of(all_shapes, at) }
@@ -106,7 +150,6 @@ fn look_up(edit first_with: Map<List<Corners>, Int>, all_shapes: [Shape], at: In
   claim has_first_of_each(first_with, all_shapes, at + 1)
   claim result == original_of(all_shapes, at)
 
-  if not all_shapes[at].is_marked_stacked { return at }
   prove every earlier in 0..at {
     (sorted_corners(all_shapes[earlier]) == sorted_corners(all_shapes[at]))
       == coincide(all_shapes[earlier], all_shapes[at])

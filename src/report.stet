@@ -20,6 +20,10 @@ pub fn each_line<E>(findings: Findings, print: fn(Str) fails E) {
     print("straddle: {one(straddle.first)}: the island spans sheets {span}")
   }
 
+  for (first, second) in findings.copies {
+    print("copy: {two(first, second)}: they coincide, but aren't both marked as stacked")
+  }
+
   for (first, second) in findings.overlaps {
     print("overlap: {two(first, second)}: the triangles have area in common")
   }

@@ -32,8 +32,9 @@ fn Facing.point(self, along: Int, across: Int) -> Point {
 test "a bundle of long slivers, some in piles, has only the close pair that's planted" (
   seed: u64,
   facing: Facing,
+  are_copies_exact: Bool,
 ) {
-  var rng = random.new(seed), triangles = List<[Point; 3]>(), overlap_count = 0
+  var rng = random.new(seed), triangles = List<[Point; 3]>(), copy_count = 0, pair_count = 0
   length = 900_000_000 - rng.below(800_000_000)
   rise = 1 + rng.below(length)
 
@@ -41,14 +42,19 @@ test "a bundle of long slivers, some in piles, has only the close pair that's pl
   triangles.push([facing.point(0, 0), facing.point(8, -8), facing.point(length, rise)])
   for lane in 0..2 + rng.below(100) {
     copies = if lane > 0 and rng.below(20) == 0 { 2 + rng.below(40) } else { 1 }
-    overlap_count += copies * (copies - 1) / 2
+    copy_count += copies - 1
+    pair_count += copies * (copies - 1) / 2
     base = 100 * lane
-    sliver = [facing.point(0, base), facing.point(length, base + rise), facing.point(0, base + 8)]
-    triangles.grow_by(copies, sliver)
+    for at in 0..copies {
+      top = base + 8 + if are_copies_exact { 0 } else { at }
+      sliver = [facing.point(0, base), facing.point(length, base + rise), facing.point(0, top)]
+      triangles.push(sliver)
+    }
   }
 
   found = findings_for(triangles, 4)
-  expect found.overlaps.size == overlap_count
+  expect found.copies.size == if are_copies_exact { copy_count } else { 0 }
+  expect found.overlaps.size == if are_copies_exact { 0 } else { pair_count }
   expect close_islands(found) == [(1, 2)]
 }
 

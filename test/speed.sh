@@ -16,10 +16,29 @@ expect_summary() {
   fi
 }
 
-# A thousand copies that nobody marked as stacked, beside one other island.
+# Prints a twig close to some copies of a leaf. It takes their number, and then their mark.
+leaves() {
+  awk -v count="$1" -v mark="$2" 'BEGIN {
+    print "sheet 64"
+    for (i = 1; i <= count; i++) print "triangle", i ":0,0", i ":4,0", i ":0,4", mark
+    print "triangle 0:5,0 0:8,0 0:5,4"
+  }'
+}
+
+# The small pile comes first, since a line for each pair of the large one would fill the memory.
+leaves 4000 '' | expect_summary 1 '4,001 triangles in 4,001 islands: 4,000 faults'
+if [ "$(grep -c '^copy:' out)" != 3999 ] || [ "$(grep -c '^close:' out)" != 1 ]; then
+  echo "expected 3,999 copy lines and one close line"
+  exit 1
+fi
+
+leaves 100000 '' | expect_summary 1 '100,001 triangles in 100,001 islands: 100,000 faults'
+leaves 100000 stacked | expect_summary 1 '100,001 triangles in 100,001 islands: 1 fault'
+
+# A thousand islands that only nearly coincide, beside one other.
 awk 'BEGIN {
   print "sheet 8192"
-  for (i = 1; i <= 1000; i++) print "triangle", i ":0,0", i ":8000,0", i ":0,8000"
+  for (i = 1; i <= 1000; i++) print "triangle", i ":0,0", i ":8000,0", i ":0," (8000 - i)
   print "triangle 0:8040,0 0:8040,8040 0:0,8040"
 }' | expect_summary 1 '1,001 triangles in 1,001 islands: 499,500 faults'
 

@@ -11,7 +11,7 @@ spec fn sorted_corners(shape: Shape) -> [Corners] {
   corner_list(shape).sorted()
 }
 
-// The map takes each footprint of a marked shape before `end` to the first such shape that has it.
+// The map takes each footprint of a shape before `end` to the first shape that has it.
 spec fn has_first_of_each(
   first_with: Map<List<Corners>, Int>,
   all_shapes: [Shape],
@@ -19,14 +19,10 @@ spec fn has_first_of_each(
 ) -> Bool {
   end <= all_shapes.size
     and (every key, first in first_with {
-      0 <= first < end
-        and all_shapes[first].is_marked_stacked
-        and key == sorted_corners(all_shapes[first])
+      0 <= first < end and key == sorted_corners(all_shapes[first])
     })
     and every at in 0..end {
-      if all_shapes[at].is_marked_stacked {
-        first_with.get(sorted_corners(all_shapes[at])) is some(first) and first <= at
-      }
+      first_with.get(sorted_corners(all_shapes[at])) is some(first) and first <= at
     }
 }
 
@@ -71,11 +67,11 @@ pub proof fn originals_are_kept(all_shapes: [Shape], at: Int) {
 
   spec original = original_of(all_shapes, at)
   claim coincide(all_shapes[original], all_shapes[at])
-  claim unexcused(all_shapes, all_shapes.size).has(all_shapes[original])
+  claim firsts(all_shapes, all_shapes.size).has(all_shapes[original])
 
   prove original_of(all_shapes, original) == original
   prove every end in original + 1..all_shapes.size + 1 {
-    unexcused(all_shapes, end).has(all_shapes[original])
+    firsts(all_shapes, end).has(all_shapes[original])
   }
 }
 
