@@ -7,10 +7,11 @@ spec fn Findings.is_about(self, faces: [Face]) -> Bool {
   shapes.are_places_of(@places, faces)
     and shapes.are_shapes_of(@all_shapes, faces, @places)
     and layout.is_in_order(faces)
+    and @copies == piles.unexcused(@all_shapes, @all_shapes.size)
 }
 
 proof fn nothing_is_hidden(found: Findings, faces: [Face], sheet_side: Length, levels: [Length]) {
-  require found.is_about(faces), found.overlaps.size == 0, found.close.size == 0
+  require found.is_about(faces), found.fault_count() == 0
   require overlaps.are_overlaps_of(found.overlaps, found.checked_pieces())
   require crowding.are_close_pairs_of(
     found.close,
@@ -60,7 +61,7 @@ proof fn no_point_is_hidden(found: Findings, faces: [Face]) {
   spec pieces = found.checked_pieces()
 
   require found.is_about(faces),
-    found.overlaps.size == 0,
+    found.fault_count() == 0,
     overlaps.lists_overlaps(found.overlaps, pieces, pieces)
 
   claim found.only_stacks_share_points(faces)
@@ -92,7 +93,7 @@ proof fn no_point_is_hidden(found: Findings, faces: [Face]) {
 proof fn no_pixel_is_hidden(found: Findings, faces: [Face], pixels: Grid) {
   spec pieces = found.checked_pieces()
 
-  require found.is_about(faces), found.overlaps.size == 0, found.close.size == 0
+  require found.is_about(faces), found.fault_count() == 0
   require crowding.lists_sharers(found.close, pieces, pixels, found.overlaps)
 
   claim found.only_stacks_share_pixels(faces, pixels)
@@ -139,7 +140,8 @@ proof fn stand_ins_claim_it(piece: Piece, face: Face, pixels: Grid, pixel: Rect)
 }
 
 proof fn faces_are_stood_for(found: Findings, faces: [Face], a: Int, b: Int) {
-  require found.is_about(faces), 0 <= a < faces.size, 0 <= b < faces.size, a != b
+  require found.is_about(faces), found.copies.size == 0
+  require 0 <= a < faces.size, 0 <= b < faces.size, a != b
   require faces[a].triangle() is not none, faces[b].triangle() is not none
 
   spec goal = found.are_stacked(a, b) or found.has_stand_ins(faces, a, b)
@@ -182,6 +184,7 @@ proof fn pieces_are_stood_for(found: Findings, i: Int, a: Piece, j: Int, b: Piec
     0 <= j < all_shapes.size,
     all_shapes.all_distinct(shape => shape.island())
   require all_shapes[i].pieces.has(a), all_shapes[j].pieces.has(b), a != b
+  require piles.unexcused(all_shapes, all_shapes.size).size == 0
 
   claim (i != j and piles.may_stack(all_shapes[i], all_shapes[j]))
     or any p in found.checked_pieces() {

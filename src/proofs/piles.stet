@@ -1,4 +1,4 @@
-// Why two shapes have equal footprints exactly when they coincide.
+// Why shapes are in one pile exactly when they coincide, and why its first can stand for them all.
 part of piles
 
 spec fn corner_list(shape: Shape) -> [Corners] {
@@ -24,6 +24,41 @@ spec fn has_first_of_each(
     and every at in 0..end {
       first_with.get(sorted_corners(all_shapes[at])) is some(first) and first <= at
     }
+}
+
+// The map takes each pile that has a marked shape before `end` to the first such shape.
+spec fn has_first_marked_of_each(
+  first_marked: Map<Int, Int>,
+  all_shapes: [Shape],
+  end: Int,
+) -> Bool {
+  end <= all_shapes.size
+    and (every original, first in first_marked {
+      0 <= first < end
+        and all_shapes[first].is_marked_stacked
+        and original == original_of(all_shapes, first)
+    })
+    and every at in 0..end {
+      if all_shapes[at].is_marked_stacked {
+        first_marked.get(original_of(all_shapes, at)) is some(first) and first <= at
+      }
+    }
+}
+
+proof fn first_marked_is_base(first_marked: Map<Int, Int>, all_shapes: [Shape], at: Int) {
+  require 0 <= at < all_shapes.size, has_first_marked_of_each(first_marked, all_shapes, at)
+
+  spec first = first_marked.get(original_of(all_shapes, at)) else at
+  claim base_of(all_shapes, at) == if all_shapes[at].is_marked_stacked { first } else { at }
+
+  originals_decide(all_shapes, first, at)
+  originals_decide(all_shapes, base_of(all_shapes, at), at)
+}
+
+pub proof fn originals_decide(all_shapes: [Shape], a: Int, b: Int) {
+  require 0 <= a < all_shapes.size, 0 <= b < all_shapes.size
+  claim (original_of(all_shapes, a) == original_of(all_shapes, b))
+    == coincide(all_shapes[a], all_shapes[b])
 }
 
 proof fn footprints_decide(first: Shape, second: Shape) {
@@ -77,9 +112,33 @@ pub proof fn originals_are_kept(all_shapes: [Shape], at: Int) {
 
 pub proof fn copies_may_stack(all_shapes: [Shape], a: Int, b: Int) {
   require 0 <= a < all_shapes.size, 0 <= b < all_shapes.size, a != b
+  require unexcused(all_shapes, all_shapes.size).size == 0
   claim if original_of(all_shapes, a) == original_of(all_shapes, b) {
     may_stack(all_shapes[a], all_shapes[b])
   }
+
+  copy_stacks_on_original(all_shapes, a)
+  copy_stacks_on_original(all_shapes, b)
+}
+
+// If no copy is a fault, the base of a stack can't be a copy, so it's the first of its pile.
+proof fn copy_stacks_on_original(all_shapes: [Shape], at: Int) {
+  require 0 <= at < all_shapes.size, unexcused(all_shapes, all_shapes.size).size == 0
+
+  spec original = original_of(all_shapes, at)
+  claim original == at or may_stack(all_shapes[original], all_shapes[at])
+
+  every_copy_is_excused(all_shapes, all_shapes.size)
+  originals_decide(all_shapes, base_of(all_shapes, at), at)
+}
+
+proof fn every_copy_is_excused(all_shapes: [Shape], end: Int) {
+  require end <= all_shapes.size, unexcused(all_shapes, end).size == 0
+  claim every at in 0..end {
+    original_of(all_shapes, at) == at or base_of(all_shapes, at) != at
+  }
+
+  if end > 0 { every_copy_is_excused(all_shapes, end - 1) }
 }
 
 pub spec fn are_twins(first: Piece, second: Piece) -> Bool {
