@@ -70,7 +70,10 @@ These are proved of the findings, for every layout, sheet side and resolution. T
 on `check`, in src/check.stet.
 - **Islands.** Two triangles are in one island exactly when a chain of shared edges joins them.
 - **Stacks.** An island with area is excused exactly when it and an earlier one are both marked, and
-  have the same triangles with area, each as many times. Every other island is searched.
+  have the same triangles with area, each as many times.
+- **Piles.** Every other island that coincides with an earlier one is reported as a copy of its pile's
+  first. Each island after the first gets exactly one `copy` or `stacked` finding, which pairs it with
+  an earlier island of its pile. Every pile's first island is searched, as is an island with no copies.
 - **Overlaps.** Among the islands that are searched, if any point is inside two triangles, an overlap
   is reported for their islands. The two triangles that it names never have a straight line between
   them, even one that both touch, so sharing only an edge or a corner doesn't count.

@@ -118,6 +118,9 @@ pub fn check(input: Layout, resolutions: [Length]) -> Findings {
   // Each other island that coincides with an earlier one is a copy of the first in its pile.
   claim result.copies == piles.unexcused(result.all_shapes, result.all_shapes.size)
 
+  // So a pile of N islands gets N - 1 lines in all, whichever of them are marked.
+  claim piles.are_lines_of(result.copies + result.stacked, result.all_shapes)
+
   // Among the piles' first islands, the overlaps that are reported are real, and none is left out.
   claim overlaps.are_overlaps_of(result.overlaps, result.checked_pieces())
 
@@ -175,6 +178,7 @@ pub fn check(input: Layout, resolutions: [Length]) -> Findings {
     all_shapes: before_stacking,
   }
 
+  proof piles.each_copy_gets_one_line(found.all_shapes)
   proof if found.fault_count() == 0 {
     nothing_is_hidden(found, faces, input.sheet_side, resolutions)
   }

@@ -92,6 +92,36 @@ pub spec fn unexcused(all_shapes: [Shape], end: Int) -> [(Place, Place)] {
   unexcused(all_shapes, at) + if is_fault { [pair] } else { [] }
 }
 
+// Each line names two islands of one pile, and each island after a pile's first ends just one line.
+pub spec fn are_lines_of(lines: [(Place, Place)], all_shapes: [Shape]) -> Bool {
+  opaque
+
+  (every line in lines { names_a_copy(line, all_shapes) }) and every at, shape in all_shapes {
+    lines_for(lines, shape.island()) == if is_copy(all_shapes, at) { 1 } else { 0 }
+  }
+}
+
+pub spec fn is_copy(all_shapes: [Shape], at: Int) -> Bool {
+  require 0 <= at < all_shapes.size
+
+  any earlier in 0..at { coincide(all_shapes[earlier], all_shapes[at]) }
+}
+
+pub spec fn names_a_copy(line: (Place, Place), all_shapes: [Shape]) -> Bool {
+  opaque
+
+  any at, shape in all_shapes {
+    any earlier in 0..at {
+      (line.0.island, line.1.island) == (all_shapes[earlier].island(), shape.island())
+        and coincide(all_shapes[earlier], shape)
+    }
+  }
+}
+
+pub spec fn lines_for(lines: [(Place, Place)], island: Int) -> Int {
+  lines.count(line => line.1.island == island)
+}
+
 pub fn gather(take all_shapes: List<Shape>) -> Piles {
   claim result.distinct == firsts(all_shapes, all_shapes.size)
   claim result.copies == unexcused(all_shapes, all_shapes.size)

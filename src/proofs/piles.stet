@@ -141,6 +141,39 @@ proof fn every_copy_is_excused(all_shapes: [Shape], end: Int) {
   if end > 0 { every_copy_is_excused(all_shapes, end - 1) }
 }
 
+pub proof fn each_copy_gets_one_line(all_shapes: [Shape]) {
+  require all_shapes.all_distinct(shape => shape.island())
+
+  spec lines = unexcused(all_shapes, all_shapes.size) + excused(all_shapes, all_shapes.size)
+  claim are_lines_of(lines, all_shapes)
+
+  lines_name_copies(all_shapes, all_shapes.size)
+  prove every at, shape in all_shapes {
+    lines_for(lines, shape.island()) == if is_copy(all_shapes, at) { 1 } else { 0 }
+  } by {
+    lines_add_up(all_shapes, at, all_shapes.size)
+  }
+}
+
+proof fn lines_name_copies(all_shapes: [Shape], end: Int) {
+  require end <= all_shapes.size
+  claim every line in unexcused(all_shapes, end) { names_a_copy(line, all_shapes) }
+  claim every line in excused(all_shapes, end) { names_a_copy(line, all_shapes) }
+
+  if end > 0 { lines_name_copies(all_shapes, end - 1) }
+}
+
+proof fn lines_add_up(all_shapes: [Shape], at: Int, end: Int) {
+  require 0 <= at < all_shapes.size, end <= all_shapes.size
+  require all_shapes.all_distinct(shape => shape.island())
+
+  spec island = all_shapes[at].island()
+  claim lines_for(unexcused(all_shapes, end), island) + lines_for(excused(all_shapes, end), island)
+    == if at < end and original_of(all_shapes, at) != at { 1 } else { 0 }
+
+  if end > 0 { lines_add_up(all_shapes, at, end - 1) }
+}
+
 pub spec fn are_twins(first: Piece, second: Piece) -> Bool {
   opaque
 
