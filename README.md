@@ -82,6 +82,9 @@ on `check`, in src/check.stet.
 - **Close pairs.** Two searched islands that don't overlap are reported exactly when both claim some
   pixel at one of the resolutions. They're reported once, at the first such resolution, with a pixel
   that both of the named triangles claim. The resolutions are the full one and its halvings.
+- **Nothing is lost in a pile.** If two islands overlap or claim one pixel at those resolutions, then
+  they're in one pile, or the first islands of their piles are reported. If a copy overlaps itself,
+  that's reported for its pile's first.
 - **Straddles.** An island is reported exactly when no one sheet holds all its triangles with area.
 - **A clean layout.** If there's no fault, every triangle has area and runs counterclockwise. No point
   is inside two triangles, and no two islands cover part of one pixel at those resolutions, unless
@@ -108,7 +111,8 @@ pixel by pixel. It's given small crowded layouts, layouts of over 400 triangles 
 of positions and resolutions, and slivers that run side by side for up to 1,500 pixels. Layouts of up
 to a billion pixels across are built so that their findings are known. The whole command is run on
 generated files, and every number that it prints is compared with the findings. Failed reads and writes
-are simulated, and scripts give the built program a million triangles, and a pile of 1,000 islands.
+are simulated, and scripts give the built program a million triangles, piles of 100,000 copies, and
+1,000 islands that nearly coincide.
 
 ## Speed
 A million triangles on twenty 8K sheets take under 2 seconds and 360 MB. The number of pixels makes

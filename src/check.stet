@@ -10,7 +10,7 @@ import ./piles
 import ./shapes { Piece, Place, Shape }
 import ./sheets { Straddle }
 
-part proofs/check
+part proofs/check, proofs/copies
 
 pub data FlippedPatch { first: Place, triangle_count: Size }
 
@@ -104,6 +104,52 @@ pub spec fn Findings.only_stacks_share_pixels(self, faces: [Face], pixels: Grid)
   }
 }
 
+// Wherever two islands overlap, or one overlaps itself, that's reported for the first islands of
+// their piles, unless they're two islands of one pile.
+pub spec fn Findings.loses_no_overlap(self) -> Bool {
+  every i, first in @all_shapes {
+    every j, second in @all_shapes {
+      if have_overlap(first, second) {
+        (i != j and piles.coincide(first, second))
+          or overlaps.is_listed(@overlaps, piles.first_islands(@all_shapes, i, j))
+      }
+    }
+  }
+}
+
+// Wherever islands of two piles share a pixel, the piles' first islands are reported as
+// overlapping, or as close at that resolution or a finer one.
+pub spec fn Findings.loses_no_close_pair(self, pixels: Grid) -> Bool {
+  every i, first in @all_shapes {
+    every j, second in @all_shapes {
+      if share_a_pixel(first, second, pixels) and not piles.coincide(first, second) {
+        @reports_by(piles.first_islands(@all_shapes, i, j), pixels)
+      }
+    }
+  }
+}
+
+pub spec fn Findings.reports_by(self, islands: (Int, Int), pixels: Grid) -> Bool {
+  overlaps.is_listed(@overlaps, islands)
+    or crowding.is_listed_by(@close, islands, pixels.resolution)
+}
+
+pub spec fn have_overlap(first: Shape, second: Shape) -> Bool {
+  opaque
+
+  any a in first.pieces {
+    any b in second.pieces { overlaps.lie_on_each_other(a, b) }
+  }
+}
+
+pub spec fn share_a_pixel(first: Shape, second: Shape, pixels: Grid) -> Bool {
+  opaque
+
+  any a in first.pieces {
+    any b in second.pieces { pixels.are_close(a.triangle, b.triangle) }
+  }
+}
+
 // `resolutions` are those at which to look for shared pixels, from the finest down.
 pub fn check(input: Layout, resolutions: [Length]) -> Findings {
   proved require crowding.is_finest_first(resolutions)
@@ -132,6 +178,12 @@ pub fn check(input: Layout, resolutions: [Length]) -> Findings {
     resolutions,
     result.overlaps,
   )
+
+  // Leaving the copies out of those searches loses nothing.
+  claim result.loses_no_overlap()
+  claim every resolution in resolutions {
+    result.loses_no_close_pair(Grid { sheet_side: input.sheet_side, resolution })
+  }
 
   // An island straddles exactly when no one sheet holds it.
   claim sheets.are_straddles_of(result.straddles, result.all_shapes, input.sheet_side)
@@ -179,6 +231,7 @@ pub fn check(input: Layout, resolutions: [Length]) -> Findings {
   }
 
   proof piles.each_copy_gets_one_line(found.all_shapes)
+  proof nothing_is_lost(found, input.sheet_side, resolutions)
   proof if found.fault_count() == 0 {
     nothing_is_hidden(found, faces, input.sheet_side, resolutions)
   }

@@ -44,6 +44,14 @@ pub spec fn original_of(all_shapes: [Shape], at: Int) -> Int {
   all_shapes[..at].find_where(earlier => coincide(earlier, all_shapes[at])) else at
 }
 
+// The first islands in the piles of two shapes, with the lower number first.
+pub spec fn first_islands(all_shapes: [Shape], a: Int, b: Int) -> (Int, Int) {
+  require 0 <= a < all_shapes.size, 0 <= b < all_shapes.size
+
+  (first, second) = (all_shapes[original_of(all_shapes, a)], all_shapes[original_of(all_shapes, b)])
+  shapes.island_pair(first.pieces[0].place, second.pieces[0].place)
+}
+
 // The first earlier shape that the one at `at` may stack on, or else that shape itself.
 pub spec fn base_of(all_shapes: [Shape], at: Int) -> Int {
   opaque
