@@ -162,7 +162,6 @@ fn find_bases(all_shapes: [Shape], originals: [Int]) -> List<Int> {
   var first_marked = Map<Int, Int>(), bases = List<Int>()
   for at, shape in all_shapes {
     invariant bases.size == at, has_first_marked_of_each(first_marked, all_shapes, at)
-    invariant every done, found in bases { found == base_of(all_shapes, done) }
 
     proof first_marked_is_base(first_marked, all_shapes, at)
     base = if shape.is_marked_stacked { first_marked.get_or_insert(originals[at], at) } else { at }

@@ -36,7 +36,7 @@ proof fn no_overlap_is_lost(found: Findings) {
   } by {
     piles.originals_are_kept(all_shapes, i)
     piles.originals_are_kept(all_shapes, j)
-    piles.originals_decide(all_shapes, i, j)
+    piles.originals_decide(all_shapes, i, j)  // Two piles have different first islands.
     spec a = all_shapes[piles.original_of(all_shapes, i)]
     spec b = all_shapes[piles.original_of(all_shapes, j)]
     originals_overlap_too(a, first, b, second)
@@ -61,7 +61,7 @@ proof fn no_close_pair_is_lost(found: Findings, pixels: Grid) {
   } by {
     piles.originals_are_kept(all_shapes, i)
     piles.originals_are_kept(all_shapes, j)
-    piles.originals_decide(all_shapes, i, j)
+    piles.originals_decide(all_shapes, i, j)  // Two piles have different first islands.
     spec a = all_shapes[piles.original_of(all_shapes, i)]
     spec b = all_shapes[piles.original_of(all_shapes, j)]
     originals_share_it_too(a, first, b, second, pixels)
@@ -151,11 +151,6 @@ proof fn twins_are_close_too(a: Piece, b: Piece, pixels: Grid) {
   } by {
     twins_claim_alike(p, a, pixels)
     twins_claim_alike(q, b, pixels)
-    prove every pixel: Rect {
-      if pixels.is_shared(pixel, a.triangle, b.triangle) {
-        pixels.is_shared(pixel, p.triangle, q.triangle)
-      }
-    }
   }
 }
 

@@ -52,7 +52,6 @@ proof fn first_marked_is_base(first_marked: Map<Int, Int>, all_shapes: [Shape], 
   claim base_of(all_shapes, at) == if all_shapes[at].is_marked_stacked { first } else { at }
 
   originals_decide(all_shapes, first, at)
-  originals_decide(all_shapes, base_of(all_shapes, at), at)
 }
 
 pub proof fn originals_decide(all_shapes: [Shape], a: Int, b: Int) {
@@ -105,9 +104,6 @@ pub proof fn originals_are_kept(all_shapes: [Shape], at: Int) {
   claim firsts(all_shapes, all_shapes.size).has(all_shapes[original])
 
   prove original_of(all_shapes, original) == original
-  prove every end in original + 1..all_shapes.size + 1 {
-    firsts(all_shapes, end).has(all_shapes[original])
-  }
 }
 
 pub proof fn copies_may_stack(all_shapes: [Shape], a: Int, b: Int) {
@@ -118,7 +114,7 @@ pub proof fn copies_may_stack(all_shapes: [Shape], a: Int, b: Int) {
   }
 
   copy_stacks_on_original(all_shapes, a)
-  copy_stacks_on_original(all_shapes, b)
+  copy_stacks_on_original(all_shapes, b)  // So both are marked, even if one is the original.
 }
 
 // If no copy is a fault, the base of a stack can't be a copy, so it's the first of its pile.
