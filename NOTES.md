@@ -1,7 +1,11 @@
 # Notes
 
 ## Open questions about the spec
-None.
+1. Should a cut across an OBJ face count as an edge that other faces can share? It does now, since
+   rule 6 speaks of the triangles' edges, and so it outranks rule 9 where the two clash. They only clash
+   if another face has the same vertex and position at both ends of the cut, and so lies on this face or
+   is collapsed. The two are then one island, and the cut can be a fold. So a quad that's written twice
+   has five folds and not four, and two marked copies that share just those two corners aren't excused.
 
 ## Rules that must always hold
 1. Triangles that share only an edge or a corner never count as overlapping.
@@ -16,10 +20,12 @@ None.
 7. A file that can't be read in full is never called clean.
 8. A pile of N islands gets exactly N − 1 `copy` and `stacked` lines in all, one for each island after
    its first.
+9. Cutting a face whose outline never touches or crosses itself neither invents a fault nor hides one.
+10. No face is ever skipped, and no position is moved without `--round`.
 
 ## Other rules
-- The input is the text format that README.md gives. It has no `end` line, and its last line needs no
-  line ending.
+- The input is OBJ, or the text format that README.md gives. Neither has an `end` line, and the last
+  line needs no line ending.
 - A file with a sheet and no `triangle` line is refused, and so is an empty file. A collapsed triangle
   counts as a triangle.
 - A pair is close if it shares a pixel within `--halvings` of the full resolution.
@@ -44,6 +50,23 @@ None.
   names are one example, and needn't be the first.
 - An island is never close to itself.
 - Lines end with LF or CR LF. A comment that has text after a CR is refused, since that text may be
-  more lines.
+  more lines. In OBJ, that goes for any line.
 - Unmarked copies take about as long to check as marked ones.
 - Fans and diagonal strips needn't be faster than the limit that README.md gives.
+
+### OBJ input
+- What's ignored isn't read, so it needn't be a number: whatever follows `v`, the third word after `vt`,
+  and a corner's NORMAL. But `vt` with one word or four is refused, and so is an empty NORMAL.
+- A bad position is refused even if no face uses it.
+- The range applies after rounding, so `--round` accepts 100.00000004. It isn't suggested for a position
+  that would still be out of range.
+- An outline touches itself if two of its corners have the same position, even two that are neighbors.
+- Faces that never touch or cross themselves are cut by their positions alone. A copy that was exported
+  as triangles only coincides with such a face if it happens to have the same cuts.
+- Folds are in the order of their two lines, wherever the faces were cut.
+- `--stacked` compares bytes, so letter case counts. A `*` that isn't last is an ordinary character.
+- A name that no face follows can't be matched. A file with no face is refused for that first.
+- In the report, a name's control characters, direction marks and bytes that aren't UTF-8 are shown as
+  U+FFFD, so that a file can't drive the terminal.
+- Half a million quads take at most about twice as long as their million triangles do in the other
+  format, and a face of 1,000 corners takes under a second.
