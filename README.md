@@ -96,8 +96,7 @@ options have been accepted, the check is given the resolutions that they ask for
 only given if the check found no fault, and 1 only if it found some.
 
 The proofs are about runs that finish, so they don't rule out a crash or a slow search. They take the
-claims of Stet's own libraries as given. That the triangles' line numbers ascend is checked on every
-run.
+claims of Stet's own libraries as given.
 
 These are only tested:
 - Handing each line to the reader, and reading its numbers and its mark.

@@ -25,7 +25,7 @@ pub data Findings {
   overlaps: List<(Place, Place)>,
   close: List<ClosePair>,
   stacked: List<(Place, Place)>,   // These are excused, and aren't faults.
-  places: ProofOnly<List<Place>>,  // the island and the line of each face
+  places: ProofOnly<List<Place>>,  // the place of each face
   all_shapes: ProofOnly<List<Shape>>,
 }
 

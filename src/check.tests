@@ -2,8 +2,11 @@ import ./samples
 
 fn findings_for(triangles: [Str]) -> Findings { check(samples.with_triangles(triangles), []) }
 
+// The triangles of a sample begin on line 2.
+fn Place.line(self) -> Int { @face + 2 }
+
 fn lines(pairs: [(Place, Place)]) -> List<(Int, Int)> {
-  pairs.map(((first, second)) => (first.line, second.line))
+  pairs.map(((first, second)) => (first.line(), second.line()))
 }
 
 const lower = "1:0,0 2:8,0 3:0,8"
@@ -13,7 +16,7 @@ expect findings_for([lower, upper]).fault_count() == 0
 
 test "a triangle with no area is collapsed, and neither flipped nor folded" {
   found = findings_for([lower, each("2:8,0 4:4,4 3:0,8", "2:8,0 2:8,0 3:0,8")])
-  expect found.collapsed == [Place { island: 1, line: 3 }]
+  expect found.collapsed == [Place { island: 1, face: 1 }]
   expect found.fault_count() == 1
 }
 
@@ -24,13 +27,13 @@ test "the thinnest triangle isn't collapsed" {
 
 test "a mirrored island is one flipped patch, with no fold" {
   found = findings_for(["1:0,0 3:0,8 2:8,0", "2:8,0 3:0,8 4:8,8"])
-  expect found.flipped == [FlippedPatch { first: Place { island: 1, line: 2 }, triangle_count: 2 }]
+  expect found.flipped == [FlippedPatch { first: Place { island: 1, face: 0 }, triangle_count: 2 }]
   expect found.folds.is_empty()
 }
 
 test "flipped patches that meet only at a corner are separate" {
   found = findings_for(["2:8,0 3:0,8 4:8,8", lower, "1:0,0 2:8,0 5:4,-4"])
-  expect found.flipped.map(patch => patch.first.line) == [2, 4]
+  expect found.flipped.map(patch => patch.first.line()) == [2, 4]
 }
 
 test "a triangle that's bent back over its neighbor is a fold, whichever way it runs" {
@@ -56,6 +59,12 @@ test "an island that winds past a full turn overlaps itself, with no fold" {
     findings_for(["0:20,20 1:30,20 2:15,29", "0:20,20 2:15,29 3:15,11", "0:20,20 3:15,11 4:30,22"])
   expect lines(found.overlaps) == [(2, 4)]
   expect found.folds.is_empty() and found.flipped.is_empty()
+}
+
+test "triangles that come from one line can overlap each other" {
+  var input = samples.with_triangles([lower, "2:8,0 4:1,1 3:0,8"])
+  input.faces[1].line = input.faces[0].line
+  expect check(input, []).overlaps.size == 1
 }
 
 test "a collapsed triangle overlaps nothing" {
@@ -99,7 +108,7 @@ test "an unmarked copy in the middle of a stack is one fault" {
 
 test "a collapsed triangle is left out when a copy is compared and named" {
   found = findings_for([lower, "4:0,0 5:8,0 7:4,0", "4:0,0 5:8,0 6:0,8"])
-  expect lines(found.copies) == [(2, 4)] and found.collapsed == [Place { island: 2, line: 3 }]
+  expect lines(found.copies) == [(2, 4)] and found.collapsed == [Place { island: 2, face: 1 }]
 }
 
 test "an island that has a triangle twice isn't a copy of one that has it once" {

@@ -28,15 +28,8 @@ pub fn Face.triangle(self) -> Triangle? {
   Triangle.through(@corners[0].position, @corners[1].position, @corners[2].position)
 }
 
-// The faces are in the file's order, so a line names just one of them.
+// The faces are in the file's order. Several may come from one line.
 pub data Layout { sheet_side: Length, faces: List<Face> }
-  where every at in 1..faces.size { faces[at - 1].line < faces[at].line }
-
-pub spec fn is_in_order(faces: [Face]) -> Bool {
-  every at, face in faces {
-    every earlier in 0..at { faces[earlier].line < face.line }
-  }
-}
 
 pub table Problem   | message: LogLine {
   unknown_statement | "expected `sheet` or `triangle`"
@@ -84,7 +77,7 @@ pub fn Reader.finish(take self) -> Layout {
 
   sheet_side = @sheet_side else fail InvalidLine { line: 1, problem: :missing_sheet }
   if @faces.is_empty() { fail NoTriangles {} }
-  Layout { sheet_side, faces: take @faces }  // allow(slow-guard): it's one pass, once in a run
+  Layout { sheet_side, faces: take @faces }
 }
 
 fn Reader.add_statement(edit self, words: [[u8]]) {

@@ -67,7 +67,7 @@ fn main() -> u8 {
 
   resolutions = crowding.resolutions(options.resolution else input.sheet_side, options.halvings)
   findings = check.check(input, resolutions)
-  io.with_stdout(add => report.each_line(findings, line => add("{line}\n"))) catch e {
+  io.with_stdout(add => report.each_line(input, findings, line => add("{line}\n"))) catch e {
     return io.report(exit_lost_output, "uvcheck: the report is incomplete: {e}")
   }
 

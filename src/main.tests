@@ -278,39 +278,42 @@ fn numbers_in(line: Str) -> List<Int> {
     .filter_map(word => word.to_int())
 }
 
-fn both(a: Place, b: Place) -> List<Int> {
+fn both(lines: [Int], a: Place, b: Place) -> List<Int> {
   if a.island == b.island {
-    [a.island, a.line, b.line]
+    [a.island, lines[a.face], lines[b.face]]
   } else {
-    [a.island, b.island, a.line, b.line]
+    [a.island, b.island, lines[a.face], lines[b.face]]
   }
 }
 
-fn gists_of(found: check.Findings) -> List<Gist> {
+fn gists_of(found: check.Findings, lines: [Int]) -> List<Gist> {
   var gists = List<Gist>()
-  for place in found.collapsed { gists.push(("collapsed", [place.island, place.line])) }
+  for place in found.collapsed { gists.push(("collapsed", [place.island, lines[place.face]])) }
   for patch in found.flipped {
-    gists.push(("flipped", [patch.first.island, patch.first.line, patch.triangle_count]))
+    gists.push(("flipped", [patch.first.island, lines[patch.first.face], patch.triangle_count]))
   }
 
-  for (a, b) in found.folds { gists.push(("fold", both(a, b))) }
+  for (a, b) in found.folds { gists.push(("fold", both(lines, a, b))) }
   for straddle in found.straddles {
     (place, span) = (straddle.first, straddle.sheets)
     gists.push(
-      ("straddle", [place.island, place.line, span.left, span.bottom, span.right - 1, span.top - 1])
+      (
+        "straddle",
+        [place.island, lines[place.face], span.left, span.bottom, span.right - 1, span.top - 1],
+      )
     )
   }
 
-  for (a, b) in found.copies { gists.push(("copy", both(a, b))) }
-  for (a, b) in found.overlaps { gists.push(("overlap", both(a, b))) }
+  for (a, b) in found.copies { gists.push(("copy", both(lines, a, b))) }
+  for (a, b) in found.overlaps { gists.push(("overlap", both(lines, a, b))) }
   for pair in found.close {
     side = pair.resolution
     (across, up) = (pair.column.floor_div(side), pair.row.floor_div(side))
     pixel: List<Int> = [side, side, pair.column - across * side, pair.row - up * side, across, up]
-    gists.push(("close", both(pair.first, pair.second) + pixel))
+    gists.push(("close", both(lines, pair.first, pair.second) + pixel))
   }
 
-  for (a, b) in found.stacked { gists.push(("stacked", both(a, b))) }
+  for (a, b) in found.stacked { gists.push(("stacked", both(lines, a, b))) }
   gists
 }
 
@@ -325,7 +328,7 @@ test "the command reports all that's found in a layout, at the resolutions asked
       input = Layout { sheet_side: 6 + rng.below(7), faces }
       (full, halvings) = (1 + rng.below(1 << rng.below(30)), rng.below(32))
       found = check.check(input, crowding.resolutions(full, halvings))
-      expected = gists_of(found)
+      expected = gists_of(found, input.faces.map(face => face.line))
       fault_count = expected.count(gist => gist.0 != "stacked")
 
       outcome =

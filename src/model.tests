@@ -1,5 +1,6 @@
 // Compares everything that the program finds with a slow model, which tries every pair of triangles
-// and draws each of them pixel by pixel. The model calls none of the program's code.
+// and draws each of them pixel by pixel. The model calls none of the program's code. It knows a
+// face by its line, which in these layouts is also its index.
 import random
 import ./check { Findings }
 import ./crowding
@@ -142,7 +143,7 @@ fn Island.overlaps(self, other: Island) -> Bool {
 fn expect_folds(found: Findings, faces: [Face]) {
   expect found.folds.size == folded_edge_count(faces)
   for (first, second) in found.folds {
-    (a, b) = (faces[first.line], faces[second.line])
+    (a, b) = (faces[first.face], faces[second.face])
     ends = common_corners(a, b)
     expect ends.any(p => ends.any(q => is_folded(a, b, p, q)))
   }
@@ -160,7 +161,7 @@ fn expect_straddles(found: Findings, side: Int, islands: [Island]) {
   }
 }
 
-// Each line that a finding names has to be in the island that it names.
+// Each face that a finding names has to be in the island that it names.
 fn expect_true_places(found: Findings, groups: [List<Face>]) {
   var places = found.collapsed + found.flipped.map(patch => patch.first)
   for straddle in found.straddles { places.push(straddle.first) }
@@ -170,7 +171,7 @@ fn expect_true_places(found: Findings, groups: [List<Face>]) {
   }
 
   for place in places {
-    expect groups[place.island - 1].any(face => face.line == place.line)
+    expect groups[place.island - 1].any(face => face.line == place.face)
   }
 }
 
@@ -184,8 +185,8 @@ fn expect_piles(found: Findings, islands: [Island]) {
     }
   }
 
-  expect found.stacked.map(((a, b)) => (a.line, b.line)) == stacked
-  expect found.copies.map(((a, b)) => (a.line, b.line)) == copies
+  expect found.stacked.map(((a, b)) => (a.face, b.face)) == stacked
+  expect found.copies.map(((a, b)) => (a.face, b.face)) == copies
 }
 
 fn expect_overlaps(found: Findings, faces: [Face], islands: [Island]) {
@@ -197,7 +198,7 @@ fn expect_overlaps(found: Findings, faces: [Face], islands: [Island]) {
   }
 
   expect found.overlaps.map(((a, b)) => (a.island, b.island)) == expected
-  for (a, b) in found.overlaps { expect faces_overlap(faces[a.line], faces[b.line]) }
+  for (a, b) in found.overlaps { expect faces_overlap(faces[a.face], faces[b.face]) }
 }
 
 fn expect_close_pairs(found: Findings, input: Layout, islands: [Island], full: Int, halvings: Int) {
@@ -220,7 +221,7 @@ fn expect_close_pairs(found: Findings, input: Layout, islands: [Island], full: I
   for pair in found.close {
     pixel = regions.pixel(pair.column, pair.row, input.sheet_side, pair.resolution)
     for place in [pair.first, pair.second] {
-      expect regions.share_area(region(input.faces[place.line]), pixel)
+      expect regions.share_area(region(input.faces[place.face]), pixel)
     }
   }
 }
@@ -229,9 +230,9 @@ fn expect_same_as_model(input: Layout, full: Int, halvings: Int) -> Findings {
   found = check.check(input, crowding.resolutions(full, halvings))
   (faces, groups) = (input.faces, connected(input.faces))
   expect found.island_count == groups.size
-  expect found.collapsed.map(place => place.line)
+  expect found.collapsed.map(place => place.face)
     == faces.filter(face => area_of(face) == 0).map(face => face.line)
-  expect found.flipped.map(patch => (patch.first.line, Int(patch.triangle_count)))
+  expect found.flipped.map(patch => (patch.first.face, Int(patch.triangle_count)))
     == connected(faces.filter(face => area_of(face) < 0))
       .map(patch => (patch[0].line, Int(patch.size)))
   expect_folds(found, faces)

@@ -1,48 +1,56 @@
 // Words the findings for the person who has to mend the layout.
 import ./check { Findings }
 import ./crowding { ClosePair }
+import ./layout { Layout }
 import ./shapes { Place }
 
-pub fn each_line<E>(findings: Findings, print: fn(Str) fails E) {
-  for place in findings.collapsed { print("collapsed: {one(place)}: the triangle has no area") }
+pub fn each_line<E>(input: Layout, findings: Findings, print: fn(Str) fails E) {
+  for place in findings.collapsed {
+    print("collapsed: {one(input, place)}: the triangle has no area")
+  }
+
   for patch in findings.flipped {
     size = patch.triangle_count.with_noun("triangle", "triangles")
-    print("flipped: {one(patch.first)}: a patch of {size} runs clockwise")
+    print("flipped: {one(input, patch.first)}: a patch of {size} runs clockwise")
   }
 
   for (first, second) in findings.folds {
-    print("fold: {two(first, second)}: both lie on the same side of their shared edge")
+    print("fold: {two(input, first, second)}: both lie on the same side of their shared edge")
   }
 
   for straddle in findings.straddles {
     sheets = straddle.sheets
     span = "{sheets.left},{sheets.bottom} to {sheets.right - 1},{sheets.top - 1}"
-    print("straddle: {one(straddle.first)}: the island spans sheets {span}")
+    print("straddle: {one(input, straddle.first)}: the island spans sheets {span}")
   }
 
   for (first, second) in findings.copies {
-    print("copy: {two(first, second)}: they coincide, but aren't both marked as stacked")
+    print("copy: {two(input, first, second)}: they coincide, but aren't both marked as stacked")
   }
 
   for (first, second) in findings.overlaps {
-    print("overlap: {two(first, second)}: the triangles have area in common")
+    print("overlap: {two(input, first, second)}: the triangles have area in common")
   }
 
   for pair in findings.close {
-    print("close: {two(pair.first, pair.second)}: first share a pixel at {shared_pixel(pair)}")
+    print(
+      "close: {two(input, pair.first, pair.second)}: first share a pixel at {shared_pixel(pair)}"
+    )
   }
 
   for (first, second) in findings.stacked {
-    print("stacked: {two(first, second)}: excused, and checked as one island")
+    print("stacked: {two(input, first, second)}: excused, and checked as one island")
   }
 
   print(summary(findings))
 }
 
-fn one(place: Place) -> Text { "island {place.island}, line {place.line}" }
+fn one(input: Layout, place: Place) -> Text {
+  "island {place.island}, line {input.faces[place.face].line}"
+}
 
-fn two(first: Place, second: Place) -> Text {
-  lines = "lines {first.line} and {second.line}"
+fn two(input: Layout, first: Place, second: Place) -> Text {
+  lines = "lines {input.faces[first.face].line} and {input.faces[second.face].line}"
   if first.island == second.island { return "island {first.island}, {lines}" }
   "islands {first.island} and {second.island}, {lines}"
 }

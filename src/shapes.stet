@@ -5,8 +5,9 @@ import ./mesh
 
 part proofs/shapes
 
-// A triangle as the report names it. Islands are numbered from 1, in the order that they begin.
-pub data Place { island: Int, line: Int }
+// A triangle, by its index in the layout. Islands are numbered from 1, in the order that they
+// begin.
+pub data Place { island: Int, face: Int }
 
 // The islands of two places, whichever way round they're given.
 pub fn island_pair(a: Place, b: Place) -> (Int, Int) {
@@ -21,7 +22,7 @@ pub data Piece { triangle: Triangle, place: Place }
 pub type Shape { pub readonly pieces: List<Piece>, pub readonly is_marked_stacked: Bool }
   where pieces.size > 0
   claim every piece in @pieces { piece.place.island == @pieces[0].place.island }
-  claim @pieces.all_distinct(piece => piece.place.line)
+  claim @pieces.all_distinct(piece => piece.place.face)
 
 pub fn Shape.island(self) -> Int { @pieces[0].place.island }
 
@@ -39,10 +40,10 @@ pub spec fn all_pieces(all_shapes: [Shape]) -> [Piece] {
   all_shapes.flat_map(shape => shape.pieces)
 }
 
-// Each face has its own line, and two have the same island exactly when shared edges chain them.
+// Each face has its own place, and two have the same island exactly when shared edges chain them.
 pub spec fn are_places_of(places: [Place], faces: [Face]) -> Bool {
   places.size == faces.size
-    and (every at, face in faces { places[at].line == face.line })
+    and (every at, place in places { place.face == at })
     and every a in 0..faces.size {
       every b in 0..faces.size {
         (places[a].island == places[b].island) == mesh.are_chained(faces, a, b)
@@ -88,7 +89,7 @@ pub spec fn is_marked(island: Int, faces: [Face], places: [Place]) -> Bool {
 
 // An island whose faces are all collapsed has no shape.
 pub fn of_islands(faces: [Face], islands: [List<Int>], places: [Place]) -> List<Shape> {
-  proved require layout.is_in_order(faces), mesh.is_partition(islands, faces.size)
+  proved require mesh.is_partition(islands, faces.size)
   proved require follow_islands(places, faces, islands)
   claim are_shapes_of(result, faces, places)
 
@@ -113,8 +114,8 @@ pub fn of_islands(faces: [Face], islands: [List<Int>], places: [Place]) -> List<
 }
 
 fn of_island(faces: [Face], island: [Int], places: [Place], number: ProofOnly<Int>) -> Shape? {
-  proved require layout.is_in_order(faces), mesh.is_ascending_below(island, faces.size)
-  proved require have_lines(places, faces), is_numbered(island, number, places)
+  proved require mesh.is_ascending_below(island, faces.size)
+  proved require are_in_order(places, faces), is_numbered(island, number, places)
   claim if result is some(shape) {
     shape.island() == number and is_made_from(shape, faces, places)
   }
@@ -134,10 +135,8 @@ fn of_island(faces: [Face], island: [Int], places: [Place], number: ProofOnly<In
 }
 
 fn pieces_of(faces: [Face], island: [Int], places: [Place]) -> List<Piece> {
-  proved require layout.is_in_order(faces),
-    mesh.is_ascending_below(island, faces.size),
-    have_lines(places, faces)
-  claim result.all_distinct(piece => piece.place.line)
+  proved require mesh.is_ascending_below(island, faces.size), are_in_order(places, faces)
+  claim result.all_distinct(piece => piece.place.face)
   claim are_pieces_of(result, island, faces, places)
 
   var pieces = List<Piece>()
@@ -156,7 +155,7 @@ pub fn place_faces(faces: [Face], islands: [List<Int>]) -> List<Place> {
   proved require mesh.is_partition(islands, faces.size), mesh.are_islands(islands, faces)
   claim follow_islands(result, faces, islands), are_places_of(result, faces)
 
-  var places = faces.map(face => Place { island: 0, line: face.line })
+  var places = List.filled_by(faces.size, face => Place { island: 0, face })
   for index, island in islands {
     invariant every done in 0..index {
       every face in islands[done] { places[face].island == done + 1 }

@@ -6,7 +6,6 @@ spec fn Findings.is_about(self, faces: [Face]) -> Bool {
 
   shapes.are_places_of(@places, faces)
     and shapes.are_shapes_of(@all_shapes, faces, @places)
-    and layout.is_in_order(faces)
     and @copies == piles.unexcused(@all_shapes, @all_shapes.size)
 }
 

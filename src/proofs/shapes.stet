@@ -2,13 +2,13 @@
 part of shapes
 
 pub spec fn follow_islands(places: [Place], faces: [Face], islands: [List<Int>]) -> Bool {
-  have_lines(places, faces)
+  are_in_order(places, faces)
     and (every place in places { 1 <= place.island <= islands.size })
     and every index, island in islands { is_numbered(island, index + 1, places) }
 }
 
-pub spec fn have_lines(places: [Place], faces: [Face]) -> Bool {
-  places.size == faces.size and every at, face in faces { places[at].line == face.line }
+pub spec fn are_in_order(places: [Place], faces: [Face]) -> Bool {
+  places.size == faces.size and every at, place in places { place.face == at }
 }
 
 pub spec fn is_numbered(island: [Int], number: Int, places: [Place]) -> Bool {
