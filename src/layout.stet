@@ -1,10 +1,10 @@
-// A model's texture layout, and the reader of its file format, which README.md describes.
+// A model's texture layout, and the reader of its native file format, which README.md describes.
 import ./geometry { Coordinate, Length, Point, Triangle }
 
 // Where one vertex of the model lies on the texture. A vertex on a seam has several such places.
 pub data Corner { vertex: u64, position: Point }
 
-// One `triangle` line of the file.
+// One `triangle` line of the file, or one of the triangles that an OBJ face was cut into.
 pub data Face { corners: [Corner; 3], is_marked_stacked: Bool, line: Int }
 
 // Positive if the corners run counterclockwise, as they do on a face that isn't flipped.
@@ -29,17 +29,38 @@ pub fn Face.triangle(self) -> Triangle? {
 }
 
 // The faces are in the file's order. Several may come from one line.
-pub data Layout { sheet_side: Length, faces: List<Face> }
+pub data Layout { sheet_side: Length, faces: List<Face>, format: Format = :native }
 
-pub table Problem   | message: LogLine {
-  unknown_statement | "expected `sheet` or `triangle`"
-  bad_sheet         | "expected `sheet SIDE`, with a side from 1 to 1000000000"
-  repeated_sheet    | "the sheet's side has already been given"
-  missing_sheet     | "the file has to begin with `sheet SIDE`"
-  bad_triangle      | "expected `triangle`, three corners, and then `stacked` or nothing"
-  bad_corner        | "expected a corner as VERTEX:U,V, with no sign on the vertex"
-  bad_position      | "a position has to be two whole numbers from -1000000000 to 1000000000"
-  bad_line_ending   | "a line has to end with LF or CR LF, and not with CR alone"
+pub type Format = native | obj
+
+// The pixels along a sheet's side, unless the user says otherwise.
+pub fn Layout.default_resolution(self) -> Length {
+  match @format {
+    :native => @sheet_side
+    :obj => 4096
+  }
+}
+
+pub table Problem       | message: LogLine {
+  unknown_statement     | "expected `sheet` or `triangle`"
+  bad_sheet             | "expected `sheet SIDE`, with a side from 1 to 1000000000"
+  repeated_sheet        | "the sheet's side has already been given"
+  missing_sheet         | "the file has to begin with `sheet SIDE`"
+  bad_triangle          | "expected `triangle`, three corners, and then `stacked` or nothing"
+  bad_corner            | "expected a corner as VERTEX:U,V, with no sign on the vertex"
+  bad_position          | "a position has to be two whole numbers from -1000000000 to 1000000000"
+  bad_line_ending       | "a line has to end with LF or CR LF, and not with CR alone"
+
+  // These are only found in OBJ.
+  unknown_obj_statement | "expected `v`, `vt`, `f`, `o`, `g`, `vn`, `s`, `l`, `p`, `mtllib` or `usemtl`"
+  bad_vt                | "expected `vt` and two or three numbers"
+  bad_decimal           | "a position has to be two decimals from -100 to 100"
+  too_fine              | "a position isn't a whole number of ten-millionths; use --round to take the nearest"
+  too_few_corners       | "a face needs three corners or more"
+  bad_obj_corner        | "expected a corner as VERTEX/POSITION or VERTEX/POSITION/NORMAL"
+  no_position           | "a corner has no texture position; expected VERTEX/POSITION"
+  unknown_vertex        | "a corner's vertex isn't the number of an earlier `v` line"
+  unknown_position      | "a corner's position isn't the number of an earlier `vt` line"
 }
 
 pub data InvalidLine { line: Int, problem: Problem }

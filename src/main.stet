@@ -5,6 +5,7 @@ import ./check
 import ./crowding
 import ./geometry { Length }
 import ./layout { Layout }
+import ./obj
 import ./report
 
 const exit_clean: u8 = 0
@@ -15,24 +16,39 @@ const exit_lost_output: u8 = 3
 // Checks how a model's triangles are laid out on its textures.
 data Options {
   file: cli.FileOrDash?,  // the layout, or standard input if it's left out
-  resolution: Length?,    // pixels along a sheet's side, if that isn't one for each unit
+  resolution: Length?,    // pixels along a sheet's side, if not one for each unit, or 4096 for OBJ
   halvings: Size = 4,     // how many times to halve the resolution
-}
+  obj: Bool,              // read OBJ, even if the file's name doesn't end in .obj
+  round: Bool,            // round an OBJ file's positions to the nearest ten-millionth
+} where is_obj(file, obj) or not round, "--round needs OBJ input"
 
 Options is cli.Cli {
   file as "FILE", resolution as "--resolution PIXELS", halvings as "--halvings N"
 }
 
-fn read_layout(file: cli.FileOrDash?) -> Layout {
+fn is_obj(file: cli.FileOrDash?, is_forced: Bool) -> Bool {
+  is_forced or (file is some(named) and named.text().lower_ascii().ends_with(".obj"))
+}
+
+fn read_layout(options: Options) -> Layout {
   // Neither a failed read nor a refused line is passed over.
   claim if succeeds {
-    io.Reader.each_line returned _ and layout.Reader.add_line never failed
+    io.Reader.each_line returned _
+      and layout.Reader.add_line never failed
+      and obj.Reader.add_line never failed
   }
 
-  var reader = layout.Reader.new()
-  path = if file is some(named) { named.path() } else { none }
-  io.reader_or_stdin(path).each_line(line => reader.add_line(line))
-  reader.finish()
+  path = if options.file is some(named) { named.path() } else { none }
+  input = io.reader_or_stdin(path)
+  if is_obj(options.file, options.obj) {
+    var reader = obj.Reader.new(options.round)
+    input.each_line(line => reader.add_line(line))
+    reader.finish()
+  } else {
+    var reader = layout.Reader.new()
+    input.each_line(line => reader.add_line(line))
+    reader.finish()
+  }
 }
 
 fn main() -> u8 {
@@ -45,7 +61,8 @@ fn main() -> u8 {
   // It's checked at the resolutions that were asked for.
   claim before check.check(checked, levels) {
     last cli.read<Options> returned asked
-      and levels == crowding.resolutions(asked.resolution else checked.sheet_side, asked.halvings)
+      and levels
+        == crowding.resolutions(asked.resolution else checked.default_resolution(), asked.halvings)
   }
 
   // The exit code gives the check's verdict. `--help`, which checks nothing, is a failed
@@ -56,7 +73,7 @@ fn main() -> u8 {
   }
 
   options = cli.read<Options>("uvcheck") catch e { return cli.report(e) }
-  input = read_layout(options.file) catch e {
+  input = read_layout(options) catch e {
     return match e {
       layout.InvalidLine(invalid) =>
         io.report(exit_bad_input, "uvcheck: line {invalid.line}: {invalid.problem.message}")
@@ -65,7 +82,8 @@ fn main() -> u8 {
     }
   }
 
-  resolutions = crowding.resolutions(options.resolution else input.sheet_side, options.halvings)
+  resolutions =
+    crowding.resolutions(options.resolution else input.default_resolution(), options.halvings)
   findings = check.check(input, resolutions)
   io.with_stdout(add => report.each_line(input, findings, line => add("{line}\n"))) catch e {
     return io.report(exit_lost_output, "uvcheck: the report is incomplete: {e}")

@@ -1,0 +1,94 @@
+// Reads a layout from an OBJ file, as modelling tools export it. README.md says what's accepted.
+import ./geometry { Coordinate, Point }
+import ./layout { Corner, Face, InvalidLine, Layout, NoTriangles, Problem }
+import ./outlines
+import ./positions
+
+const ignored_keywords: List<Text> = ["vn", "s", "l", "p", "mtllib", "usemtl", "o", "g"]
+
+// Takes a file one line at a time, so that its text needn't be held in memory.
+pub type Reader {
+  may_round: Bool,
+  vertex_count: Int = 0,
+  points: List<Point> = [],  // one for each `vt` line
+  faces: List<Face> = [],
+  lines_read: Int = 0,
+}
+
+pub fn Reader.new(may_round: Bool) -> Reader { Reader { may_round } }
+
+pub fn Reader.add_line(edit self, line: [u8]) {
+  @lines_read += 1
+
+  // If a file's lines end with CR alone, any line that's ignored would hide all that follow it.
+  if line.trim_end().has('\r') {
+    fail InvalidLine { line: @lines_read, problem: :bad_line_ending }
+  }
+
+  @add_statement(line.cut('#').0.words().list()) catch problem {
+    fail InvalidLine { line: @lines_read, problem }
+  }
+}
+
+pub fn Reader.finish(take self) -> Layout {
+  if @faces.is_empty() { fail NoTriangles {} }
+  Layout { sheet_side: positions.units_per_sheet, faces: take @faces, format: :obj }
+}
+
+fn Reader.add_statement(edit self, words: [[u8]]) {
+  keyword = words.first() else return
+  if keyword == "v" {
+    @vertex_count += 1
+  } else if keyword == "vt" {
+    @points.push(parse_point(words[1..], @may_round))
+  } else if keyword == "f" {
+    @add_face(words[1..])
+  } else if not ignored_keywords.any(ignored => keyword == ignored) {
+    fail Problem.unknown_obj_statement
+  }
+}
+
+fn Reader.add_face(edit self, words: [[u8]]) {
+  if words.size < 3 { fail Problem.too_few_corners }
+  outline = words.map(word => parse_corner(word, @vertex_count, @points))
+  for corners in outlines.cut(outline) {
+    @faces.push(Face { corners, is_marked_stacked: false, line: @lines_read })
+  }
+}
+
+fn parse_point(words: [[u8]], may_round: Bool) -> Point {
+  if words.size != 2 and words.size != 3 { fail Problem.bad_vt }
+  Point { u: parse_coordinate(words[0], may_round), v: parse_coordinate(words[1], may_round) }
+}
+
+fn parse_coordinate(word: [u8], may_round: Bool) -> Coordinate {
+  positions.read(word, may_round) catch refusal {
+    fail match refusal {
+      :not_a_decimal | :out_of_range => Problem.bad_decimal
+      :too_fine => Problem.too_fine
+    }
+  }
+}
+
+fn parse_corner(word: [u8], vertex_count: Int, points: [Point]) -> Corner {
+  (vertex, some(rest)) = word.cut('/') else fail Problem.no_position
+  (position, normal) = rest.cut('/')
+  if position.is_empty() { fail Problem.no_position }
+  if normal is some(text) and (text.is_empty() or text.has('/')) { fail Problem.bad_obj_corner }
+
+  vertex_at = index_of(vertex, vertex_count) else fail Problem.unknown_vertex
+  position_at = index_of(position, points.size) else fail Problem.unknown_position
+  Corner { vertex: u64(vertex_at), position: points[position_at] }
+}
+
+// Which of the `count` items so far a word names. It counts from 1, or back from -1 for the latest.
+fn index_of(word: [u8], count: Int) -> Int? {
+  number = try word.to_int()
+  if 1 <= number <= count {
+    number - 1
+  } else if -count <= number <= -1 {
+    count + number
+  } else {
+    none
+  }
+}

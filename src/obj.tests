@@ -1,0 +1,85 @@
+fn parse(text: [u8], may_round: Bool = false) -> Layout {
+  var reader = Reader(may_round)
+  for line in text.split('\n') { reader.add_line(line) }
+  reader.finish()
+}
+
+// These are lines 1 to 8.
+const square = "v 0 0 0\nv 1 0 0\nv 1 1 0\nv 0 1 0\nvt 0 0\nvt .5 0\nvt .5 .5\nvt 0 .5\n"
+
+test "a corner counts from the first vertex and position, or back from the latest so far" {
+  face = each("f 1/2 2/3 4/4", "f -4/-3 -3/-2 -1/-1", "\tf  1/2/1 2/-2/99 -1/4/-7 # 1/1\r")
+  corners = [
+    Corner { vertex: 0, position: Point { u: 5_000_000, v: 0 } },
+    Corner { vertex: 1, position: Point { u: 5_000_000, v: 5_000_000 } },
+    Corner { vertex: 3, position: Point { u: 0, v: 5_000_000 } },
+  ]
+  expect parse("{square}{face}\nv 0 0 0\nvt 1 1").faces
+    == [Face { corners, is_marked_stacked: false, line: 9 }]
+}
+
+test "each triangle has its face's line" {
+  found = parse("{square}f 1/1 2/2 3/3 4/4\n\n# more\nf 1/1 1/1 1/1 1/1 1/1")
+  expect found.faces.map(face => face.line) == [9, 9, 12, 12, 12]
+}
+
+fn problem_with(line: Str) -> Problem? {
+  _ = parse("{square}{line}\nf 1/1 2/2 3/3\nv 0 0 0\nvt 1 1") catch InvalidLine(e) {
+    expect e.line == 9
+    return e.problem
+  }
+
+  none
+}
+
+test "what's ignored isn't read" {
+  line =
+    each("vn 0 0 1", "s off", "l 1 99", "p 1", "mtllib a b.mtl", "usemtl", "v nan", "vt 0 0 1e999")
+  expect problem_with(line) is none
+}
+
+test "any other statement is refused" {
+  line = each("vp 0 0", "curv 0 1 1 2", "fo 1/1 2/2 3/3", "F 1/1 2/2 3/3", "sheet 64", "1/1 2/2")
+  expect problem_with(line) == :unknown_obj_statement
+}
+
+test "text after a lone CR is refused on any line" {
+  start = each("", "# made by hand", "v 0 0 0", "usemtl wood", "g lid", "f 1/1 2/2 3/3", "vt 0 0")
+  expect problem_with("{start}\r{each("f 1/1 2/2 3/3", "# a comment")}") == :bad_line_ending
+  expect problem_with("{start}\r \r") is none
+}
+
+expect problem_with(each("vt", "vt 0", "vt 0 0 0 0")) == :bad_vt
+expect problem_with(each("vt 0,5 0", "vt 0 inf", "vt -101 0", "vt 0 100.0000001")) == :bad_decimal
+expect problem_with(each("vt 1e-8 0", "vt 0 0.33333333")) == :too_fine
+expect problem_with(each("f", "f 1/1", "f 1/1 2/2 # 3/3")) == :too_few_corners
+
+test "a corner needs a vertex and a position that already exist" {
+  face = "f 1/1 2/2 3/3"
+  expect problem_with("{face} {each("4", "4/", "4//1", "\\")}") == :no_position
+  expect problem_with("{face} {each("4/4/", "4/4/1/1")}") == :bad_obj_corner
+
+  index = each("0", "-0", "5", "-5", "1.0", "x", "-9223372036854775808", "18446744073709551617")
+  expect problem_with("{face} {index}/4") == :unknown_vertex
+  expect problem_with("{face} 4/{index}") == :unknown_position
+}
+
+test "a file needs a face" {
+  expect parse(each("", square, "{square}l 1 2\n# f 1/1 2/2 3/3")) fails NoTriangles {}
+}
+
+test "a damaged file is read or refused, and never panics" (position: u16, new_byte: u8?) {
+  var text = copy "{square}o lid\nf 1/1/1 2/2 -2/-2 4/4".bytes
+  index = Int(position) % text.size
+  if new_byte is some(byte) { text[index] = byte } else { text.truncate(index) }
+  found = parse(text, may_round: true) catch e {
+    match e {
+      InvalidLine(invalid) => { expect 1 <= invalid.line <= 11 }
+      NoTriangles(_) => { expect not text.contains("\nf") }
+    }
+
+    return
+  }
+
+  expect 1 <= found.faces.size <= 2
+}
