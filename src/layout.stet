@@ -29,9 +29,23 @@ pub fn Face.triangle(self) -> Triangle? {
 }
 
 // The faces are in the file's order. Several may come from one line.
-pub data Layout { sheet_side: Length, faces: List<Face>, format: Format = :native }
+pub data Layout {
+  sheet_side: Length,
+  faces: List<Face>,
+  format: Format = :native,
+  names: List<Name> = [],  // in the file's order
+}
 
 pub type Format = native | obj
+
+// What the faces are called from `first_line` on, until the next Name. They may have no name.
+pub data Name { first_line: Int, bytes: List<u8> }
+
+// This is empty if the face on that line has no name.
+pub fn Layout.name_at(self, line: Int) -> [u8] {
+  begun = @names.partition_point(name => name.first_line <= line)
+  if begun == 0 { [] } else { @names[begun - 1].bytes }
+}
 
 // The pixels along a sheet's side, unless the user says otherwise.
 pub fn Layout.default_resolution(self) -> Length {

@@ -440,6 +440,15 @@ test "an OBJ file that can't be read in full gets no report" with scenarios {
   })
 }
 
+test "with --round, the rounded positions are checked" with scenarios {
+  with_tool(() => {
+    expect run_command("--obj --round", input: too_fine) == faults([
+      "straddle: island 1, line 13: the island spans sheets 1001 to 1002",
+      "2 triangles in 2 islands: 1 fault",
+    ])
+  })
+}
+
 test "--round is refused without OBJ input" with scenarios {
   with_tool(() => {
     outcome = run_command(each("--round clean.uv", "--round"), input: one_triangle)
@@ -462,5 +471,70 @@ test "an OBJ sheet is 4096 pixels wide, unless --resolution is given" with scena
     expect run_command("--obj", input: input).stdout.contains("first share a pixel at 4096x4096 ")
     expect run_command("--obj --resolution 10000 --halvings 0", input: input)
       == clean("2 triangles in 2 islands")
+  })
+}
+
+test "findings give each face's name, and a sheet's UDIM number if it has one" with scenarios {
+  input = vertices(12) + """
+    vt 1.09 1.299
+    vt 1.1 1.3
+    vt 1.09 1.301
+    vt 1.1003 1.3
+    vt 1.11 1.299
+    vt 1.11 1.301
+    vt -0.001 0.5
+    vt 0.001 0.5
+    vt 0 0.501
+    vt 9.999 2.5
+    vt 10.001 2.5
+    vt 10 2.501
+    o lid
+    f 1/1 2/2 3/3
+    g  door   hinge # brass
+    f 4/4 5/5 6/6
+    g
+    f 7/7 8/8 9/9
+    o strap
+    f 10/10 11/11 12/12
+    """
+  with_tool(() => {
+    expect run_command("--obj", input: input) == faults([
+      "straddle: island 3, line 30: the island spans sheets -1,0 to 1001",
+      "straddle: island 4, line 32 (strap): the island spans sheets 1030 to 10,2",
+      "close: islands 1 and 2, lines 26 (lid) and 28 (door hinge): first share a pixel at 1024x1024 (pixel 102,307 of sheet 1012)",
+      "4 triangles in 4 islands: 3 faults",
+    ])
+  })
+}
+
+test "UDIM numbers go up without end, but not down" with scenarios {
+  input = vertices(3) + "vt 0 -100\nvt 10 100\nvt 0 100\nf 1/1 2/2 3/3"
+  with_tool(() => {
+    expect run_command("--obj", input: input) == faults([
+      "straddle: island 1, line 7: the island spans sheets 0,-100 to 2000",
+      "1 triangle in 1 island: 1 fault",
+    ])
+  })
+}
+
+test "a face that crosses itself has its line twice in a finding" with scenarios {
+  input = vertices(4) + "vt .1 .1\nvt .3 .1\nvt .1 .3\nvt .3 .3\no bow\nf 1/1 2/2 3/3 4/4\n"
+  with_tool(() => {
+    expect run_command("--obj", input: input) == faults([
+      "flipped: island 1, line 10 (bow): a patch of 1 triangle runs clockwise",
+      "fold: island 1, lines 10 (bow) and 10 (bow): both lie on the same side of their shared edge",
+      "overlap: island 1, lines 10 (bow) and 10 (bow): the triangles have area in common",
+      "2 triangles in 1 island: 3 faults",
+    ])
+  })
+}
+
+test "a name can't drive the terminal, and needn't be UTF-8" with scenarios {
+  input = concat(["v 0 0 0\nvt 0 0\no é", [0x1b], "[2J", [0xe9], "\nf 1/1 1/1 1/1"])
+  with_tool(() => {
+    expect run_command("--obj", input: input) == faults([
+      "collapsed: island 1, line 4 (é\u{fffd}[2J\u{fffd}): the triangle has no area",
+      "1 triangle in 1 island: 1 fault",
+    ])
   })
 }

@@ -1,10 +1,10 @@
 // Reads a layout from an OBJ file, as modelling tools export it. README.md says what's accepted.
 import ./geometry { Coordinate, Point }
-import ./layout { Corner, Face, InvalidLine, Layout, NoTriangles, Problem }
+import ./layout { Corner, Face, InvalidLine, Layout, Name, NoTriangles, Problem }
 import ./outlines
 import ./positions
 
-const ignored_keywords: List<Text> = ["vn", "s", "l", "p", "mtllib", "usemtl", "o", "g"]
+const ignored_keywords: List<Text> = ["vn", "s", "l", "p", "mtllib", "usemtl"]
 
 // Takes a file one line at a time, so that its text needn't be held in memory.
 pub type Reader {
@@ -12,6 +12,8 @@ pub type Reader {
   vertex_count: Int = 0,
   points: List<Point> = [],  // one for each `vt` line
   faces: List<Face> = [],
+  names: List<Name> = [],
+  next_name: List<u8>? = none,  // a name that no face has followed yet
   lines_read: Int = 0,
 }
 
@@ -32,7 +34,12 @@ pub fn Reader.add_line(edit self, line: [u8]) {
 
 pub fn Reader.finish(take self) -> Layout {
   if @faces.is_empty() { fail NoTriangles {} }
-  Layout { sheet_side: positions.units_per_sheet, faces: take @faces, format: :obj }
+  Layout {
+    sheet_side: positions.units_per_sheet,
+    faces: take @faces,
+    format: :obj,
+    names: take @names,
+  }
 }
 
 fn Reader.add_statement(edit self, words: [[u8]]) {
@@ -43,6 +50,8 @@ fn Reader.add_statement(edit self, words: [[u8]]) {
     @points.push(parse_point(words[1..], @may_round))
   } else if keyword == "f" {
     @add_face(words[1..])
+  } else if keyword == "o" or keyword == "g" {
+    @next_name = words[1..].join(" ")
   } else if not ignored_keywords.any(ignored => keyword == ignored) {
     fail Problem.unknown_obj_statement
   }
@@ -51,6 +60,7 @@ fn Reader.add_statement(edit self, words: [[u8]]) {
 fn Reader.add_face(edit self, words: [[u8]]) {
   if words.size < 3 { fail Problem.too_few_corners }
   outline = words.map(word => parse_corner(word, @vertex_count, @points))
+  if @next_name.take() is some(bytes) { @names.push(Name { first_line: @lines_read, bytes }) }
   for corners in outlines.cut(outline) {
     @faces.push(Face { corners, is_marked_stacked: false, line: @lines_read })
   }

@@ -83,3 +83,10 @@ test "a damaged file is read or refused, and never panics" (position: u16, new_b
 
   expect 1 <= found.faces.size <= 2
 }
+
+test "a face has the name on the latest `o` or `g` line, if that has any words" {
+  statements = ["", "o lid", "", "g \t door   hinge # brass", "o unused\ng", "o é", "o # none"]
+  found = parse(square + statements.map(line => "{line}\nf 1/1 2/2 3/3\n").join(""))
+  expect found.faces.map(face => found.name_at(face.line).utf8_lossy())
+    == ["", "lid", "lid", "door hinge", "", "é", ""]
+}

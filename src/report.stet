@@ -1,4 +1,5 @@
 // Words the findings for the person who has to mend the layout.
+import printf
 import ./check { Findings }
 import ./crowding { ClosePair }
 import ./layout { Layout }
@@ -20,8 +21,9 @@ pub fn each_line<E>(input: Layout, findings: Findings, print: fn(Str) fails E) {
 
   for straddle in findings.straddles {
     sheets = straddle.sheets
-    span = "{sheets.left},{sheets.bottom} to {sheets.right - 1},{sheets.top - 1}"
-    print("straddle: {one(input, straddle.first)}: the island spans sheets {span}")
+    low = sheet_name(input, sheets.left, sheets.bottom)
+    high = sheet_name(input, sheets.right - 1, sheets.top - 1)
+    print("straddle: {one(input, straddle.first)}: the island spans sheets {low} to {high}")
   }
 
   for (first, second) in findings.copies {
@@ -34,7 +36,7 @@ pub fn each_line<E>(input: Layout, findings: Findings, print: fn(Str) fails E) {
 
   for pair in findings.close {
     print(
-      "close: {two(input, pair.first, pair.second)}: first share a pixel at {shared_pixel(pair)}"
+      "close: {two(input, pair.first, pair.second)}: first share a pixel at {shared_pixel(input, pair)}"
     )
   }
 
@@ -46,19 +48,33 @@ pub fn each_line<E>(input: Layout, findings: Findings, print: fn(Str) fails E) {
 }
 
 fn one(input: Layout, place: Place) -> Text {
-  "island {place.island}, line {input.faces[place.face].line}"
+  "island {place.island}, line {line_of(input, place)}"
 }
 
 fn two(input: Layout, first: Place, second: Place) -> Text {
-  lines = "lines {input.faces[first.face].line} and {input.faces[second.face].line}"
+  lines = "lines {line_of(input, first)} and {line_of(input, second)}"
   if first.island == second.island { return "island {first.island}, {lines}" }
   "islands {first.island} and {second.island}, {lines}"
 }
 
-fn shared_pixel(pair: ClosePair) -> Text {
+// The triangle's line, and then its name if it has one.
+fn line_of(input: Layout, place: Place) -> Text {
+  line = input.faces[place.face].line
+  name = input.name_at(line)
+  if name.is_empty() { return "{line}" }
+  "{line} ({printf.replace_control_chars(name.utf8_lossy())})"
+}
+
+// Modelling tools know a sheet by its UDIM number, but those only reach ten columns, from the
+// origin.
+fn sheet_name(input: Layout, u: Int, v: Int) -> Text {
+  if input.format is :obj and 0 <= u <= 9 and v >= 0 { "{1001 + u + 10 * v}" } else { "{u},{v}" }
+}
+
+fn shared_pixel(input: Layout, pair: ClosePair) -> Text {
   side = pair.resolution
   pixel = "{pair.column.floor_mod(side)},{pair.row.floor_mod(side)}"
-  sheet = "{pair.column.floor_div(side)},{pair.row.floor_div(side)}"
+  sheet = sheet_name(input, pair.column.floor_div(side), pair.row.floor_div(side))
   "{side}x{side} (pixel {pixel} of sheet {sheet})"
 }
 
