@@ -20,10 +20,17 @@ data Options {
   halvings: Size = 4,     // how many times to halve the resolution
   obj: Bool,              // read OBJ, even if the file's name doesn't end in .obj
   round: Bool,            // round an OBJ file's positions to the nearest ten-millionth
-} where is_obj(file, obj) or not round, "--round needs OBJ input"
+  // mark an OBJ file's faces of this name as stacked; a final * matches any ending
+  stacked: List<Text>,
+}
+  where is_obj(file, obj) or not round, "--round needs OBJ input",
+    is_obj(file, obj) or stacked.is_empty(), "--stacked needs OBJ input"
 
 Options is cli.Cli {
-  file as "FILE", resolution as "--resolution PIXELS", halvings as "--halvings N"
+  file as "FILE",
+  resolution as "--resolution PIXELS",
+  halvings as "--halvings N",
+  stacked as "--stacked NAME"
 }
 
 fn is_obj(file: cli.FileOrDash?, is_forced: Bool) -> Bool {
@@ -41,7 +48,7 @@ fn read_layout(options: Options) -> Layout {
   path = if options.file is some(named) { named.path() } else { none }
   input = io.reader_or_stdin(path)
   if is_obj(options.file, options.obj) {
-    var reader = obj.Reader.new(options.round)
+    var reader = obj.Reader.new(options.round, options.stacked)
     input.each_line(line => reader.add_line(line))
     reader.finish()
   } else {
@@ -78,6 +85,8 @@ fn main() -> u8 {
       layout.InvalidLine(invalid) =>
         io.report(exit_bad_input, "uvcheck: line {invalid.line}: {invalid.problem.message}")
       layout.NoTriangles(_) => io.report(exit_bad_input, "uvcheck: the layout has no triangles")
+      obj.UnmatchedPattern(unmatched) =>
+        io.report(exit_bad_input, "uvcheck: --stacked {unmatched.pattern} matches no face")
       io.Error(reason) => io.report(exit_bad_input, "uvcheck: {reason}")
     }
   }

@@ -449,11 +449,12 @@ test "with --round, the rounded positions are checked" with scenarios {
   })
 }
 
-test "--round is refused without OBJ input" with scenarios {
+test "--round and --stacked are refused without OBJ input" with scenarios {
+  (option, value) = each(("--round", ""), ("--stacked", "leaf"))
   with_tool(() => {
-    outcome = run_command(each("--round clean.uv", "--round"), input: one_triangle)
+    outcome = run_command("{option} {value} {each("clean.uv", "")}", input: one_triangle)
     expect outcome.exit_code == 2 and outcome.stdout == ""
-    expect outcome.stderr.contains("--round needs OBJ input")
+    expect outcome.stderr.contains("{option} needs OBJ input")
   })
 }
 
@@ -536,5 +537,34 @@ test "a name can't drive the terminal, and needn't be UTF-8" with scenarios {
       "collapsed: island 1, line 4 (é\u{fffd}[2J\u{fffd}): the triangle has no area",
       "1 triangle in 1 island: 1 fault",
     ])
+  })
+}
+
+const leaves = "v 0 0 0\n".repeat(16) + """
+  vt .1 .1
+  vt .3 .1
+  vt .3 .3
+  vt .1 .3
+  o leaf
+  f 1/1 2/2 3/3 4/4
+  o leaf.001
+  f 5/2 6/3 7/4 8/1
+  o bud
+  f 9/4 10/3 11/2 12/1
+  o bud.001
+  f 13/3 14/4 15/1 16/2
+  """
+
+test "--stacked marks faces by name, and copies coincide however they're written" with scenarios {
+  with_tool(() => {
+    expect run_command("--obj --stacked 'leaf*' --stacked bud", input: leaves) == faults([
+      "flipped: island 3, line 26 (bud): a patch of 2 triangles runs clockwise",
+      "copy: islands 1 and 4, lines 22 (leaf) and 28 (bud.001): they coincide, but aren't both marked as stacked",
+      "stacked: islands 1 and 2, lines 22 (leaf) and 24 (leaf.001): excused, and checked as one island",
+      "stacked: islands 1 and 3, lines 22 (leaf) and 26 (bud): excused, and checked as one island",
+      "8 triangles in 4 islands: 2 faults",
+    ])
+    expect run_command("--obj --stacked bud --stacked twig", input: leaves)
+      == refusal("--stacked twig matches no face")
   })
 }

@@ -1,4 +1,5 @@
 // Reads a layout from an OBJ file, as modelling tools export it. README.md says what's accepted.
+import system
 import ./geometry { Coordinate, Point }
 import ./layout { Corner, Face, InvalidLine, Layout, Name, NoTriangles, Problem }
 import ./outlines
@@ -6,18 +7,25 @@ import ./positions
 
 const ignored_keywords: List<Text> = ["vn", "s", "l", "p", "mtllib", "usemtl"]
 
+// A `--stacked` pattern that marks nothing, which is probably a slip.
+pub data UnmatchedPattern { pattern: Text }
+
 // Takes a file one line at a time, so that its text needn't be held in memory.
 pub type Reader {
   may_round: Bool,
+  stacked: List<List<u8>>,  // patterns for the names whose faces are marked
   vertex_count: Int = 0,
   points: List<Point> = [],  // one for each `vt` line
   faces: List<Face> = [],
   names: List<Name> = [],
   next_name: List<u8>? = none,  // a name that no face has followed yet
+  is_marking: Bool = false,     // whether a pattern matches the latest of the names
   lines_read: Int = 0,
 }
 
-pub fn Reader.new(may_round: Bool) -> Reader { Reader { may_round } }
+pub fn Reader.new(may_round: Bool, stacked: [Text]) -> Reader {
+  Reader { may_round, stacked: stacked.map(pattern => system.raw_name_bytes(pattern)) }
+}
 
 pub fn Reader.add_line(edit self, line: [u8]) {
   @lines_read += 1
@@ -34,6 +42,12 @@ pub fn Reader.add_line(edit self, line: [u8]) {
 
 pub fn Reader.finish(take self) -> Layout {
   if @faces.is_empty() { fail NoTriangles {} }
+  for pattern in @stacked {
+    if not @names.any(name => matches(pattern, name.bytes)) {
+      fail UnmatchedPattern { pattern: system.decode_file_name(pattern) }
+    }
+  }
+
   Layout {
     sheet_side: positions.units_per_sheet,
     faces: take @faces,
@@ -60,10 +74,20 @@ fn Reader.add_statement(edit self, words: [[u8]]) {
 fn Reader.add_face(edit self, words: [[u8]]) {
   if words.size < 3 { fail Problem.too_few_corners }
   outline = words.map(word => parse_corner(word, @vertex_count, @points))
-  if @next_name.take() is some(bytes) { @names.push(Name { first_line: @lines_read, bytes }) }
-  for corners in outlines.cut(outline) {
-    @faces.push(Face { corners, is_marked_stacked: false, line: @lines_read })
+  if @next_name.take() is some(bytes) {
+    @is_marking = @stacked.any(pattern => matches(pattern, bytes))
+    @names.push(Name { first_line: @lines_read, bytes })
   }
+
+  for corners in outlines.cut(outline) {
+    @faces.push(Face { corners, is_marked_stacked: @is_marking, line: @lines_read })
+  }
+}
+
+// A final `*` matches any ending. A face with no name never matches.
+fn matches(pattern: [u8], name: [u8]) -> Bool {
+  if name.is_empty() { return false }
+  if pattern.strip_suffix("*") is some(start) { name.starts_with(start) } else { name == pattern }
 }
 
 fn parse_point(words: [[u8]], may_round: Bool) -> Point {

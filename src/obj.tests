@@ -1,5 +1,5 @@
-fn parse(text: [u8], may_round: Bool = false) -> Layout {
-  var reader = Reader(may_round)
+fn parse(text: [u8], may_round: Bool = false, stacked: [Text] = []) -> Layout {
+  var reader = Reader(may_round, stacked)
   for line in text.split('\n') { reader.add_line(line) }
   reader.finish()
 }
@@ -76,6 +76,7 @@ test "a damaged file is read or refused, and never panics" (position: u16, new_b
     match e {
       InvalidLine(invalid) => { expect 1 <= invalid.line <= 11 }
       NoTriangles(_) => { expect not text.contains("\nf") }
+      UnmatchedPattern(_) => panic("there are no patterns")
     }
 
     return
@@ -89,4 +90,33 @@ test "a face has the name on the latest `o` or `g` line, if that has any words" 
   found = parse(square + statements.map(line => "{line}\nf 1/1 2/2 3/3\n").join(""))
   expect found.faces.map(face => found.name_at(face.line).utf8_lossy())
     == ["", "lid", "lid", "door hinge", "", "é", ""]
+}
+
+// The names of the faces that are marked, in a file with one face for each of these.
+fn marked_by(stacked: [Text]) -> List<Text> {
+  names = ["", "leaf", "leaf.001", "", "Leaf", "a*b", "old leaf", "leaf"]
+  text = square + names.map(name => "o stem\ng {name}\nf 1/1 2/2 3/3\n").join("") + "o root"
+  found = parse(text, stacked: stacked)
+  found.faces
+    .filter(face => face.is_marked_stacked)
+    .map(face => found.name_at(face.line).utf8_lossy())
+}
+
+expect marked_by([]).is_empty()
+expect marked_by(["leaf"]) == ["leaf", "leaf"]
+expect marked_by(["leaf*", "leaf"]) == ["leaf", "leaf.001", "leaf"]
+expect marked_by(["old leaf", "a*b"]) == ["a*b", "old leaf"]
+expect marked_by(["*"]) == ["leaf", "leaf.001", "Leaf", "a*b", "old leaf", "leaf"]
+
+test "a pattern that matches no face is refused" {
+  pattern: Text = each("", "lea", "LEAF", "old", "*leaf", "l*f", "leaf**", "stem", "root")
+  expect marked_by(["leaf", pattern]) fails UnmatchedPattern { .. }
+  expect parse("{square}f 1/1 2/2 3/3", stacked: ["*"]) fails UnmatchedPattern { pattern: "*" }
+  expect parse(square, stacked: [pattern]) fails NoTriangles {}
+}
+
+test "names that aren't UTF-8 are told apart" {
+  text = concat([square, "o ", [0xe8], "\nf 1/1 2/2 3/3\no ", [0xe9], "\nf 1/1 2/2 3/3"])
+  found = parse(text, stacked: [system.decode_file_name([0xe9])])
+  expect found.faces.map(face => face.is_marked_stacked) == [false, true]
 }
