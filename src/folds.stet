@@ -3,10 +3,13 @@ import ./geometry
 import ./layout { Face }
 import ./mesh { HalfEdge, Mesh }
 
-// Returns two faces for each folded edge, in the file's order. An edge is folded if two of its
-// faces lie on the same side of it. That goes by their positions, whichever way their corners run.
+// Returns two faces for each folded edge, in the order of their lines. An edge is folded if two of
+// its faces lie on the same side of it. That goes by their positions, whichever way their corners
+// run.
 pub fn find(faces: [Face], joints: Mesh) -> List<(Int, Int)> {
-  joints.edges().filter_map(sides => on_same_side(faces, sides)).sorted()
+  joints.edges()
+    .filter_map(sides => on_same_side(faces, sides))
+    .sorted_by(((first, second)) => (faces[first].line, faces[second].line, first, second))
 }
 
 fn on_same_side(faces: [Face], sides: [HalfEdge]) -> (Int, Int)? {

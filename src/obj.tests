@@ -1,3 +1,5 @@
+import ./check
+
 fn parse(text: [u8], may_round: Bool = false, stacked: [Text] = []) -> Layout {
   var reader = Reader(may_round, stacked)
   for line in text.split('\n') { reader.add_line(line) }
@@ -119,4 +121,19 @@ test "names that aren't UTF-8 are told apart" {
   text = concat([square, "o ", [0xe8], "\nf 1/1 2/2 3/3\no ", [0xe9], "\nf 1/1 2/2 3/3"])
   found = parse(text, stacked: [system.decode_file_name([0xe9])])
   expect found.faces.map(face => face.is_marked_stacked) == [false, true]
+}
+
+fn fold_lines(input: Layout) -> List<(Int, Int)> {
+  check.check(input, []).folds.map(((a, b)) => (input.faces[a.face].line, input.faces[b.face].line))
+}
+
+test "folds are in the order of their lines, wherever a face was cut" {
+  (first, second) = each(("1/1 2/2", "3/3 4/4"), ("3/3 4/4", "1/1 2/2"))
+  input = parse("{square}vt .2 .2\nf 1/1 2/2 3/3 4/4\nf {first} 1/5\nf {second} 3/5")
+  expect fold_lines(input) == [(10, 11), (10, 12)]
+}
+
+// NOTES.md asks the owner about this.
+test "a cut is an edge like any other, so a quad that's written twice has five folds" {
+  expect fold_lines(parse("{square}f 1/1 2/2 3/3 4/4\nf 1/1 2/2 3/3 4/4")).size == 5
 }
