@@ -7,9 +7,10 @@ import ./mesh { HalfEdge, Mesh }
 // its faces lie on the same side of it. That goes by their positions, whichever way their corners
 // run.
 pub fn find(faces: [Face], joints: Mesh) -> List<(Int, Int)> {
-  joints.edges()
-    .filter_map(sides => on_same_side(faces, sides))
-    .sorted_by(((first, second)) => (faces[first].line, faces[second].line, first, second))
+  // Sorting by index is quicker, and leaves little to do unless a line has several faces.
+  var folds = joints.edges().filter_map(sides => on_same_side(faces, sides)).sorted()
+  folds.sort_by(((first, second)) => (faces[first].line, faces[second].line))
+  folds
 }
 
 fn on_same_side(faces: [Face], sides: [HalfEdge]) -> (Int, Int)? {

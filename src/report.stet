@@ -48,21 +48,21 @@ pub fn each_line<E>(input: Layout, findings: Findings, print: fn(Str) fails E) {
 }
 
 fn one(input: Layout, place: Place) -> Text {
-  "island {place.island}, line {line_of(input, place)}"
+  line = input.faces[place.face].line
+  "island {place.island}, line {line}{name_after(input, line)}"
 }
 
 fn two(input: Layout, first: Place, second: Place) -> Text {
-  lines = "lines {line_of(input, first)} and {line_of(input, second)}"
+  (a, b) = (input.faces[first.face].line, input.faces[second.face].line)
+  lines = "lines {a}{name_after(input, a)} and {b}{name_after(input, b)}"
   if first.island == second.island { return "island {first.island}, {lines}" }
   "islands {first.island} and {second.island}, {lines}"
 }
 
-// The triangle's line, and then its name if it has one.
-fn line_of(input: Layout, place: Place) -> Text {
-  line = input.faces[place.face].line
+// What follows a line's number: the name of its face, if it has one.
+fn name_after(input: Layout, line: Int) -> Text {
   name = input.name_at(line)
-  if name.is_empty() { return "{line}" }
-  "{line} ({printf.replace_control_chars(name.utf8_lossy())})"
+  if name.is_empty() { "" } else { " ({printf.replace_control_chars(name.utf8_lossy())})" }
 }
 
 // Modelling tools know a sheet by its UDIM number, but those only reach ten columns, from the
