@@ -1,11 +1,27 @@
 // Cuts a face of any number of corners into triangles. An outline is simple if it never touches or
 // crosses itself on the texture.
-import ./geometry { Point, Triangle, turn }
+import ./geometry { Point, Spot, Triangle, turn }
 import ./layout { Corner }
+
+part proofs/outlines
 
 // A simple outline is covered exactly. Any other has no inside to cover, and is cut as a fan.
 pub fn cut(outline: [Corner]) -> List<[Corner; 3]> {
   require outline.size >= 3
+  claim result.size == outline.size - 2
+  claim every corners in result { are_corners_of(corners, outline) }
+
+  // The triangles all have area and run one way, and together they wind as the outline does.
+  claim if is_simple(outline) {
+    run_one_way(result)
+      and every spot: Spot { total_winding(result, spot) == winding(outline, spot) }
+  } else {
+    every at, corners in result { corners == [outline[0], outline[at + 1], outline[at + 2]] }
+  }
+
+  // The harm: area that's covered twice, or outside the face, would invent a fault, and area that's
+  // left out could hide one.
+  claim if is_simple(outline) { cover_exactly(result, outline) }
 
   if not is_simple(outline) { return fan(outline) }
   triangles = cut_along_diagonals(outline)
@@ -13,6 +29,7 @@ pub fn cut(outline: [Corner]) -> List<[Corner; 3]> {
     panic("a simple outline's triangles all run the way it does")
   }
 
+  proof one_way_covers_exactly(triangles, outline)
   triangles
 }
 
@@ -53,12 +70,26 @@ fn parts(from: Point, to: Point, a: Point, b: Point) -> Bool {
 
 // A diagonal splits a simple outline into two smaller ones, which run the same way.
 fn cut_along_diagonals(outline: [Corner]) -> List<[Corner; 3]> {
+  claim result.size == outline.size - 2
+  claim every corners in result { are_corners_of(corners, outline) }
+  claim every spot: Spot { total_winding(result, spot) == winding(outline, spot) }
+
   var triangles = List<[Corner; 3]>(), waiting: List<List<Corner>> = [copy outline]
   while waiting.pop() is some(piece) {
+    invariant triangles.size + waiting.sum(rest => rest.size - 2) == outline.size - 2
+    invariant every corners in triangles { are_corners_of(corners, outline) }
+    invariant every rest in waiting { are_corners_of(rest, outline) }
+    invariant every spot: Spot {
+      total_winding(triangles, spot) + waiting.sum(rest => winding(rest, spot))
+        == winding(outline, spot)
+    }
+
     if piece.size == 3 {
+      proof three_corners_wind_alike(piece)
       triangles.push([piece[0], piece[1], piece[2]])
     } else {
       (from, to) = diagonal(piece)
+      proof a_cut_cancels(piece, from, to)
       waiting.push(piece[..from + 1] + piece[to..])
       waiting.push(copy piece[from..to + 1])
     }
@@ -70,6 +101,8 @@ fn cut_along_diagonals(outline: [Corner]) -> List<[Corner; 3]> {
 // Two corners, in order, that a straight line joins through the inside of a simple outline. They're
 // chosen by their positions alone, so that copies are cut alike however they're written.
 fn diagonal(outline: [Corner]) -> (Int, Int) {
+  claim 0 <= result.0 < result.1 < outline.size
+
   tip = outline.find_min_by(corner => (corner.position.u, corner.position.v))
     else panic("an outline has corners")
   (before, after) = ((tip - 1).floor_mod(outline.size), next_after(tip, outline.size))
