@@ -45,6 +45,8 @@ fn read_layout(options: Options) -> Layout {
       and obj.Reader.add_line never failed
   }
 
+  claim before obj.Reader.new(may_round, _) { may_round == options.round }
+
   path = if options.file is some(named) { named.path() } else { none }
   input = io.reader_or_stdin(path)
   if is_obj(options.file, options.obj) {
@@ -62,14 +64,21 @@ fn main() -> u8 {
   // What's checked is a layout that was read in full.
   claim before check.check(checked, _) { last read_layout returned input and input == checked }
 
+  // Its positions are only rounded if that was asked for.
+  claim before read_layout(used) {
+    last cli.read<Options> returned asked and asked.round == used.round
+  }
+
   // It has a triangle, so an export that died before its first one is never called clean.
   claim before check.check(checked, _) { not checked.faces.is_empty() }
 
   // It's checked at the resolutions that were asked for.
   claim before check.check(checked, levels) {
     last cli.read<Options> returned asked
-      and levels
-        == crowding.resolutions(asked.resolution else checked.default_resolution(), asked.halvings)
+      and levels == crowding.resolutions(
+        asked.resolution else (if checked.format is :obj { 4096 } else { checked.sheet_side }),
+        asked.halvings,
+      )
   }
 
   // The exit code gives the check's verdict. `--help`, which checks nothing, is a failed

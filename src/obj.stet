@@ -10,6 +10,23 @@ const ignored_keywords: List<Text> = ["vn", "s", "l", "p", "mtllib", "usemtl"]
 // A `--stacked` pattern that marks nothing, which is probably a slip.
 pub data UnmatchedPattern { pattern: Text }
 
+// The word is VERTEX/POSITION, with or without a normal, and those are the corner's.
+pub spec fn names_corner(word: [u8], corner: Corner, vertex_count: Int, points: [Point]) -> Bool {
+  opaque
+
+  word.cut('/') is (vertex, some(rest))
+    and counts_to(vertex, corner.vertex, vertex_count)
+    and any at, point in points {
+      point == corner.position and counts_to(rest.cut('/').0, at, points.size)
+    }
+}
+
+pub spec fn counts_to(word: [u8], at: Int, count: Int) -> Bool {
+  0 <= at < count
+    and parsed_int(word) is some(number)
+    and (number == at + 1 or number == at - count)
+}
+
 // Takes a file one line at a time, so that its text needn't be held in memory.
 pub type Reader {
   may_round: Bool,
@@ -24,10 +41,42 @@ pub type Reader {
 }
 
 pub fn Reader.new(may_round: Bool, stacked: [Text]) -> Reader {
+  claim result.may_round == may_round
+
   Reader { may_round, stacked: stacked.map(pattern => system.raw_name_bytes(pattern)) }
 }
 
 pub fn Reader.add_line(edit self, line: [u8]) {
+  // No face is ever skipped: an `f` line that's accepted adds all of its triangles, and none is
+  // lost.
+  spec words = line.cut('#').0.word_list()
+  claim (old @faces).is_prefix_of(@faces)
+  claim if succeeds {
+    @faces.size
+      == old @faces.size + if words.size > 0 and words[0] == "f" { words.size - 3 } else { 0 }
+  }
+
+  // No position is moved: a `vt` line that's accepted adds just what it says, unless that's
+  // rounded.
+  claim (old @points).is_prefix_of(@points), @may_round == old @may_round
+  claim if succeeds {
+    @points.size == old @points.size + if words.size > 0 and words[0] == "vt" { 1 } else { 0 }
+  }
+
+  claim if succeeds and words.size > 0 and words[0] == "vt" and not @may_round {
+    words.size >= 3
+      and @points.last() is some(point)
+      and positions.is_exactly(point.u, words[1])
+      and positions.is_exactly(point.v, words[2])
+  }
+
+  // And each corner of a new triangle has a vertex and a position that a corner on its line names.
+  claim every at in old @faces.size..@faces.size {
+    every corner in @faces[at].corners {
+      any word in words { names_corner(word, corner, @vertex_count, @points) }
+    }
+  }
+
   @lines_read += 1
 
   // If a file's lines end with CR alone, any line that's ignored would hide all that follow it.
@@ -41,6 +90,8 @@ pub fn Reader.add_line(edit self, line: [u8]) {
 }
 
 pub fn Reader.finish(take self) -> Layout {
+  claim if succeeds { result.faces == @faces and not result.faces.is_empty() }
+
   if @faces.is_empty() { fail NoTriangles {} }
   for pattern in @stacked {
     if not @names.any(name => matches(pattern, name.bytes)) {
@@ -105,6 +156,8 @@ fn parse_coordinate(word: [u8], may_round: Bool) -> Coordinate {
 }
 
 fn parse_corner(word: [u8], vertex_count: Int, points: [Point]) -> Corner {
+  claim if succeeds { names_corner(word, result, vertex_count, points) }
+
   (vertex, some(rest)) = word.cut('/') else fail Problem.no_position
   (position, normal) = rest.cut('/')
   if position.is_empty() { fail Problem.no_position }

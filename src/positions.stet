@@ -7,8 +7,21 @@ pub const units_per_sheet: Length = 10_000_000
 
 pub type Refusal = not_a_decimal | out_of_range | too_fine
 
+// The word is a decimal whose value is just that many ten-millionths.
+pub spec fn is_exactly(units: Int, word: [u8]) -> Bool {
+  opaque
+
+  word.utf8() is some(text) and decimal.split(text) is some(written) and {
+    (digits, scale) = written.significant()
+    size = if written.is_negative { -units } else { units }
+    scale >= -7 and size == value_of_digits(digits.bytes, 10) * 10.power(scale + 7)
+  }
+}
+
 // With `may_round`, this takes the nearest unit, or the greater on a tie.
 pub fn read(word: [u8], may_round: Bool) -> Coordinate {
+  claim if succeeds and not may_round { is_exactly(result, word) }
+
   text = word.utf8() else fail Refusal.not_a_decimal
   written = decimal.split(text) else fail Refusal.not_a_decimal
   (digits, scale) = written.significant()
