@@ -3,7 +3,7 @@
 Checks how a model's triangles are laid out on its textures. It rebuilds the islands from their
 shared edges, and reports flipped patches, folds, unmarked copies, overlaps, islands that straddle
 sheets, and the first resolution at which each close pair of islands shares a pixel. All of its
-arithmetic is exact.
+arithmetic is exact. It reads OBJ files as modelling tools export them, or a format of its own.
 
 ## Running it
 
@@ -26,10 +26,57 @@ reader stops early, as `| head` does, it ends quietly with 141.
 
 | Option | Meaning | Default |
 |-|-|-|
-| `--resolution PIXELS` | The pixels along a sheet's side, at full resolution | One for each unit |
+| `--resolution PIXELS` | The pixels along a sheet's side, at full resolution | One for each unit, or 4096 for OBJ |
 | `--halvings N` | How many times to halve that. Halving rounds down, and stops at one pixel | 4 |
+| `--obj` | Read OBJ, even if the file's name doesn't end in `.obj` | |
+| `--round` | For OBJ only: take each position's nearest ten-millionth, the greater on a tie | |
+| `--stacked NAME` | For OBJ only: mark the faces of that name as stacked. It may be repeated | |
 
-## The file
+## OBJ files
+A file is read as OBJ if its name ends in `.obj`, in any letter case, or if `--obj` is given.
+examples/chest.obj has eight `v` lines, and then four objects like this one:
+
+    vt 1.1 0.1
+    vt 1.4 0.1
+    vt 1.4 0.4
+    vt 1.1 0.4
+    o lid
+    f 1/1 2/2 3/3 4/4
+
+`tmp/uvcheck examples/chest.obj --stacked 'handle*'` prints:
+
+    close: islands 1 and 2, lines 15 (lid) and 20 (hinge): first share a pixel at 256x256 (pixel 102,25 of sheet 1002)
+    stacked: islands 3 and 4, lines 26 (handle.left) and 28 (handle.right): excused, and checked as one island
+    7 triangles in 4 islands: 1 fault
+
+- `v` adds a vertex, whose numbers are ignored. `vt U V` adds a position, and a third number is ignored.
+- Positions are decimals from -100 to 100, such as `1`, `.5` or `-2.5e-05`, and a sheet is 1 wide.
+  They're read exactly. One that isn't a whole number of ten-millionths is refused, unless you pass
+  `--round`. Every rule then applies to the rounded positions.
+- `f` has three or more corners, each `VERTEX/POSITION` or `VERTEX/POSITION/NORMAL`. The vertex and the
+  position count from 1, or back from -1 for the latest, and must already exist. NORMAL is ignored.
+- Faces share an edge if they agree on the vertex and the position at both of its ends, whichever `vt`
+  lines gave the positions.
+- A face of N corners becomes N - 2 triangles, and the report counts those. If its outline on the texture
+  never touches or crosses itself, they cover it exactly, even if it's concave. Copies of such a face
+  are cut alike, from whichever corner and in whichever direction they're written.
+- `o` or `g` names the faces that follow, until the next of either. With no words, they have no name.
+  Names never split an island.
+- `--stacked NAME` marks every face of that name, and so its whole island. A final `*` matches any
+  ending. A face with no name never matches, and a NAME that matches no face is refused.
+- `vn`, `s`, `l`, `p`, `mtllib`, `usemtl` and comments are ignored. Anything else is refused, including
+  a corner with no position, and so is a file with no face.
+
+There are two limits to know about:
+- **Materials are ignored, so they all share the same sheets.** If each material has a texture of its
+  own, islands of different materials are still reported as overlapping or close. Export and check each
+  material separately.
+- **A face that touches or crosses itself is cut as a fan from its first corner.** That includes one
+  with two corners at the same position, such as a face that's bridged to a hole. The fan may not match
+  the face, so it can show faults that your modelling tool doesn't, and its copies may not coincide.
+  Cut such a face up before you export it.
+
+## The native format
 
     sheet 1024
     triangle 1:0,0 2:64,0 3:0,64
@@ -49,6 +96,9 @@ reader stops early, as `| head` does, it ends quietly with 141.
 ## The report
 Islands are numbered in the order that they begin. Each finding gives the file's line for a triangle
 where it can be seen.
+
+For OBJ, that's its face's line, so a finding may give one line twice, and the face's name follows if it
+has one. Sheet U,V is given as its UDIM number, 1001 + U + 10 × V, if U is 0 to 9 and V isn't negative.
 
 | Finding | Meaning |
 |-|-|
@@ -95,14 +145,27 @@ a triangle, and that each `triangle` line which is accepted adds one triangle an
 options have been accepted, the check is given the resolutions that they ask for. Exit code 0 is then
 only given if the check found no fault, and 1 only if it found some.
 
+For OBJ, these are proved too. The claims are in src/obj.stet and src/outlines.stet.
+- **No face is skipped.** An `f` line of N corners that's accepted adds N - 2 triangles and loses none.
+  Each of their corners has a vertex and a position that one of the line's corners names.
+- **No position is moved.** Without `--round`, a `vt` line that's accepted adds exactly the position
+  that its digits and exponent give. Stet's own library finds those in the text.
+- **Cuts.** If an outline is found not to touch or cross itself, a point is inside no more of its
+  triangles than the times that the outline goes around that point, and is in or on no fewer. So they
+  cover its inside once, and nothing else. That rests on all the triangles having area and running one
+  way, which is checked on every call. Any other outline is cut as a fan from its first corner.
+
 The proofs are about runs that finish, so they don't rule out a crash or a slow search. They take the
 claims of Stet's own libraries as given.
 
 These are only tested:
 - Handing each line to the reader, and reading its numbers and its mark.
+- For OBJ: finding whether an outline touches or crosses itself, that cutting one which doesn't always
+  succeeds, that copies are cut alike, and handing each face's corners to the cutter in order.
+- For OBJ: counting vertices, rounding, names, `--stacked`, and which lines are refused.
 - Finding folds, which collapsed triangles and flipped patches are named, and a straddle's span.
 - That a pair of islands gets only one overlap line, the order of the islands and of the findings,
-  the totals, and printing the report.
+  the totals, and printing the report, with each triangle's line.
 - That the search stays quick however many pixels a layout spans.
 
 The findings are compared with a slow model that tries every pair of triangles, and draws each one
@@ -113,12 +176,19 @@ generated files, and every number that it prints is compared with the findings. 
 are simulated, and scripts give the built program a million triangles, piles of 100,000 copies, and
 1,000 islands that nearly coincide.
 
+Cuts are judged by a slow model too, on every outline of up to five corners on a 3 by 3 grid, and on
+winding outlines across the whole range of positions. A script gives the built program half a million
+quads, and faces of 1,000 and 10,000 corners.
+
 ## Speed
-A million triangles on twenty 8K sheets take under 2 seconds and 360 MB. The number of pixels makes
-little difference. Two shapes of input take time with the square of their size:
+A million triangles on twenty 8K sheets take under 2 seconds and 360 MB, and half a million quads in OBJ
+take about a quarter longer. The number of pixels makes little difference. Three shapes of input take
+time with the square of their size:
 - Long slanted triangles whose upright bounding boxes all overlap, as in a fan around one vertex or a
   diagonal strip. A fan of 60,000, or a strip of 30,000, takes about 5 seconds.
 - Islands that only nearly coincide, since they form no pile, and each pair gets an `overlap` line.
   4,000 of them make 8 million lines, in about 5 seconds and 620 MB.
+- An OBJ face with very many corners. One of 1,000 takes about 0.02 seconds, one of 10,000 about a
+  second, and one of 50,000 about 20 seconds.
 
 A pile of 100,000 exact copies of a triangle takes about a tenth of a second, marked or not.

@@ -568,3 +568,15 @@ test "--stacked marks faces by name, and copies coincide however they're written
       == refusal("--stacked twig matches no face")
   })
 }
+
+const chest: [u8] = embed "../examples/chest.obj"
+
+test "the OBJ example in README.md" with scenarios {
+  with_tool(() => {
+    expect run_command("--obj --stacked 'handle*'", input: chest) == faults([
+      "close: islands 1 and 2, lines 15 (lid) and 20 (hinge): first share a pixel at 256x256 (pixel 102,25 of sheet 1002)",
+      "stacked: islands 3 and 4, lines 26 (handle.left) and 28 (handle.right): excused, and checked as one island",
+      "7 triangles in 4 islands: 1 fault",
+    ])
+  })
+}
