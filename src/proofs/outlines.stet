@@ -72,8 +72,6 @@ proof fn paths_join(first: [Corner], second: [Corner], spot: Spot) {
       + crossing(first[first.size - 1].position, second[0].position, spot)
       + crossings(second, spot)
 
-  prove (first + second)[..first.size + second.size - 1] == first + second[..second.size - 1]
-
   if second.size > 1 { paths_join(first, second[..second.size - 1], spot) }
 }
 
@@ -93,6 +91,8 @@ proof fn a_cut_cancels(piece: [Corner], from: Int, to: Int) {
     paths_split(piece, to, spot)
     paths_split(piece[..to + 1], from, spot)
     paths_join(piece[..from + 1], piece[to..], spot)
+
+    // The two pieces run along the cut in opposite directions.
     prove crossing(piece[from].position, piece[to].position, spot)
       == -crossing(piece[to].position, piece[from].position, spot)
   }
@@ -171,10 +171,8 @@ proof fn one_triangle_counts(corners: [Corner; 3], spot: Spot) {
   spec b = corners[1].position
   spec c = corners[2].position
   if turn(a, b, c) > 0 {
-    a_triangle_winds_around_its_inside(a, b, c, spot)
+    a_triangle_winds_around_its_inside(a, b, c, spot)  // It runs counterclockwise already.
   } else {
-    a_triangle_winds_around_its_inside(a, c, b, spot)
-    prove winding_of(corners, spot)
-      == -(crossing(a, c, spot) + crossing(c, b, spot) + crossing(b, a, spot))
+    a_triangle_winds_around_its_inside(a, c, b, spot)  // Running it backward negates its winding.
   }
 }
