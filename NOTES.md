@@ -1,27 +1,32 @@
 # Notes
 
 ## Open questions about the spec
-1. Should a cut across an OBJ face count as an edge that other faces can share? It does now, since
-   rule 6 speaks of the triangles' edges, and so it outranks rule 9 where the two clash. They only clash
-   if another face has the same vertex and position at both ends of the cut, and so lies on this face or
-   is collapsed. The two are then one island, and the cut can be a fold. So a quad that's written twice
-   has five folds and not four, and two marked copies that share just those two corners aren't excused.
+1. Does a finding concern a chosen island if it only names the island that stands for it in a pile? It
+   does now. A pile's overlaps and close pairs are only reported for its first island, and a stack's `copy`
+   lines only for the stack's first. Leaving those out would lose a chosen island's overlap, or call it clean
+   while it lies on an unmarked copy, against rules 2 and 3. So `--only` can print a fault that names no
+   chosen island, but only if a chosen island is a later one in a pile.
 
 ## Rules that must always hold
 1. Triangles that share only an edge or a corner never count as overlapping.
 2. No overlap, however small, and no close pair is lost: each is reported for the islands themselves
-   or for the first islands of their piles, or both islands are in one pile.
+   or for the first islands of their piles, or both islands are in one pile. With `--only`, this holds
+   wherever either island is chosen.
 3. Islands that lie on each other are never excused or called clean unless both are marked as stacked
-   and they coincide exactly.
+   and they coincide exactly. With `--only`, this holds wherever either island is chosen.
 4. Even the thinnest triangle claims every pixel that it covers with positive area, and it claims
    no other.
 5. A close pair is reported at the first resolution at which it shares a pixel.
 6. Two triangles are in one island exactly when a chain of shared edges joins them.
 7. A file that can't be read in full is never called clean.
-8. A pile of N islands gets exactly N − 1 `copy` and `stacked` lines in all, one for each island after
-   its first.
-9. Cutting a face whose outline never touches or crosses itself neither invents a fault nor hides one.
+8. In the full report, a pile of N islands gets exactly N − 1 `copy` and `stacked` lines in all, one for
+   each island after its first.
+9. Cutting a face whose outline never touches or crosses itself neither invents a fault nor hides one,
+   except that a cut is an edge that other faces can share, which may add a fold or join two islands.
 10. No face is ever skipped, and no position is moved without `--round`.
+11. A layout's triangles stay in the order of their lines. Several may share a line.
+12. Every finding that's printed with `--only` is a line of the full report, in the same order, and the
+    faults that are printed and left out add up to its total.
 
 ## Other rules
 - The input is OBJ, or the text format that README.md gives. Neither has an `end` line, and the last
@@ -64,9 +69,18 @@
 - Faces that never touch or cross themselves are cut by their positions alone. A copy that was exported
   as triangles only coincides with such a face if it happens to have the same cuts.
 - Folds are in the order of their two lines, wherever the faces were cut.
-- `--stacked` compares bytes, so letter case counts. A `*` that isn't last is an ordinary character.
+- `--stacked` and `--only` compare bytes, so letter case counts. A `*` that isn't last is an ordinary
+  character.
 - A name that no face follows can't be matched. A file with no face is refused for that first.
 - In the report, a name's control characters, direction marks and bytes that aren't UTF-8 are shown as
   U+FFFD, so that a file can't drive the terminal.
 - Half a million quads take at most about twice as long as their million triangles do in the other
   format, and a face of 1,000 corners takes under a second.
+
+### Choosing islands with `--only`
+- A collapsed face chooses its island, as any other face does.
+- An `overlap` or `close` line is kept if either of its islands is in a pile with a chosen one, or is chosen.
+- A `copy` line is kept if either of its islands is in a stack with a chosen one, or is chosen. So choosing
+  one unmarked copy keeps its own line, and not those of the pile's other copies.
+- Any other line, including `stacked`, is only kept if it names a chosen island.
+- If several NAMEs match no face, just the first is given, and those of `--stacked` come before `--only`'s.
