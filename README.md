@@ -67,7 +67,7 @@ examples/chest.obj has eight `v` lines, and then four objects like this one:
 - `vn`, `s`, `l`, `p`, `mtllib`, `usemtl` and comments are ignored. Anything else is refused, including
   a corner with no position, and so is a file with no face.
 
-There are two limits to know about:
+There are three limits to know about:
 - **Materials are ignored, so they all share the same sheets.** If each material has a texture of its
   own, islands of different materials are still reported as overlapping or close. Export and check each
   material separately.
@@ -75,6 +75,10 @@ There are two limits to know about:
   with two corners at the same position, such as a face that's bridged to a hole. The fan may not match
   the face, so it can show faults that your modelling tool doesn't, and its copies may not coincide.
   Cut such a face up before you export it.
+- **A cut across a face is an edge that other faces can share.** If another face has an edge or a cut
+  with the same vertex and position at both ends, the two are one island, and the cut can be a fold. So a
+  quad that's written twice has five folds and not four, and two marked copies that share just those two
+  corners aren't excused. It only arises if the other face lies on this one, or is collapsed.
 
 ## The native format
 

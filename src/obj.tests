@@ -133,7 +133,16 @@ test "folds are in the order of their lines, wherever a face was cut" {
   expect fold_lines(input) == [(10, 11), (10, 12)]
 }
 
-// NOTES.md asks the owner about this.
 test "a cut is an edge like any other, so a quad that's written twice has five folds" {
   expect fold_lines(parse("{square}f 1/1 2/2 3/3 4/4\nf 1/1 2/2 3/3 4/4")).size == 5
+}
+
+test "a cut joins two copies that share only the corners at its ends" {
+  islands = ["1/1 6/2 3/3 8/4", "5/1 2/2 7/3 4/4"].map(other => {
+    input = parse("{square}{"v 0 0 0\n".repeat(4)}f 1/1 2/2 3/3 4/4\nf {other}")
+    check.check(input, []).island_count
+  })
+
+  // The square is cut along just one of its diagonals.
+  expect islands.sorted() == [1, 2]
 }
