@@ -34,7 +34,7 @@ pub data Layout {
   faces: List<Face>,
   format: Format = :native,
   names: List<Name> = [],  // in the file's order
-}
+} where every at in 1..faces.size { faces[at - 1].line <= faces[at].line }
 
 pub type Format = native | obj
 
@@ -112,7 +112,7 @@ pub fn Reader.finish(take self) -> Layout {
 
   sheet_side = @sheet_side else fail InvalidLine { line: 1, problem: :missing_sheet }
   if @faces.is_empty() { fail NoTriangles {} }
-  Layout { sheet_side, faces: take @faces }
+  Layout { sheet_side, faces: take @faces }  // allow(slow-guard): it's one pass, once in a run
 }
 
 fn Reader.add_statement(edit self, words: [[u8]]) {

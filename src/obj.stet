@@ -99,6 +99,7 @@ pub fn Reader.finish(take self) -> Layout {
     }
   }
 
+  // allow(slow-guard): it's one pass, once in a run
   Layout {
     sheet_side: positions.units_per_sheet,
     faces: take @faces,
