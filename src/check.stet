@@ -24,8 +24,8 @@ pub data Findings {
   copies: List<(Place, Place)>,
   overlaps: List<(Place, Place)>,
   close: List<ClosePair>,
-  stacked: List<(Place, Place)>,   // These are excused, and aren't faults.
-  places: ProofOnly<List<Place>>,  // the place of each face
+  stacked: List<(Place, Place)>,  // These are excused, and aren't faults.
+  places: List<Place>,            // the place of each face
   all_shapes: ProofOnly<List<Shape>>,
 }
 
@@ -226,7 +226,7 @@ pub fn check(input: Layout, resolutions: [Length]) -> Findings {
     overlaps: overlapping,
     close: crowding.find(piled.distinct, input.sheet_side, resolutions, overlapping),
     stacked: piled.stacked,
-    places: proof_only(places),
+    places,
     all_shapes: before_stacking,
   }
 

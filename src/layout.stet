@@ -5,7 +5,12 @@ import ./geometry { Coordinate, Length, Point, Triangle }
 pub data Corner { vertex: u64, position: Point }
 
 // One `triangle` line of the file, or one of the triangles that an OBJ face was cut into.
-pub data Face { corners: [Corner; 3], is_marked_stacked: Bool, line: Int }
+pub data Face {
+  corners: [Corner; 3],
+  is_marked_stacked: Bool,
+  is_chosen: Bool = false,  // whether `--only` matches its name
+  line: Int,
+}
 
 // Positive if the corners run counterclockwise, as they do on a face that isn't flipped.
 pub fn Face.winding(self) -> Int {

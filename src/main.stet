@@ -7,6 +7,7 @@ import ./geometry { Length }
 import ./layout { Layout }
 import ./obj
 import ./report
+import ./selection
 
 const exit_clean: u8 = 0
 const exit_faults: u8 = 1
@@ -22,15 +23,19 @@ data Options {
   round: Bool,            // round an OBJ file's positions to the nearest ten-millionth
   // mark an OBJ file's faces of this name as stacked; a final * matches any ending
   stacked: List<Text>,
+  // report only on the islands with an OBJ face of this name; a final * matches any ending
+  only: List<Text>,
 }
   where is_obj(file, obj) or not round, "--round needs OBJ input",
-    is_obj(file, obj) or stacked.is_empty(), "--stacked needs OBJ input"
+    is_obj(file, obj) or stacked.is_empty(), "--stacked needs OBJ input",
+    is_obj(file, obj) or only.is_empty(), "--only needs OBJ input"
 
 Options is cli.Cli {
   file as "FILE",
   resolution as "--resolution PIXELS",
   halvings as "--halvings N",
-  stacked as "--stacked NAME"
+  stacked as "--stacked NAME",
+  only as "--only NAME"
 }
 
 fn is_obj(file: cli.FileOrDash?, is_forced: Bool) -> Bool {
@@ -45,12 +50,12 @@ fn read_layout(options: Options) -> Layout {
       and obj.Reader.add_line never failed
   }
 
-  claim before obj.Reader.new(may_round, _) { may_round == options.round }
+  claim before obj.Reader.new(may_round, _, _) { may_round == options.round }
 
   path = if options.file is some(named) { named.path() } else { none }
   input = io.reader_or_stdin(path)
   if is_obj(options.file, options.obj) {
-    var reader = obj.Reader.new(options.round, options.stacked)
+    var reader = obj.Reader.new(options.round, options.stacked, options.only)
     input.each_line(line => reader.add_line(line))
     reader.finish()
   } else {
@@ -81,11 +86,17 @@ fn main() -> u8 {
       )
   }
 
-  // The exit code gives the check's verdict. `--help`, which checks nothing, is a failed
-  // `cli.read`.
+  // The exit code gives the check's verdict, on just the chosen islands if `--only` was given.
+  // `--help`, which checks nothing, is a failed `cli.read`.
   claim if result == exit_clean or result == exit_faults {
     cli.read failed _
-      or (last check.check returned found and (found.fault_count() == 0) == (result == exit_clean))
+      or (last cli.read<Options> returned asked
+        and if asked.only.is_empty() {
+          last check.check returned found and (found.fault_count() == 0) == (result == exit_clean)
+        } else {
+          last selection.narrow returned kept
+            and (kept.fault_count() == 0) == (result == exit_clean)
+        })
   }
 
   options = cli.read<Options>("uvcheck") catch e { return cli.report(e) }
@@ -94,18 +105,23 @@ fn main() -> u8 {
       layout.InvalidLine(invalid) =>
         io.report(exit_bad_input, "uvcheck: line {invalid.line}: {invalid.problem.message}")
       layout.NoTriangles(_) => io.report(exit_bad_input, "uvcheck: the layout has no triangles")
-      obj.UnmatchedPattern(unmatched) =>
-        io.report(exit_bad_input, "uvcheck: --stacked {unmatched.pattern} matches no face")
+      obj.UnmatchedPattern(unmatched) => io.report(
+        exit_bad_input,
+        "uvcheck: --{unmatched.option.name} {unmatched.pattern} matches no face",
+      )
       io.Error(reason) => io.report(exit_bad_input, "uvcheck: {reason}")
     }
   }
 
   resolutions =
     crowding.resolutions(options.resolution else input.default_resolution(), options.halvings)
-  findings = check.check(input, resolutions)
-  io.with_stdout(add => report.each_line(input, findings, line => add("{line}\n"))) catch e {
+  found = check.check(input, resolutions)
+  total = found.fault_count()
+  shown = if options.only.is_empty() { found } else { selection.narrow(found, input.faces) }
+  left_out = total - shown.fault_count()
+  io.with_stdout(add => report.each_line(input, shown, left_out, line => add("{line}\n"))) catch e {
     return io.report(exit_lost_output, "uvcheck: the report is incomplete: {e}")
   }
 
-  if findings.fault_count() == 0 { exit_clean } else { exit_faults }
+  if shown.fault_count() == 0 { exit_clean } else { exit_faults }
 }

@@ -449,8 +449,8 @@ test "with --round, the rounded positions are checked" with scenarios {
   })
 }
 
-test "--round and --stacked are refused without OBJ input" with scenarios {
-  (option, value) = each(("--round", ""), ("--stacked", "leaf"))
+test "--round, --stacked and --only are refused without OBJ input" with scenarios {
+  (option, value) = each(("--round", ""), ("--stacked", "leaf"), ("--only", "lid"))
   with_tool(() => {
     outcome = run_command("{option} {value} {each("clean.uv", "")}", input: one_triangle)
     expect outcome.exit_code == 2 and outcome.stdout == ""
@@ -578,5 +578,150 @@ test "the OBJ example in README.md" with scenarios {
       "stacked: islands 3 and 4, lines 26 (handle.left) and 28 (handle.right): excused, and checked as one island",
       "7 triangles in 4 islands: 1 fault",
     ])
+  })
+}
+
+const six_parts = vertices(20) + """
+  vt .09 .299
+  vt .1 .3
+  vt .09 .301
+  vt .1003 .3
+  vt .11 .299
+  vt .11 .301
+  vt .5 .5
+  vt .5 .6
+  vt .6 .6
+  vt .6 .5
+  vt .7 .1
+  vt .8 .1
+  vt .7 .2
+  vt .72 .12
+  vt .82 .12
+  vt .72 .22
+  vt .1 .7
+  vt .2 .7
+  vt .2 .8
+  vt .1 .8
+  o lid
+  f 1/1 2/2 3/3
+  o hinge
+  f 4/4 5/5 6/6
+  o strap.left
+  f 7/7 8/8 9/9 10/10
+  o bolt
+  f 11/11 12/12 13/13
+  o nut
+  f 14/14 15/15 16/16
+  o handle
+  f 17/17 18/18 19/19 20/20
+  """
+
+test "--only keeps a finding between a chosen island and another" with scenarios {
+  scenarios.run(main, autostart: false, files: [("chest.obj", six_parts.bytes)], () => {
+    expect run_command("chest.obj --only hinge") == faults([
+      "close: islands 1 and 2, lines 42 (lid) and 44 (hinge): first share a pixel at 1024x1024 (pixel 102,307 of sheet 1001)",
+      "8 triangles in 6 islands: 1 fault (2 left out)",
+    ])
+  })
+}
+
+test "faults in other islands are counted, and don't fail the check" with scenarios {
+  with_tool(() => {
+    expect run_command("--obj --only handle", input: six_parts)
+      == CommandResult { stdout: "8 triangles in 6 islands: 0 faults (3 left out)\n" }
+  })
+}
+
+test "--only may be repeated, and each NAME has to match" with scenarios {
+  with_tool(() => {
+    expect run_command("--obj --only nut --only 'strap*' --only bolt", input: six_parts) == faults([
+      "flipped: island 3, line 46 (strap.left): a patch of 2 triangles runs clockwise",
+      "overlap: islands 4 and 5, lines 48 (bolt) and 50 (nut): the triangles have area in common",
+      "8 triangles in 6 islands: 2 faults (1 left out)",
+    ])
+    expect run_command("--obj --only lid --only Hinge", input: six_parts)
+      == refusal("--only Hinge matches no face")
+  })
+}
+
+const trimmed_panel = vertices(13) + """
+  vt .08 .3
+  vt .09 .299
+  vt .09 .301
+  vt .1 .3
+  vt .1003 .3
+  vt .11 .299
+  vt .11 .301
+  vt .999 .5
+  vt 1.001 .5
+  vt 1 .501
+  vt .5 .5
+  vt .6 .5
+  vt .7 .5
+  g panel
+  f 1/1 2/2 3/3
+  g trim
+  f 2/2 4/4 3/3
+  g
+  f 5/5 6/6 7/7
+  g
+  f 8/8 9/9 10/10
+  g tag
+  f 11/11 12/12 13/13
+  """
+
+test "any face chooses its island, even if a finding names another" with scenarios {
+  with_tool(() => {
+    expect run_command("--obj --only panel", input: trimmed_panel) == faults([
+      "close: islands 1 and 2, lines 30 (trim) and 32: first share a pixel at 1024x1024 (pixel 102,307 of sheet 1001)",
+      "5 triangles in 4 islands: 1 fault (2 left out)",
+    ])
+  })
+}
+
+test "a collapsed face can be chosen, and one with no name can't" with scenarios {
+  with_tool(() => {
+    expect run_command("--obj --only '*'", input: trimmed_panel) == faults([
+      "collapsed: island 4, line 36 (tag): the triangle has no area",
+      "close: islands 1 and 2, lines 30 (trim) and 32: first share a pixel at 1024x1024 (pixel 102,307 of sheet 1001)",
+      "5 triangles in 4 islands: 2 faults (1 left out)",
+    ])
+  })
+}
+
+const leaves_and_buds = vertices(15) + """
+  vt .1 .1
+  vt .2 .1
+  vt .1 .2
+  vt .5 .5
+  vt .6 .5
+  vt .5 .6
+  o leaf
+  f 1/1 2/2 3/3
+  o leaf.001
+  f 4/1 5/2 6/3
+  o leaf.002
+  f 7/1 8/2 9/3
+  o bud
+  f 10/4 11/5 12/6
+  o bud.001
+  f 13/4 14/5 15/6
+  """
+
+test "a stacked line isn't counted, whether it's printed or not" with scenarios {
+  command = "--obj --stacked leaf --stacked leaf.001 --stacked 'bud*' --only 'leaf*'"
+  with_tool(() => {
+    expect run_command(command, input: leaves_and_buds) == faults([
+      "copy: islands 1 and 3, lines 23 (leaf) and 27 (leaf.002): they coincide, but aren't both marked as stacked",
+      "stacked: islands 1 and 2, lines 23 (leaf) and 25 (leaf.001): excused, and checked as one island",
+      "5 triangles in 5 islands: 1 fault",
+    ])
+  })
+}
+
+test "a bad line is refused even in an object that isn't chosen" with scenarios {
+  with_tool(() => {
+    expect run_command("--obj --only lid", input: "{six_parts}\nf 1/1 2/2")
+      == refusal("line 53: a face needs three corners or more")
   })
 }

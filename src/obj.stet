@@ -7,8 +7,9 @@ import ./positions
 
 const ignored_keywords: List<Text> = ["vn", "s", "l", "p", "mtllib", "usemtl"]
 
-// A `--stacked` pattern that marks nothing, which is probably a slip.
-pub data UnmatchedPattern { pattern: Text }
+// An option's pattern that matches no face, which is probably a slip.
+pub data UnmatchedPattern { option: PatternOption, pattern: Text }
+pub type PatternOption = stacked | only
 
 // The word is VERTEX/POSITION, with or without a normal, and those are the corner's.
 pub spec fn names_corner(word: [u8], corner: Corner, vertex_count: Int, points: [Point]) -> Bool {
@@ -31,19 +32,25 @@ pub spec fn counts_to(word: [u8], at: Int, count: Int) -> Bool {
 pub type Reader {
   may_round: Bool,
   stacked: List<List<u8>>,  // patterns for the names whose faces are marked
+  only: List<List<u8>>,     // and for those whose faces are chosen
   vertex_count: Int = 0,
   points: List<Point> = [],  // one for each `vt` line
   faces: List<Face> = [],
   names: List<Name> = [],
   next_name: List<u8>? = none,  // a name that no face has followed yet
-  is_marking: Bool = false,     // whether a pattern matches the latest of the names
+  is_marking: Bool = false,     // whether one of `stacked` matches the latest of the names
+  is_choosing: Bool = false,    // whether one of `only` does
   lines_read: Int = 0,
 }
 
-pub fn Reader.new(may_round: Bool, stacked: [Text]) -> Reader {
+pub fn Reader.new(may_round: Bool, stacked: [Text], only: [Text]) -> Reader {
   claim result.may_round == may_round
 
-  Reader { may_round, stacked: stacked.map(pattern => system.raw_name_bytes(pattern)) }
+  Reader {
+    may_round,
+    stacked: stacked.map(pattern => system.raw_name_bytes(pattern)),
+    only: only.map(pattern => system.raw_name_bytes(pattern)),
+  }
 }
 
 pub fn Reader.add_line(edit self, line: [u8]) {
@@ -93,11 +100,8 @@ pub fn Reader.finish(take self) -> Layout {
   claim if succeeds { result.faces == @faces and not result.faces.is_empty() }
 
   if @faces.is_empty() { fail NoTriangles {} }
-  for pattern in @stacked {
-    if not @names.any(name => matches(pattern, name.bytes)) {
-      fail UnmatchedPattern { pattern: system.decode_file_name(pattern) }
-    }
-  }
+  refuse_unmatched(:stacked, @stacked, @names)
+  refuse_unmatched(:only, @only, @names)
 
   // allow(slow-guard): it's one pass, once in a run
   Layout {
@@ -128,11 +132,25 @@ fn Reader.add_face(edit self, words: [[u8]]) {
   outline = words.map(word => parse_corner(word, @vertex_count, @points))
   if @next_name.take() is some(bytes) {
     @is_marking = @stacked.any(pattern => matches(pattern, bytes))
+    @is_choosing = @only.any(pattern => matches(pattern, bytes))
     @names.push(Name { first_line: @lines_read, bytes })
   }
 
   for corners in outlines.cut(outline) {
-    @faces.push(Face { corners, is_marked_stacked: @is_marking, line: @lines_read })
+    @faces.push(Face {
+      corners,
+      is_marked_stacked: @is_marking,
+      is_chosen: @is_choosing,
+      line: @lines_read,
+    })
+  }
+}
+
+fn refuse_unmatched(option: PatternOption, patterns: [List<u8>], names: [Name]) {
+  for pattern in patterns {
+    if not names.any(name => matches(pattern, name.bytes)) {
+      fail UnmatchedPattern { option, pattern: system.decode_file_name(pattern) }
+    }
   }
 }
 

@@ -1,7 +1,7 @@
 import ./check
 
-fn parse(text: [u8], may_round: Bool = false, stacked: [Text] = []) -> Layout {
-  var reader = Reader(may_round, stacked)
+fn parse(text: [u8], may_round: Bool = false, stacked: [Text] = [], only: [Text] = []) -> Layout {
+  var reader = Reader(may_round, stacked, only)
   for line in text.split('\n') { reader.add_line(line) }
   reader.finish()
 }
@@ -94,11 +94,14 @@ test "a face has the name on the latest `o` or `g` line, if that has any words" 
     == ["", "lid", "lid", "door hinge", "", "é", ""]
 }
 
-// The names of the faces that are marked, in a file with one face for each of these.
-fn marked_by(stacked: [Text]) -> List<Text> {
+fn named_faces() -> Text {
   names = ["", "leaf", "leaf.001", "", "Leaf", "a*b", "old leaf", "leaf"]
-  text = square + names.map(name => "o stem\ng {name}\nf 1/1 2/2 3/3\n").join("") + "o root"
-  found = parse(text, stacked: stacked)
+  square + names.map(name => "o stem\ng {name}\nf 1/1 2/2 3/3\n").join("") + "o root"
+}
+
+// The names of the faces that are marked.
+fn marked_by(stacked: [Text]) -> List<Text> {
+  found = parse(named_faces(), stacked: stacked)
   found.faces
     .filter(face => face.is_marked_stacked)
     .map(face => found.name_at(face.line).utf8_lossy())
@@ -113,8 +116,21 @@ expect marked_by(["*"]) == ["leaf", "leaf.001", "Leaf", "a*b", "old leaf", "leaf
 test "a pattern that matches no face is refused" {
   pattern: Text = each("", "lea", "LEAF", "old", "*leaf", "l*f", "leaf**", "stem", "root")
   expect marked_by(["leaf", pattern]) fails UnmatchedPattern { .. }
-  expect parse("{square}f 1/1 2/2 3/3", stacked: ["*"]) fails UnmatchedPattern { pattern: "*" }
+  expect parse("{square}f 1/1 2/2 3/3", stacked: ["*"]) fails UnmatchedPattern {
+    option: :stacked,
+    pattern: "*",
+  }
+
   expect parse(square, stacked: [pattern]) fails NoTriangles {}
+  expect parse(named_faces(), only: ["leaf", pattern]) fails UnmatchedPattern { option: :only, .. }
+}
+
+test "--only matches the faces that --stacked would, and neither does the other's job" {
+  patterns: List<Text> = each(["leaf"], ["leaf*", "leaf"], ["old leaf", "a*b"], ["*"])
+  marked = parse(named_faces(), stacked: patterns).faces
+  chosen = parse(named_faces(), only: patterns).faces
+  expect chosen.map(face => face.is_chosen) == marked.map(face => face.is_marked_stacked)
+  expect not marked.any(face => face.is_chosen) and not chosen.any(face => face.is_marked_stacked)
 }
 
 test "names that aren't UTF-8 are told apart" {

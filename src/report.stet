@@ -5,7 +5,8 @@ import ./crowding { ClosePair }
 import ./layout { Layout }
 import ./shapes { Place }
 
-pub fn each_line<E>(input: Layout, findings: Findings, print: fn(Str) fails E) {
+// `left_out` counts the faults that `--only` dropped from the findings.
+pub fn each_line<E>(input: Layout, findings: Findings, left_out: Int, print: fn(Str) fails E) {
   for place in findings.collapsed {
     print("collapsed: {one(input, place)}: the triangle has no area")
   }
@@ -44,7 +45,7 @@ pub fn each_line<E>(input: Layout, findings: Findings, print: fn(Str) fails E) {
     print("stacked: {two(input, first, second)}: excused, and checked as one island")
   }
 
-  print(summary(findings))
+  print(summary(findings, left_out))
 }
 
 fn one(input: Layout, place: Place) -> Text {
@@ -78,8 +79,9 @@ fn shared_pixel(input: Layout, pair: ClosePair) -> Text {
   "{side}x{side} (pixel {pixel} of sheet {sheet})"
 }
 
-fn summary(findings: Findings) -> Text {
+fn summary(findings: Findings, left_out: Int) -> Text {
   triangles = findings.triangle_count.with_noun("triangle", "triangles")
   islands = findings.island_count.with_noun("island", "islands")
-  "{triangles} in {islands}: {findings.fault_count().with_noun("fault", "faults")}"
+  totals = "{triangles} in {islands}: {findings.fault_count().with_noun("fault", "faults")}"
+  if left_out == 0 { totals } else { "{totals} ({left_out.with_commas()} left out)" }
 }
