@@ -725,3 +725,70 @@ test "a bad line is refused even in an object that isn't chosen" with scenarios 
       == refusal("line 53: a face needs three corners or more")
   })
 }
+
+// A pile of leaves a, b and c, on lines 26, 28 and 30. A twig overlaps it, and a bud is close to
+// it.
+const crowded_pile = vertices(15) + """
+  vt .09 .299
+  vt .1 .3
+  vt .09 .301
+  vt .08 .299
+  vt .091 .3
+  vt .08 .301
+  vt .1003 .3
+  vt .11 .299
+  vt .11 .301
+  o a
+  f 1/1 2/2 3/3
+  o b
+  f 4/1 5/2 6/3
+  o c
+  f 7/1 8/2 9/3
+  o twig
+  f 10/4 11/5 12/6
+  o bud
+  f 13/7 14/8 15/9
+  """
+
+test "a chosen copy gets the overlaps and close pairs of its pile's first island" with scenarios {
+  with_tool(() => {
+    expect run_command("--obj --stacked '*' --only c", input: crowded_pile) == faults([
+      "overlap: islands 1 and 4, lines 26 (a) and 32 (twig): the triangles have area in common",
+      "close: islands 1 and 5, lines 26 (a) and 34 (bud): first share a pixel at 1024x1024 (pixel 102,307 of sheet 1001)",
+      "stacked: islands 1 and 3, lines 26 (a) and 30 (c): excused, and checked as one island",
+      "5 triangles in 5 islands: 2 faults",
+    ])
+    expect run_command("--obj --halvings 0 --only c", input: crowded_pile) == faults([
+      "copy: islands 1 and 3, lines 26 (a) and 30 (c): they coincide, but aren't both marked as stacked",
+      "overlap: islands 1 and 4, lines 26 (a) and 32 (twig): the triangles have area in common",
+      "5 triangles in 5 islands: 2 faults (1 left out)",
+    ])
+  })
+}
+
+test "choosing a pile's neighbor doesn't choose the pile" with scenarios {
+  with_tool(() => {
+    expect run_command("--obj --only twig", input: crowded_pile) == faults([
+      "overlap: islands 1 and 4, lines 26 (a) and 32 (twig): the triangles have area in common",
+      "5 triangles in 5 islands: 1 fault (3 left out)",
+    ])
+  })
+}
+
+test "an excused island isn't called clean while it lies on an unmarked copy" with scenarios {
+  with_tool(() => {
+    later_unmarked = "--obj --stacked leaf --stacked leaf.001 --stacked 'bud*' --only leaf.001"
+    expect run_command(later_unmarked, input: leaves_and_buds) == faults([
+      "copy: islands 1 and 3, lines 23 (leaf) and 27 (leaf.002): they coincide, but aren't both marked as stacked",
+      "stacked: islands 1 and 2, lines 23 (leaf) and 25 (leaf.001): excused, and checked as one island",
+      "5 triangles in 5 islands: 1 fault",
+    ])
+
+    first_unmarked = "--obj --stacked 'leaf.*' --only leaf.002"
+    expect run_command(first_unmarked, input: leaves_and_buds) == faults([
+      "copy: islands 1 and 2, lines 23 (leaf) and 25 (leaf.001): they coincide, but aren't both marked as stacked",
+      "stacked: islands 2 and 3, lines 25 (leaf.001) and 27 (leaf.002): excused, and checked as one island",
+      "5 triangles in 5 islands: 1 fault (1 left out)",
+    ])
+  })
+}
