@@ -792,3 +792,49 @@ test "an excused island isn't called clean while it lies on an unmarked copy" wi
     ])
   })
 }
+
+// Each face is an object of its own, named by its mark and its number.
+fn written_as_obj(faces: [layout.Face]) -> Text {
+  var text = vertices(50)
+  for at, face in faces {
+    for corner in face.corners {
+      text.add("vt {corner.position.u}e-1 {corner.position.v}e-1\n")
+    }
+
+    text.add("o {if face.is_marked_stacked { "marked" } else { "plain" }}{at}\nf")
+    for i, corner in face.corners { text.add(" {corner.vertex + 1}/{i - 3}") }
+    text.add("\n")
+  }
+
+  text
+}
+
+test "--only prints lines of the full report in order, and its totals add up" with scenarios {
+  set_time_limit(120s)
+  with_tool(() => {
+    var rng = random.new(4)
+    for _ in 0..150 {
+      faces = model.scattered_faces(edit rng)
+      if not faces.any(face => face.is_marked_stacked) { continue }
+      input = written_as_obj(faces)
+      names = input.lines().filter_map(line => line.strip_prefix("o "))
+      command = "--obj --stacked 'marked*'"
+      full = run_command(command, input: input)
+      expect run_command("{command} --only '*'", input: input) == full
+
+      narrowed = run_command("{command} --only {names[rng.below(names.size)]}", input: input)
+      var all_lines = full.stdout.lines(), lines = narrowed.stdout.lines(), next = 0
+      totals = numbers_in(all_lines.pop() else panic("every report ends with its totals"))
+      summary = lines.pop() else panic("every report ends with its totals")
+      for line in lines {
+        skipped = all_lines[next..].find(line) else panic("a line is new, or out of order")
+        next += skipped + 1
+      }
+
+      printed = lines.count(line => not line.starts_with("stacked"))
+      left_out: List<Int> = if printed == totals[2] { [] } else { [totals[2] - printed] }
+      expect numbers_in(summary) == [totals[0], totals[1], printed] + left_out
+      expect narrowed.stderr == "" and narrowed.exit_code == if printed == 0 { 0 } else { 1 }
+    }
+  })
+}

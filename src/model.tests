@@ -7,6 +7,7 @@ import ./crowding
 import ./geometry { Point, max_coordinate }
 import ./layout { Corner, Face, Layout }
 import ./regions { HalfPlane }
+import ./selection
 
 const reach = 12  // No coordinate of `scattered_faces` is further than this from zero.
 
@@ -92,6 +93,16 @@ fn folded_edge_count(faces: [Face]) -> Int {
 
 // `faces` leaves out those that are collapsed.
 data Island { number: Int, faces: List<Face>, is_marked: Bool }
+
+fn islands_with_area(groups: [List<Face>]) -> List<Island> {
+  List
+    .filled_by(groups.size, at => Island {
+      number: at + 1,
+      faces: groups[at].filter(face => area_of(face) != 0),
+      is_marked: groups[at].any(face => face.is_marked_stacked),
+    })
+    .filter(island => not island.faces.is_empty())
+}
 
 fn Island.pixels(self, side: Int, resolution: Int) -> Set<(Int, Int)> {
   Set.of(@faces.flat_map(face => drawn(face, side, resolution)))
@@ -238,13 +249,7 @@ fn expect_same_as_model(input: Layout, full: Int, halvings: Int) -> Findings {
   expect_folds(found, faces)
   expect_true_places(found, groups)
 
-  islands = List
-    .filled_by(groups.size, at => Island {
-      number: at + 1,
-      faces: groups[at].filter(face => area_of(face) != 0),
-      is_marked: groups[at].any(face => face.is_marked_stacked),
-    })
-    .filter(island => not island.faces.is_empty())
+  islands = islands_with_area(groups)
   expect_straddles(found, input.sheet_side, islands)
   expect_piles(found, islands)
 
@@ -298,6 +303,66 @@ test "crowded layouts agree with the model, and have every kind of finding" {
     (full, halvings) = (1 + rng.below(12), rng.below(5))
     expect_every_pixel_is_drawn(input, full, halvings)
     tally(edit counts, expect_same_as_model(input, full, halvings))
+  }
+
+  expect counts.all(count => count >= 50)
+}
+
+// The numbers of the chosen islands, and of those that one of them lies on in the given way.
+fn under_chosen(
+  chosen: [Int],
+  islands: [Island],
+  lies_on: fn(Island, Island) -> Bool,
+) -> List<Int> {
+  tops = islands.filter(island => chosen.has(island.number))
+  chosen + islands.filter(base => tops.any(top => lies_on(top, base))).map(base => base.number)
+}
+
+fn expect_narrowed(found: Findings, kept: Findings, chosen: [Int], islands: [Island]) {
+  stacked = under_chosen(chosen, islands, (top, base) => top.is_stacked_on(base))
+  piled = under_chosen(chosen, islands, (top, base) => top.is_piled_on(base))
+  expect (kept.triangle_count, kept.island_count) == (found.triangle_count, found.island_count)
+  expect kept.collapsed == found.collapsed.filter(place => chosen.has(place.island))
+  expect kept.flipped == found.flipped.filter(patch => chosen.has(patch.first.island))
+  expect kept.folds == found.folds.filter(((a, _)) => chosen.has(a.island))
+  expect kept.straddles == found.straddles.filter(straddle => chosen.has(straddle.first.island))
+  expect kept.copies
+    == found.copies.filter(((a, b)) => stacked.has(a.island) or stacked.has(b.island))
+  expect kept.overlaps
+    == found.overlaps.filter(((a, b)) => piled.has(a.island) or piled.has(b.island))
+  expect kept.close
+    == found.close.filter(pair => piled.has(pair.first.island) or piled.has(pair.second.island))
+  expect kept.stacked
+    == found.stacked.filter(((a, b)) => chosen.has(a.island) or chosen.has(b.island))
+}
+
+// The harm: a chosen island passes, though paint that's meant for it would land on another.
+fn expect_nothing_hidden(kept: Findings, chosen: [Int], islands: [Island]) {
+  if not kept.copies.is_empty() or not kept.overlaps.is_empty() { return }
+  for mine in islands.filter(island => chosen.has(island.number)) {
+    for other in islands {
+      expect not mine.overlaps(other) or mine.is_stacked_on(other) or other.is_stacked_on(mine)
+    }
+  }
+}
+
+test "choosing islands keeps what the model says concerns them, and hides no overlap" {
+  set_time_limit(120s)
+  var rng = random.new(5), counts = [0; 8]
+  for _ in 0..2000 {
+    var faces = scattered_faces(edit rng)
+    for edit face in faces { face.is_chosen = rng.below(5) == 0 }
+    groups = connected(faces)
+    chosen = List
+      .filled_by(groups.size, at => at + 1)
+      .filter(number => groups[number - 1].any(face => face.is_chosen))
+
+    found = check.check(Layout { sheet_side: 12, faces }, [12, 6])
+    kept = selection.narrow(found, faces)
+    islands = islands_with_area(groups)
+    expect_narrowed(found, kept, chosen, islands)
+    expect_nothing_hidden(kept, chosen, islands)
+    tally(edit counts, kept)
   }
 
   expect counts.all(count => count >= 50)

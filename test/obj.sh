@@ -66,3 +66,11 @@ done
 
 face_and_copy spiral 10000 | expect_report 0 'stacked: islands 1 and 2, lines 30002 (cap) and 30003 (cap): excused, and checked as one island
 19,996 triangles in 2 islands: 0 faults' --stacked cap
+
+# The last of a stack of 100,000 leaves is chosen. A twig overlaps them, and 100,000 chips are collapsed.
+awk 'BEGIN {
+  print "vt .1 .1\nvt .2 .1\nvt .1 .2\nvt .3 .3\nv 0 0 0\no twig\nf 1/1 1/2 1/4"
+  for (i = 1; i <= 100000; i++) print "v 0 0 0\no leaf." i "\nf -1/1 -1/2 -1/3\no chip\nf 1/1 1/1 1/1"
+}' | expect_report 1 'overlap: islands 1 and 2, lines 7 (twig) and 10 (leaf.1): the triangles have area in common
+stacked: islands 2 and 200000, lines 10 (leaf.1) and 500005 (leaf.100000): excused, and checked as one island
+200,001 triangles in 200,001 islands: 1 fault (100,000 left out)' --stacked 'leaf*' --only leaf.100000
