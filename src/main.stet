@@ -86,6 +86,26 @@ fn main() -> u8 {
       )
   }
 
+  // What's reported is all that the check found, or what `--only` keeps of that. The faults that
+  // are reported and left out add up to the check's total.
+  claim before selection.narrow(given, faces) {
+    last check.check returned found
+      and found == given
+      and last read_layout returned input
+      and faces == input.faces
+  }
+
+  claim before report.each_line(_, shown, left_out, _) {
+    last check.check returned found
+      and shown.fault_count() + left_out == found.fault_count()
+      and last cli.read<Options> returned asked
+      and if asked.only.is_empty() {
+        shown == found
+      } else {
+        last selection.narrow returned kept and shown == kept
+      }
+  }
+
   // The exit code gives the check's verdict, on just the chosen islands if `--only` was given.
   // `--help`, which checks nothing, is a failed `cli.read`.
   claim if result == exit_clean or result == exit_faults {
