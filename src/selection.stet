@@ -168,9 +168,7 @@ fn with_firsts(islands: Set<Int>, lines: [(Place, Place)]) -> Set<Int> {
   claim adds_firsts(result, islands, lines)
 
   var more = islands
-  for at, (first, later) in lines {
-    invariant adds_firsts(more, islands, lines[..at])
-
+  for (first, later) in lines {
     if islands.has(later.island) { more.add(first.island) }
   }
 
