@@ -31,6 +31,7 @@ reader stops early, as `| head` does, it ends quietly with 141.
 | `--obj` | Read OBJ, even if the file's name doesn't end in `.obj` | |
 | `--round` | For OBJ only: take each position's nearest ten-millionth, the greater on a tie | |
 | `--stacked NAME` | For OBJ only: mark the faces of that name as stacked. It may be repeated | |
+| `--only NAME` | For OBJ only: report on just the islands with a face of that name. It may be repeated | Every island |
 
 ## OBJ files
 A file is read as OBJ if its name ends in `.obj`, in any letter case, or if `--obj` is given.
@@ -79,6 +80,22 @@ There are three limits to know about:
   with the same vertex and position at both ends, the two are one island, and the cut can be a fold. So a
   quad that's written twice has five folds and not four, and two marked copies that share just those two
   corners aren't excused. It only arises if the other face lies on this one, or is collapsed.
+
+### Reporting on just your objects
+`tmp/uvcheck examples/chest.obj --stacked 'handle*' --only 'handle*'` passes, though the lid and the hinge
+are still too close:
+
+    stacked: islands 3 and 4, lines 26 (handle.left) and 28 (handle.right): excused, and checked as one island
+    7 triangles in 4 islands: 0 faults (1 left out)
+
+- `--only NAME` matches faces just as `--stacked` does, and a NAME that matches no face is refused. An
+  island is chosen if any of its faces matches, so a finding may show another face's name.
+- The whole file is still read and checked, and islands keep their numbers. The report keeps the findings
+  that concern a chosen island, including those between it and an island that isn't chosen.
+- If a chosen island is in a pile, the `overlap` and `close` lines of the pile's first island are kept,
+  since they're its faults too. If it's excused, so are the `copy` lines of the island that it's stacked on.
+- The last line counts every triangle and island, but only the faults that are printed, and then any that
+  were left out. A `stacked` line is never counted. The exit code is 1 if a fault is printed, and 0 if not.
 
 ## The native format
 
@@ -147,7 +164,8 @@ on `check`, in src/check.stet.
 It's also proved that a layout is only checked if reading it succeeded, no line was refused and it has
 a triangle, and that each `triangle` line which is accepted adds one triangle and loses none. Once the
 options have been accepted, the check is given the resolutions that they ask for. Exit code 0 is then
-only given if the check found no fault, and 1 only if it found some.
+only given if the check found no fault, and 1 only if it found some. With `--only`, that goes for the
+faults that are kept.
 
 For OBJ, these are proved too. The claims are in src/obj.stet and src/outlines.stet.
 - **No face is skipped.** An `f` line of N corners that's accepted adds N - 2 triangles and loses none.
@@ -159,14 +177,25 @@ For OBJ, these are proved too. The claims are in src/obj.stet and src/outlines.s
   cover its inside once, and nothing else. That rests on all the triangles having area and running one
   way, which is checked on every call. Any other outline is cut as a fan from its first corner.
 
+These are proved of `--only`, whichever faces it matches. The claims are in src/selection.stet and on `main`.
+- **Just what concerns you.** The findings that are kept are those of the full check that name a chosen
+  island, or the island that stands for it in its pile or stack, in the same order. The faults that are
+  kept and left out add up to the full check's total.
+- **A pile hides nothing of yours.** If a chosen island overlaps another or claims a pixel with it, they're
+  in one pile, or a finding for the first islands of their piles is kept. So is one if it overlaps itself.
+  If no `copy` finding is kept, a chosen island only coincides with another if both are marked.
+
 The proofs are about runs that finish, so they don't rule out a crash or a slow search. They take the
 claims of Stet's own libraries as given.
+
+That a layout's triangles are in the order of their lines is checked on every run.
 
 These are only tested:
 - Handing each line to the reader, and reading its numbers and its mark.
 - For OBJ: finding whether an outline touches or crosses itself, that cutting one which doesn't always
   succeeds, that copies are cut alike, and handing each face's corners to the cutter in order.
-- For OBJ: counting vertices, rounding, names, `--stacked`, and which lines are refused.
+- For OBJ: counting vertices, rounding, names, which faces `--stacked` and `--only` match, and which
+  lines are refused.
 - Finding folds, which collapsed triangles and flipped patches are named, and a straddle's span.
 - That a pair of islands gets only one overlap line, the order of the islands and of the findings,
   the totals, and printing the report, with each triangle's line.
@@ -183,6 +212,9 @@ are simulated, and scripts give the built program a million triangles, piles of 
 Cuts are judged by a slow model too, on every outline of up to five corners on a 3 by 3 grid, and on
 winding outlines across the whole range of positions. A script gives the built program half a million
 quads, and faces of 1,000 and 10,000 corners.
+
+What `--only` keeps is compared with the slow model, and what it prints with the full report, on generated
+layouts. A script chooses the last island of a stack of 100,000.
 
 ## Speed
 A million triangles on twenty 8K sheets take under 2 seconds and 360 MB, and half a million quads in OBJ

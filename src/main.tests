@@ -581,6 +581,18 @@ test "the OBJ example in README.md" with scenarios {
   })
 }
 
+test "the example of --only in README.md" with scenarios {
+  stdout = """
+    stacked: islands 3 and 4, lines 26 (handle.left) and 28 (handle.right): excused, and checked as one island
+    7 triangles in 4 islands: 0 faults (1 left out)
+
+    """
+  with_tool(() => {
+    expect run_command("--obj --stacked 'handle*' --only 'handle*'", input: chest)
+      == CommandResult { stdout }
+  })
+}
+
 const six_parts = vertices(20) + """
   vt .09 .299
   vt .1 .3
