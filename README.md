@@ -137,66 +137,70 @@ island after the pile's first gets one line: `stacked` if it and an earlier one 
 otherwise `copy`. Only a pile's first island appears in `overlap` and `close` lines.
 
 ## What's proved, and what's tested
-These are proved of the findings, for every layout, sheet side and resolution. The main claims are
-on `check`, in src/check.stet.
+### The check
+These are proved of the full check, before `--only` leaves anything out, for every layout, sheet side and
+resolution. The main claims are on `check`, in src/check.stet.
 - **Islands.** Two triangles are in one island exactly when a chain of shared edges joins them.
 - **Stacks.** An island with area is excused exactly when it and an earlier one are both marked, and
-  have the same triangles with area, each as many times.
-- **Piles.** Every other island that coincides with an earlier one is reported as a copy of its pile's
-  first. Each island after the first gets exactly one `copy` or `stacked` finding, which pairs it with
-  an earlier island of its pile. Every pile's first island is searched, as is an island with no copies.
-- **Overlaps.** Among the islands that are searched, if any point is inside two triangles, an overlap
-  is reported for their islands. The two triangles that it names never have a straight line between
-  them, even one that both touch, so sharing only an edge or a corner doesn't count.
-- **Pixels.** A triangle claims a pixel if any point is inside both, however thin the triangle is. It
-  never does if a straight line has one on each side, even if both touch it.
-- **Close pairs.** Two searched islands that don't overlap are reported exactly when both claim some
-  pixel at one of the resolutions. They're reported once, at the first such resolution, with a pixel
-  that both of the named triangles claim. The resolutions are the full one and its halvings.
-- **Nothing is lost in a pile.** If two islands overlap or claim one pixel at those resolutions, then
-  they're in one pile, or the first islands of their piles are reported. If a copy overlaps itself,
-  that's reported for its pile's first.
+  they coincide: leaving out collapsed triangles, they have the same triangles, each as many times.
+- **Piles.** Each island after a pile's first gets exactly one finding, which pairs it with an earlier
+  island of that pile. It's `stacked` if the island is excused, and otherwise `copy`.
+- **Overlaps.** If any point is inside two triangles, an overlap is reported for their islands. The two
+  triangles that it names really overlap: sharing only an edge or a corner never counts.
+- **Pixels.** A triangle claims every pixel that it covers any part of, however thin it is. It never claims
+  one that it only touches or misses.
+- **Close pairs.** Two islands that don't overlap are reported exactly when both claim some pixel, at the
+  full resolution or one of the halvings. They're reported once, at the first such resolution, with a pixel
+  that both of the named triangles claim.
+- **Nothing is lost in a pile.** In overlaps and close pairs, a pile's first island stands for the rest.
+  What a later island overlaps or is close to, outside its pile, is reported for the first. So is an
+  overlap with itself.
 - **Straddles.** An island is reported exactly when no one sheet holds all its triangles with area.
 - **A clean layout.** If there's no fault, every triangle has area and runs counterclockwise. No point
   is inside two triangles, and no two islands cover part of one pixel at those resolutions, unless
   they're two marked islands that coincide. This covers the excused copies too.
 
-It's also proved that a layout is only checked if reading it succeeded, no line was refused and it has
-a triangle, and that each `triangle` line which is accepted adds one triangle and loses none. Once the
-options have been accepted, the check is given the resolutions that they ask for. Exit code 0 is then
-only given if the check found no fault, and 1 only if it found some. With `--only`, that goes for the
-faults that are kept.
-
-For OBJ, these are proved too. The claims are in src/obj.stet and src/outlines.stet.
-- **No face is skipped.** An `f` line of N corners that's accepted adds N - 2 triangles and loses none.
-  Each of their corners has a vertex and a position that one of the line's corners names.
-- **No position is moved.** Without `--round`, a `vt` line that's accepted adds exactly the position
-  that its digits and exponent give. Stet's own library finds those in the text.
-- **Cuts.** If an outline is found not to touch or cross itself, a point is inside no more of its
-  triangles than the times that the outline goes around that point, and is in or on no fewer. So they
-  cover its inside once, and nothing else. That rests on all the triangles having area and running one
-  way, which is checked on every call. Any other outline is cut as a fan from its first corner.
-
-These are proved of `--only`, whichever faces it matches. The claims are in src/selection.stet and on `main`.
-- **Just what concerns you.** The findings that are kept are those of the full check that name a chosen
-  island, or the island that stands for it in its pile or stack, in the same order. The faults that are
-  kept and left out add up to the full check's total.
-- **A pile hides nothing of yours.** If a chosen island overlaps another or claims a pixel with it, they're
-  in one pile, or a finding for the first islands of their piles is kept. So is one if it overlaps itself.
-  If no `copy` finding is kept, a chosen island only coincides with another if both are marked.
-
-The proofs are about runs that finish, so they don't rule out a crash or a slow search. They take the
-claims of Stet's own libraries as given.
+### The command
+- **Bad input isn't checked.** A layout is only checked if reading it succeeded, no line was refused and it
+  has a triangle.
+- **No triangle is skipped.** Each `triangle` line that's accepted adds one triangle, and none is lost.
+- **Resolutions.** The check is given the resolutions that the options ask for.
+- **Exit codes.** After a check, 0 is only given if it found no fault, and 1 only if it found some. With
+  `--only`, that goes for the faults that are kept.
 
 That a layout's triangles are in the order of their lines is checked on every run.
 
-These are only tested:
-- Handing each line to the reader, and reading its numbers and its mark.
+### OBJ files
+The claims are in src/obj.stet and src/outlines.stet.
+- **No face is skipped.** An `f` line of N corners that's accepted adds N - 2 triangles, and none is lost.
+  Each triangle's corners are among those that the line names.
+- **No position is moved.** Without `--round`, a `vt` line that's accepted adds exactly the position
+  that's written. Stet's own library finds the digits and the exponent in the text.
+- **Cuts.** If an outline is found not to touch or cross itself, its triangles cover its inside once, and
+  nothing else. That rests on all of them having area and running one way, which is checked on every call.
+  Any other outline is cut as a fan from its first corner.
+
+### `--only`
+The claims are in src/selection.stet and on `main`.
+- **Just what concerns you.** The findings that are kept are those of the full check that name a chosen
+  island, in the same order. `overlap`, `close` and `copy` findings are also kept for the island that stands
+  for a chosen one in its pile or stack. Every other fault is counted as left out.
+- **A pile hides nothing of yours.** Even if a chosen island is in a pile, a finding is kept when it
+  overlaps itself, or overlaps or is close to an island outside that pile. If it coincides with another
+  island, and they aren't both marked, a `copy` finding is kept.
+
+A pass with `--only` is proved less fully than a clean layout is. That your islands then have no collapsed
+or flipped triangle is only tested.
+
+### What's only tested
+The proofs are about runs that finish, so they don't rule out a crash or a slow search. They take the
+claims of Stet's own libraries as given. These are only tested:
+- Choosing the format, handing each line to the reader, and reading its numbers and its mark.
 - For OBJ: finding whether an outline touches or crosses itself, that cutting one which doesn't always
   succeeds, that copies are cut alike, and handing each face's corners to the cutter in order.
-- For OBJ: counting vertices, rounding, names, which faces `--stacked` and `--only` match, and which
-  lines are refused.
-- Finding folds, which collapsed triangles and flipped patches are named, and a straddle's span.
+- For OBJ: that a sheet is 1 wide, counting vertices, rounding, names, which faces `--stacked` and `--only`
+  match, and which lines are refused.
+- Finding folds, that each collapsed triangle and flipped patch gets its own finding, and a straddle's span.
 - That a pair of islands gets only one overlap line, the order of the islands and of the findings,
   the totals, and printing the report, with each triangle's line.
 - That the search stays quick however many pixels a layout spans.
