@@ -1,5 +1,56 @@
 # Reviews
 
+## 2027-01-08, a second review, at 71a576c
+This looked where the first review, below, didn't. One narrow bug was found, and no crash. The code hasn't
+changed since that review, so its bug is still open.
+
+### Bug: a position that isn't a number can be read as 1, and pass
+Exporters that were built with Microsoft's C library from before 2015 write NaN and infinity as `1.#QNAN0`,
+`-1.#IND00` and `1.#INF00`.
+
+    printf 'v 0 0 0\nv 1 0 0\nv 0 1 0\nvt 0.1 0.1\nvt 0.9 0.1\nvt 0.1 1.#QNAN0\nf 1/1 2/2 3/3\n' | tmp/main --obj
+
+- **The right answer** is to refuse line 6 with exit code 2, as it does for `nan`, `-nan(ind)` and `inf`.
+  README.md says that positions are decimals and are read exactly, and this corner has no position to paint
+  at. One could read the word as `1.` and then a comment, but no owner would want this model called clean.
+- **The program** gave `1 triangle in 1 island: 0 faults` and exit code 0. So does `1.#INF00`. With
+  `-1.#IND00`, it reports a flip and a straddle to sheet 0,-1, at a position that the model doesn't have.
+
+It only arises if V alone is bad. A line with such a U is refused.
+
+### For the owner to decide
+These follow the rules as they're written, but could hurt a user. They're in addition to the first review's.
+1. **A damaged OBJ file can pass.** A crash or a broken download can leave a run of zero bytes, and that's
+   accepted if it begins in a name or in text that's ignored. In examples/chest.obj, overwrite everything
+   from the end of `o hinge` to the end of its face with zeros. `--stacked 'handle*'` then gives `0 faults`
+   and exit code 0, and the hinge is lost. Unlike a file that's cut short, this could be detected.
+2. **`--round` can fail a layout that's snapped to pixels.** Most pixel borders at 4096 aren't whole
+   ten-millionths, so such a file is refused, and the advice to use `--round` moves islands across them. Two
+   rectangles that meet at U = 0.00390625, the border of pixel 16, are then close at 4096x4096. The same
+   layout in the native format has 0 faults.
+3. **Diagonal strips cost much more side by side than README.md suggests.** It gives about 5 seconds for a
+   strip of 30,000 triangles. One at 45 degrees took 10 seconds here, but two of them took 226, with
+   `--resolution 4096`. Their quads were 100 units wide and 5,000,000 high, on a sheet of 10,000,000, and
+   the strips began 2,000,000 apart. 10,000 separate strands at 45 degrees took 14 seconds.
+4. **`--only` pays for the faults that it leaves out.** With 8,000 of someone else's islands that nearly
+   coincide, checking one triangle on another sheet took 20 seconds and 2.4 GB, to print one line. The memory
+   grows with the square of their number.
+
+### What was tried, and held
+- 14,000 sheared squares, each tiled with concave faces of up to 109 corners that share their sides, with a
+  marked copy written in another order. Each was one island with one stacked copy, and had no fault.
+- 27,000 pairs of nearly parallel triangles at extreme positions, sheet sides and resolutions, each turned
+  three ways. The answers agreed, and exact clipping confirmed every shared pixel that was named.
+- 150,000 damaged copies of the two examples. None crashed, and no refusal came with a report.
+- Input that comes a byte at a time or stalls for 70 seconds, non-blocking and named pipes, closed streams,
+  signals, and a line of 300 MB.
+- A file that's emptied while it's read, which is refused, and one that's replaced, which is read as it was.
+- Misspelled, empty and repeated options, two files, and odd file names.
+- Up to a million triangles as shuffled, polar, graded, spiral, mirrored and random meshes, as piles of large
+  islands, and as 20,000 hair cards. Each took under 5 seconds.
+- OBJ with normals, 17-digit positions, a name for every face, and 40,000 `--stacked` options. Stars and
+  spirals of 10,000 corners.
+
 ## 2027-01-08, at 4eca48a
 One bug was found, and it's about speed. No wrong answer or crash was found.
 
