@@ -1,11 +1,7 @@
 # Notes
 
 ## Open questions about the spec
-1. Does a finding concern a chosen island if it only names the island that stands for it in a pile? It
-   does now. A pile's overlaps and close pairs are only reported for its first island, and a stack's `copy`
-   lines only for the stack's first. Leaving those out would lose a chosen island's overlap, or call it clean
-   while it lies on an unmarked copy, against rules 2 and 3. So `--only` can print a fault that names no
-   chosen island, but only if a chosen island is a later one in a pile.
+None.
 
 ## Rules that must always hold
 1. Triangles that share only an edge or a corner never count as overlapping.
@@ -79,6 +75,8 @@
 
 ### Choosing islands with `--only`
 - A collapsed face chooses its island, as any other face does.
+- A finding concerns a chosen island if it names the island that stands for it in its pile or stack. So a
+  fault that's printed may name no chosen island.
 - An `overlap` or `close` line is kept if either of its islands is in a pile with a chosen one, or is chosen.
 - A `copy` line is kept if either of its islands is in a stack with a chosen one, or is chosen. So choosing
   one unmarked copy keeps its own line, and not those of the pile's other copies.
