@@ -701,6 +701,85 @@ test "a collapsed face can be chosen, and one with no name can't" with scenarios
   })
 }
 
+// Three vertices and three positions on each of the first sheets. In order, they aren't flipped.
+fn corners_on_sheets(count: Int) -> Text {
+  List.filled_by(count, u => "{vertices(3)}vt {u}.1 0.1\nvt {u}.9 0.1\nvt {u}.1 0.9\n").join("")
+}
+
+test "--only chooses the faces of an object that are in a group" with scenarios {
+  input = corners_on_sheets(2) + "o lid\nf 1/1 2/2 3/3\ng hinge\nf 4/4 6/6 5/5\n"
+  with_tool(() => {
+    expect run_command("--obj --only lid", input: input) == faults([
+      "flipped: island 2, line 16 (hinge): a patch of 1 triangle runs clockwise",
+      "2 triangles in 2 islands: 1 fault",
+    ])
+  })
+}
+
+test "each word of a `g` line is a group, but an object's name is whole" with scenarios {
+  input = corners_on_sheets(4) + """
+    g arm
+    f 1/1 2/2 3/3
+    g body arm
+    f 4/4 6/6 5/5
+    g armour
+    f 7/7 9/9 8/8
+    o left arm
+    f 10/10 12/12 11/11
+    """
+  with_tool(() => {
+    expect run_command("--obj --only arm", input: input) == faults([
+      "flipped: island 2, line 28 (body arm): a patch of 1 triangle runs clockwise",
+      "4 triangles in 4 islands: 1 fault (2 left out)",
+    ])
+  })
+}
+
+test "an `o` line ends an object and its groups, and a `g` line ends no object" with scenarios {
+  input = corners_on_sheets(5) + """
+    o lid
+    g
+    f 1/1 3/3 2/2
+    o
+    f 4/4 6/6 5/5
+    g trim
+    f 7/7 9/9 8/8
+    o base
+    f 10/10 12/12 11/11
+    g side
+    f 13/13 15/15 14/14
+    """
+  with_tool(() => {
+    expect run_command("--obj --only lid --only trim", input: input) == faults([
+      "flipped: island 1, line 33: a patch of 1 triangle runs clockwise",
+      "flipped: island 3, line 37 (trim): a patch of 1 triangle runs clockwise",
+      "5 triangles in 5 islands: 2 faults (3 left out)",
+    ])
+  })
+}
+
+const corners_of_three_copies = vertices(9) + "vt 0.1 0.1\nvt 0.9 0.1\nvt 0.1 0.9\n"
+
+test "--stacked marks faces by their objects and groups too" with scenarios {
+  input = corners_of_three_copies + """
+    o leaf
+    g green
+    f 1/1 2/2 3/3
+    o twig
+    g brown leaves
+    f 4/1 5/2 6/3
+    o dead leaf
+    f 7/1 8/2 9/3
+    """
+  with_tool(() => {
+    expect run_command("--obj --stacked 'lea*'", input: input) == faults([
+      "copy: islands 1 and 3, lines 15 (green) and 20 (dead leaf): they coincide, but aren't both marked as stacked",
+      "stacked: islands 1 and 2, lines 15 (green) and 18 (brown leaves): excused, and checked as one island",
+      "3 triangles in 3 islands: 1 fault",
+    ])
+  })
+}
+
 const leaves_and_buds = vertices(15) + """
   vt .1 .1
   vt .2 .1
