@@ -1,3 +1,4 @@
+import random
 import ./check
 
 fn parse(text: [u8], may_round: Bool = false, stacked: [Text] = [], only: [Text] = []) -> Layout {
@@ -131,6 +132,64 @@ test "--only matches the faces that --stacked would, and neither does the other'
   chosen = parse(named_faces(), only: patterns).faces
   expect chosen.map(face => face.is_chosen) == marked.map(face => face.is_marked_stacked)
   expect not marked.any(face => face.is_chosen) and not chosen.any(face => face.is_marked_stacked)
+}
+
+data Statement { keyword: Str, words: List<Str> }
+
+const face_statement = "f 1/1 2/2 3/3"
+const name_words: List<Text> = ["arm", "armour", "body"]
+
+fn some_words(edit rng: random.Rng) -> List<Str> {
+  List.filled_by(rng.below(3), _ => name_words[rng.below(name_words.size)][..])
+}
+
+// All that a face can be matched by, found by looking back through the statements before it.
+fn names_after(earlier: [Statement]) -> List<Text> {
+  var names = List<Text>()
+  if earlier.last_where(line => line.keyword == "o") is some(object) {
+    names.push(object.words.join(" "))
+  }
+
+  if earlier.last_where(line => line.keyword != face_statement) is some(latest) {
+    names.push(latest.words.join(" "))
+    if latest.keyword == "g" {
+      for group in latest.words { names.push(group) }
+    }
+  }
+
+  names.filter(name => name != "")
+}
+
+fn fits_any(pattern: Str, names: [Text]) -> Bool {
+  names.any(name => name == pattern or any end in 0..=name.size { "{name[..end]}*" == pattern })
+}
+
+test "a pattern matches just the faces with such a name, object or group" (seed: u64) {
+  var rng = random.new(seed), text: Text = square, earlier = List<Statement>()
+  var names_of_faces = List<List<Text>>()
+  while names_of_faces.size < 6 {
+    keyword = ["o", "g", face_statement][rng.below(3)]
+    words = if keyword == face_statement { [] } else { some_words(edit rng) }
+    if keyword == face_statement { names_of_faces.push(names_after(earlier)) }
+    text.add("{keyword} {words.join("  ")}\n")
+    earlier.push(Statement { keyword, words })
+  }
+
+  text.add("o arm\ng armour body")  // No face follows these.
+  patterns = List.filled_by(1 + rng.below(2), _ => {
+    some_words(edit rng).join(" ") + ["", "*"][rng.below(2)]
+  })
+
+  all_names = names_of_faces.flatten()
+  if patterns.first_where(pattern => not fits_any(pattern, all_names)) is some(pattern) {
+    expect parse(text, only: patterns) fails UnmatchedPattern { option: :only, pattern }
+    expect parse(text, stacked: patterns) fails UnmatchedPattern { option: :stacked, pattern }
+    return
+  }
+
+  expected = names_of_faces.map(names => patterns.any(pattern => fits_any(pattern, names)))
+  expect parse(text, only: patterns).faces.map(face => face.is_chosen) == expected
+  expect parse(text, stacked: patterns).faces.map(face => face.is_marked_stacked) == expected
 }
 
 test "names that aren't UTF-8 are told apart" {
