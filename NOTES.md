@@ -23,6 +23,7 @@ None.
 11. A layout's triangles stay in the order of their lines. Several may share a line.
 12. Every finding that's printed with `--only` is a line of the full report, in the same order, and the
     faults that are printed and left out add up to its total.
+13. `--only NAME` chooses every island that has a face in an object or group of that name.
 
 ## Other rules
 - The input is OBJ, or the text format that README.md gives. Neither has an `end` line, and the last
@@ -67,7 +68,7 @@ None.
 - Folds are in the order of their two lines, wherever the faces were cut.
 - `--stacked` and `--only` compare bytes, so letter case counts. A `*` that isn't last is an ordinary
   character.
-- A name that no face follows can't be matched. A file with no face is refused for that first.
+- An object or a group that has no face can't be matched. A file with no face is refused for that first.
 - In the report, a name's control characters, direction marks and bytes that aren't UTF-8 are shown as
   U+FFFD, so that a file can't drive the terminal.
 - Half a million quads take at most about twice as long as their million triangles do in the other

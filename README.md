@@ -30,8 +30,8 @@ reader stops early, as `| head` does, it ends quietly with 141.
 | `--halvings N` | How many times to halve that. Halving rounds down, and stops at one pixel | 4 |
 | `--obj` | Read OBJ, even if the file's name doesn't end in `.obj` | |
 | `--round` | For OBJ only: take each position's nearest ten-millionth, the greater on a tie | |
-| `--stacked NAME` | For OBJ only: mark the faces of that name as stacked. It may be repeated | |
-| `--only NAME` | For OBJ only: report on just the islands with a face of that name. It may be repeated | Every island |
+| `--stacked NAME` | For OBJ only: mark the faces of that object or group as stacked. It may be repeated | |
+| `--only NAME` | For OBJ only: report on just the islands with a face in that object or group. It may be repeated | Every island |
 
 ## OBJ files
 A file is read as OBJ if its name ends in `.obj`, in any letter case, or if `--obj` is given.
@@ -61,10 +61,13 @@ examples/chest.obj has eight `v` lines, and then four objects like this one:
 - A face of N corners becomes N - 2 triangles, and the report counts those. If its outline on the texture
   never touches or crosses itself, they cover it exactly, even if it's concave. Copies of such a face
   are cut alike, from whichever corner and in whichever direction they're written.
-- `o` or `g` names the faces that follow, until the next of either. With no words, they have no name.
-  Names never split an island.
-- `--stacked NAME` marks every face of that name, and so its whole island. A final `*` matches any
-  ending. A face with no name never matches, and a NAME that matches no face is refused.
+- `o` or `g` names the faces that follow in the report, until the next of either. With no words, they have
+  no name. Names never split an island.
+- A face's object is the whole name on the latest `o` line. No `g` line ends it, but an `o` line with no
+  words does. Its groups are each word of the latest `g` line, unless an `o` line has come since.
+- `--stacked NAME` marks every face whose name, object or group is NAME, and so its whole island. So
+  `lid`, `body`, `arm` and `'body arm'` all match a face under `o lid` and `g body arm`. A final `*` matches
+  any ending. A face with no name, object or group never matches, and a NAME that matches no face is refused.
 - `vn`, `s`, `l`, `p`, `mtllib`, `usemtl` and comments are ignored. Anything else is refused, including
   a corner with no position, and so is a file with no face.
 
@@ -218,7 +221,8 @@ winding outlines across the whole range of positions. A script gives the built p
 quads, and faces of 1,000 and 10,000 corners.
 
 What `--only` keeps is compared with the slow model, and what it prints with the full report, on generated
-layouts. A script chooses the last island of a stack of 100,000.
+layouts. Which faces a NAME matches is compared with a model too, on generated runs of `o`, `g` and `f`
+lines. A script chooses the last island of a stack of 100,000.
 
 ## Speed
 A million triangles on twenty 8K sheets take under 2 seconds and 360 MB, and half a million quads in OBJ

@@ -8,7 +8,7 @@ pub data Corner { vertex: u64, position: Point }
 pub data Face {
   corners: [Corner; 3],
   is_marked_stacked: Bool,
-  is_chosen: Bool = false,  // whether `--only` matches its name
+  is_chosen: Bool = false,  // whether `--only` matches it
   line: Int,
 }
 

@@ -21,9 +21,9 @@ data Options {
   halvings: Size = 4,     // how many times to halve the resolution
   obj: Bool,              // read OBJ, even if the file's name doesn't end in .obj
   round: Bool,            // round an OBJ file's positions to the nearest ten-millionth
-  // mark an OBJ file's faces of this name as stacked; a final * matches any ending
+  // mark the faces of this OBJ object or group as stacked; a final * matches any ending
   stacked: List<Text>,
-  // report only on the islands with an OBJ face of this name; a final * matches any ending
+  // report only on islands with a face in this OBJ object or group; a final * matches any ending
   only: List<Text>,
 }
   where is_obj(file, obj) or not round, "--round needs OBJ input",

@@ -11,6 +11,9 @@ const ignored_keywords: List<Text> = ["vn", "s", "l", "p", "mtllib", "usemtl"]
 pub data UnmatchedPattern { option: PatternOption, pattern: Text }
 pub type PatternOption = stacked | only
 
+// One NAME of `--stacked` or `--only`.
+data Pattern { bytes: List<u8>, has_matched: Bool = false }
+
 // The word is VERTEX/POSITION, with or without a normal, and those are the corner's.
 pub spec fn names_corner(word: [u8], corner: Corner, vertex_count: Int, points: [Point]) -> Bool {
   opaque
@@ -31,14 +34,16 @@ pub spec fn counts_to(word: [u8], at: Int, count: Int) -> Bool {
 // Takes a file one line at a time, so that its text needn't be held in memory.
 pub type Reader {
   may_round: Bool,
-  stacked: List<List<u8>>,  // patterns for the names whose faces are marked
-  only: List<List<u8>>,     // and for those whose faces are chosen
+  stacked: List<Pattern>,  // for the faces that are marked
+  only: List<Pattern>,     // and for those that are chosen
   vertex_count: Int = 0,
   points: List<Point> = [],  // one for each `vt` line
   faces: List<Face> = [],
   names: List<Name> = [],
+  object: List<u8> = [],        // the whole name on the latest `o` line
+  groups: List<List<u8>> = [],  // the words of the latest `g` line, unless an `o` line came since
   next_name: List<u8>? = none,  // a name that no face has followed yet
-  is_marking: Bool = false,     // whether one of `stacked` matches the latest of the names
+  is_marking: Bool = false,     // whether one of `stacked` matches the latest face
   is_choosing: Bool = false,    // whether one of `only` does
   lines_read: Int = 0,
 }
@@ -48,8 +53,8 @@ pub fn Reader.new(may_round: Bool, stacked: [Text], only: [Text]) -> Reader {
 
   Reader {
     may_round,
-    stacked: stacked.map(pattern => system.raw_name_bytes(pattern)),
-    only: only.map(pattern => system.raw_name_bytes(pattern)),
+    stacked: stacked.map(pattern => Pattern { bytes: system.raw_name_bytes(pattern) }),
+    only: only.map(pattern => Pattern { bytes: system.raw_name_bytes(pattern) }),
   }
 }
 
@@ -100,8 +105,8 @@ pub fn Reader.finish(take self) -> Layout {
   claim if succeeds { result.faces == @faces and not result.faces.is_empty() }
 
   if @faces.is_empty() { fail NoTriangles {} }
-  refuse_unmatched(:stacked, @stacked, @names)
-  refuse_unmatched(:only, @only, @names)
+  refuse_unmatched(:stacked, @stacked)
+  refuse_unmatched(:only, @only)
 
   // allow(slow-guard): it's one pass, once in a run
   Layout {
@@ -120,8 +125,13 @@ fn Reader.add_statement(edit self, words: [[u8]]) {
     @points.push(parse_point(words[1..], @may_round))
   } else if keyword == "f" {
     @add_face(words[1..])
-  } else if keyword == "o" or keyword == "g" {
-    @next_name = words[1..].join(" ")
+  } else if keyword == "o" {
+    @object = words[1..].join(" ")
+    @groups = []
+    @next_name = @object
+  } else if keyword == "g" {
+    @groups = words[1..].map(word => copy word)
+    @next_name = @groups.join(" ")
   } else if not ignored_keywords.any(ignored => keyword == ignored) {
     fail Problem.unknown_obj_statement
   }
@@ -131,8 +141,9 @@ fn Reader.add_face(edit self, words: [[u8]]) {
   if words.size < 3 { fail Problem.too_few_corners }
   outline = words.map(word => parse_corner(word, @vertex_count, @points))
   if @next_name.take() is some(bytes) {
-    @is_marking = @stacked.any(pattern => matches(pattern, bytes))
-    @is_choosing = @only.any(pattern => matches(pattern, bytes))
+    names = names_to_match(@object, bytes, @groups)
+    @is_marking = record_matches(edit @stacked, names)
+    @is_choosing = record_matches(edit @only, names)
     @names.push(Name { first_line: @lines_read, bytes })
   }
 
@@ -146,15 +157,34 @@ fn Reader.add_face(edit self, words: [[u8]]) {
   }
 }
 
-fn refuse_unmatched(option: PatternOption, patterns: [List<u8>], names: [Name]) {
-  for pattern in patterns {
-    if not names.any(name => matches(pattern, name.bytes)) {
-      fail UnmatchedPattern { option, pattern: system.decode_file_name(pattern) }
+// The name that's shown is usually the object or the only group, and then it's listed once.
+fn names_to_match(object: [u8], shown: [u8], groups: [List<u8>]) -> List<[u8]> {
+  var names: List<[u8]> = [object, shown]
+  for group in groups { names.push(group) }
+  names.dedup()
+  names
+}
+
+// Returns whether any of the patterns matches one of a face's names, and records each that does.
+fn record_matches(edit patterns: [Pattern], names: [[u8]]) -> Bool {
+  var is_matched = false
+  for edit pattern in patterns {
+    if names.any(name => matches(pattern.bytes, name)) {
+      pattern.has_matched = true
+      is_matched = true
     }
+  }
+
+  is_matched
+}
+
+fn refuse_unmatched(option: PatternOption, patterns: [Pattern]) {
+  if patterns.first_where(pattern => not pattern.has_matched) is some(unmatched) {
+    fail UnmatchedPattern { option, pattern: system.decode_file_name(unmatched.bytes) }
   }
 }
 
-// A final `*` matches any ending. A face with no name never matches.
+// A final `*` matches any ending. Nothing matches an empty name.
 fn matches(pattern: [u8], name: [u8]) -> Bool {
   if name.is_empty() { return false }
   if pattern.strip_suffix("*") is some(start) { name.starts_with(start) } else { name == pattern }

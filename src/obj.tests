@@ -109,13 +109,16 @@ fn marked_by(stacked: [Text]) -> List<Text> {
 }
 
 expect marked_by([]).is_empty()
-expect marked_by(["leaf"]) == ["leaf", "leaf"]
-expect marked_by(["leaf*", "leaf"]) == ["leaf", "leaf.001", "leaf"]
+expect marked_by(["leaf"]) == ["leaf", "old leaf", "leaf"]
+expect marked_by(["leaf*", "leaf"]) == ["leaf", "leaf.001", "old leaf", "leaf"]
+expect marked_by(["old"]) == ["old leaf"]
 expect marked_by(["old leaf", "a*b"]) == ["a*b", "old leaf"]
-expect marked_by(["*"]) == ["leaf", "leaf.001", "Leaf", "a*b", "old leaf", "leaf"]
+
+expect marked_by([each("*", "stem")])
+  == ["", "leaf", "leaf.001", "", "Leaf", "a*b", "old leaf", "leaf"]
 
 test "a pattern that matches no face is refused" {
-  pattern: Text = each("", "lea", "LEAF", "old", "*leaf", "l*f", "leaf**", "stem", "root")
+  pattern: Text = each("", "lea", "LEAF", "*leaf", "l*f", "leaf**", "stem leaf", "root")
   expect marked_by(["leaf", pattern]) fails UnmatchedPattern { .. }
   expect parse("{square}f 1/1 2/2 3/3", stacked: ["*"]) fails UnmatchedPattern {
     option: :stacked,
