@@ -780,6 +780,39 @@ test "--stacked marks faces by their objects and groups too" with scenarios {
   })
 }
 
+test "a # inside a name is part of it, and one that begins a word is a comment" with scenarios {
+  input = corners_of_three_copies + """
+    o leaf
+    f 1/1 2/2 3/3
+    o leaf#2
+    f 4/1 5/2 6/3
+    o leaf #3
+    f 7/1 8/2 9/3
+    #done
+    v 1.#QNAN0 0 0
+    vt 0.5 0.5 -1.#IND00
+    """
+  unmarked = "copy: islands 1 and 2, lines 14 (leaf) and 16 (leaf#2): they coincide, but aren't both marked as stacked"
+  with_tool(() => {
+    expect run_command("--obj --stacked leaf", input: input) == faults([
+      unmarked,
+      "stacked: islands 1 and 3, lines 14 (leaf) and 18 (leaf): excused, and checked as one island",
+      "3 triangles in 3 islands: 1 fault",
+    ])
+    expect run_command("--obj --only 'leaf#2'", input: input)
+      == faults([unmarked, "3 triangles in 3 islands: 1 fault (1 left out)"])
+  })
+}
+
+test "a position that only begins as a number is refused" with scenarios {
+  v = each("1.#QNAN0", "1.#INF00", "-1.#IND00", "0.9#note")
+  input = "v 0 0 0\nv 1 0 0\nv 0 1 0\nvt 0.1 0.1\nvt 0.9 0.1\nvt 0.1 {v}\nf 1/1 2/2 3/3\n"
+  with_tool(() => {
+    expect run_command(each("--obj", "--obj --round"), input: input)
+      == refusal("line 6: a position has to be two decimals from -100 to 100")
+  })
+}
+
 const leaves_and_buds = vertices(15) + """
   vt .1 .1
   vt .2 .1
