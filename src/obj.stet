@@ -69,17 +69,22 @@ pub fn Reader.add_line(edit self, line: [u8]) {
   }
 
   // No position is moved: a `vt` line that's accepted adds just what it says, unless that's
-  // rounded.
+  // rounded. Either way, its U and V are decimals from one space to the next.
+  spec written = line.word_list()
   claim (old @points).is_prefix_of(@points), @may_round == old @may_round
   claim if succeeds {
     @points.size == old @points.size + if words.size > 0 and words[0] == "vt" { 1 } else { 0 }
   }
 
+  claim if succeeds and words.size > 0 and words[0] == "vt" {
+    written.size >= 3 and positions.is_decimal(written[1]) and positions.is_decimal(written[2])
+  }
+
   claim if succeeds and words.size > 0 and words[0] == "vt" and not @may_round {
-    words.size >= 3
+    written.size >= 3
       and @points.last() is some(point)
-      and positions.is_exactly(point.u, words[1])
-      and positions.is_exactly(point.v, words[2])
+      and positions.is_exactly(point.u, written[1])
+      and positions.is_exactly(point.v, written[2])
   }
 
   // And each corner of a new triangle has a vertex and a position that a corner on its line names.

@@ -95,6 +95,22 @@ test "a face has the name on the latest `o` or `g` line, if that has any words" 
     == ["", "lid", "lid", "door hinge", "", "é", ""]
 }
 
+// Any byte but a space or a control character. Half of them are `#`.
+fn some_byte(edit rng: random.Rng) -> u8 {
+  if rng.below(2) == 0 { '#' } else { u8(33 + rng.below(223)) }
+}
+
+test "a name reads back whole, whatever is in its words and whatever comment follows" (seed: u64) {
+  var rng = random.new(seed)
+  words = List.filled_by(1 + rng.below(3), _ => {
+    concat(["a", List.filled_by(rng.below(4), _ => some_byte(edit rng))])
+  })
+
+  (keyword, comment) = (each("o ", "g\t"), each("", " #", "\t#2 b", " ## b#"))
+  found = parse(concat([square, keyword, words.join(" "), comment, "\nf 1/1 2/2 3/3"]))
+  expect found.name_at(10) == words.join(" ")
+}
+
 fn named_faces() -> Text {
   names = ["", "leaf", "leaf.001", "", "Leaf", "a*b", "old leaf", "leaf"]
   square + names.map(name => "o stem\ng {name}\nf 1/1 2/2 3/3\n").join("") + "o root"

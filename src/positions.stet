@@ -7,6 +7,12 @@ pub const units_per_sheet: Length = 10_000_000
 
 pub type Refusal = not_a_decimal | out_of_range | too_fine
 
+pub spec fn is_decimal(word: [u8]) -> Bool {
+  opaque
+
+  word.utf8() is some(text) and decimal.split(text) is not none
+}
+
 // The word is a decimal whose value is just that many ten-millionths.
 pub spec fn is_exactly(units: Int, word: [u8]) -> Bool {
   opaque
@@ -20,6 +26,7 @@ pub spec fn is_exactly(units: Int, word: [u8]) -> Bool {
 
 // With `may_round`, this takes the nearest unit, or the greater on a tie.
 pub fn read(word: [u8], may_round: Bool) -> Coordinate {
+  claim if succeeds { is_decimal(word) }
   claim if succeeds and not may_round { is_exactly(result, word) }
 
   text = word.utf8() else fail Refusal.not_a_decimal
