@@ -68,6 +68,8 @@ examples/chest.obj has eight `v` lines, and then four objects like this one:
 - `--stacked NAME` marks every face whose name, object or group is NAME, and so its whole island. So
   `lid`, `body`, `arm` and `'body arm'` all match a face under `o lid` and `g body arm`. A final `*` matches
   any ending. A face with no name, object or group never matches, and a NAME that matches no face is refused.
+- A `#` begins a comment only if it begins a word. So `o leaf #2` is `leaf` and a comment, but `o leaf#2` is
+  named `leaf#2`, and a position such as `0.9#note` or `1.#QNAN0` is refused.
 - `vn`, `s`, `l`, `p`, `mtllib`, `usemtl` and comments are ignored. Anything else is refused, including
   a corner with no position, and so is a file with no face.
 
@@ -113,6 +115,7 @@ are still too close:
   plane.
 - Triangles share an edge if they agree on the vertex and the position at both of its ends.
 - `stacked` on any triangle marks its whole island as deliberately stacked.
+- Any `#` begins a comment, even with no space before it.
 - A file with no `triangle` line is refused.
 - There is no `end` line, and the last line needs no line ending. So a file that was cut short is
   checked as it stands, if what's left still reads as a layout.
@@ -177,8 +180,9 @@ That a layout's triangles are in the order of their lines is checked on every ru
 The claims are in src/obj.stet and src/outlines.stet.
 - **No face is skipped.** An `f` line of N corners that's accepted adds N - 2 triangles, and none is lost.
   Each triangle's corners are among those that the line names.
-- **No position is moved.** Without `--round`, a `vt` line that's accepted adds exactly the position
-  that's written. Stet's own library finds the digits and the exponent in the text.
+- **No position is moved.** A `vt` line is only accepted if the two words after `vt` are wholly decimals.
+  Without `--round`, it adds exactly the position that's written. Stet's own library finds the digits and
+  the exponent in the text.
 - **Cuts.** If an outline is found not to touch or cross itself, its triangles cover its inside once, and
   nothing else. That rests on all of them having area and running one way, which is checked on every call.
   Any other outline is cut as a fan from its first corner.

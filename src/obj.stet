@@ -14,6 +14,10 @@ pub type PatternOption = stacked | only
 // One NAME of `--stacked` or `--only`.
 data Pattern { bytes: List<u8>, has_matched: Bool = false }
 
+spec fn before_comment(words: [List<u8>]) -> [List<u8>] {
+  words[..words.find_where(word => word.starts_with("#")) else words.size]
+}
+
 // The word is VERTEX/POSITION, with or without a normal, and those are the corner's.
 pub spec fn names_corner(word: [u8], corner: Corner, vertex_count: Int, points: [Point]) -> Bool {
   opaque
@@ -61,7 +65,8 @@ pub fn Reader.new(may_round: Bool, stacked: [Text], only: [Text]) -> Reader {
 pub fn Reader.add_line(edit self, line: [u8]) {
   // No face is ever skipped: an `f` line that's accepted adds all of its triangles, and none is
   // lost.
-  spec words = line.cut('#').0.word_list()
+  spec written = line.word_list()
+  spec words = before_comment(written)
   claim (old @faces).is_prefix_of(@faces)
   claim if succeeds {
     @faces.size
@@ -70,7 +75,6 @@ pub fn Reader.add_line(edit self, line: [u8]) {
 
   // No position is moved: a `vt` line that's accepted adds just what it says, unless that's
   // rounded. Either way, its U and V are decimals from one space to the next.
-  spec written = line.word_list()
   claim (old @points).is_prefix_of(@points), @may_round == old @may_round
   claim if succeeds {
     @points.size == old @points.size + if words.size > 0 and words[0] == "vt" { 1 } else { 0 }
@@ -101,7 +105,7 @@ pub fn Reader.add_line(edit self, line: [u8]) {
     fail InvalidLine { line: @lines_read, problem: :bad_line_ending }
   }
 
-  @add_statement(line.cut('#').0.words().list()) catch problem {
+  @add_statement(statement_words(line)) catch problem {
     fail InvalidLine { line: @lines_read, problem }
   }
 }
@@ -120,6 +124,20 @@ pub fn Reader.finish(take self) -> Layout {
     format: :obj,
     names: take @names,
   }
+}
+
+// A `#` only begins a comment if it begins a word. Others are in names such as `leaf#2`, and in
+// `1.#QNAN0`, which older exporters write where they have no number.
+fn statement_words(line: [u8]) -> List<[u8]> {
+  claim result == before_comment(line.word_list())
+
+  var words = List<[u8]>()
+  for word in line.words() {
+    if word.starts_with("#") { break }
+    words.push(word)
+  }
+
+  words
 }
 
 fn Reader.add_statement(edit self, words: [[u8]]) {
