@@ -593,6 +593,24 @@ test "the example of --only in README.md" with scenarios {
   })
 }
 
+fn zeros(count: Int) -> List<u8> { List.filled(count, u8(0)) }
+
+fn zero_refusal(line: Int) -> CommandResult {
+  refusal("line {line}: the line has a zero byte, so the file is damaged or isn't plain text")
+}
+
+test "zeros that begin in a name or a comment are refused" with scenarios {
+  hinge_face = "\nf 5/5 6/6 7/7"
+  no_hinge = chest.replace(hinge_face, zeros(hinge_face.size))
+  lid = concat([corners_on_sheets(2), "o lid\nf 1/1 2/2 3/3\no hinge", zeros(15), "\n"])
+  native = concat(["sheet 64\ntriangle 1:0,0 2:4,0 3:0,4# the lid\n# the hinge", zeros(28)])
+  with_tool(() => {
+    expect run_command("--obj --stacked 'handle*'", input: no_hinge) == zero_refusal(19)
+    expect run_command("--obj", input: lid) == zero_refusal(15)
+    expect run_command("", input: native) == zero_refusal(3)
+  })
+}
+
 const six_parts = vertices(20) + """
   vt .09 .299
   vt .1 .3
