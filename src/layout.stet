@@ -98,6 +98,9 @@ pub fn Reader.add_line(edit self, line: [u8]) {
     @faces.size == old @faces.size + if words.size == 0 or words[0] == "sheet" { 0 } else { 1 }
   }
 
+  // A crash can leave zeros where lines used to be, so no part of a line may have one.
+  claim if line.has(0) { fails }
+
   @lines_read += 1
   (statement, comment) = line.cut('#')
 

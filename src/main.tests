@@ -611,6 +611,19 @@ test "zeros that begin in a name or a comment are refused" with scenarios {
   })
 }
 
+test "a run of zeros anywhere in a file is refused, on the line where it begins" with scenarios {
+  (command, whole) = each(("", crate), ("--obj", chest))
+  with_tool(() => {
+    var rng = random.new(5)
+    for from in 0..whole.size {
+      to = from + 1 + rng.below(min(1 << rng.below(8), whole.size - from))
+      damaged = concat([whole[..from], zeros(to - from), whole[to..]])
+      line = 1 + whole[..from].count(byte => byte == '\n')
+      expect run_command(command, input: damaged) == zero_refusal(line)
+    }
+  })
+}
+
 const six_parts = vertices(20) + """
   vt .09 .299
   vt .1 .3

@@ -98,6 +98,9 @@ pub fn Reader.add_line(edit self, line: [u8]) {
     }
   }
 
+  // A crash can leave zeros where lines used to be, so no part of a line may have one.
+  claim if line.has(0) { fails }
+
   @lines_read += 1
 
   // If a file's lines end with CR alone, any line that's ignored would hide all that follow it.
