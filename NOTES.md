@@ -24,7 +24,7 @@ None.
 12. Every finding that's printed with `--only` is a line of the full report, in the same order, and the
     faults that are printed and left out add up to its total.
 13. `--only NAME` chooses every island that has a face in an object or group of that name.
-14. A file with a U or V that isn't wholly a number never gets a report.
+14. A file with a zero byte, or a U or V that isn't wholly a number, never gets a report.
 
 ## Other rules
 - The input is OBJ, or the text format that README.md gives. Neither has an `end` line, and the last

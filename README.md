@@ -24,6 +24,9 @@ With no file, or with `-`, it reads standard input. The exit code is 0 for a cle
 are faults, 2 for bad input or options, and 3 if the report couldn't be written. If the report's
 reader stops early, as `| head` does, it ends quietly with 141.
 
+In either format, a line with a zero byte is refused, even if that's in a name or a comment. A crash can
+leave zeros where triangles used to be.
+
 | Option | Meaning | Default |
 |-|-|-|
 | `--resolution PIXELS` | The pixels along a sheet's side, at full resolution | One for each unit, or 4096 for OBJ |
@@ -168,7 +171,7 @@ resolution. The main claims are on `check`, in src/check.stet.
 
 ### The command
 - **Bad input isn't checked.** A layout is only checked if reading it succeeded, no line was refused and it
-  has a triangle.
+  has a triangle. A line with a zero byte is always refused.
 - **No triangle is skipped.** Each `triangle` line that's accepted adds one triangle, and none is lost.
 - **Resolutions.** The check is given the resolutions that the options ask for.
 - **Exit codes.** After a check, 0 is only given if it found no fault, and 1 only if it found some. With
@@ -206,7 +209,7 @@ claims of Stet's own libraries as given. These are only tested:
 - For OBJ: finding whether an outline touches or crosses itself, that cutting one which doesn't always
   succeeds, that copies are cut alike, and handing each face's corners to the cutter in order.
 - For OBJ: that a sheet is 1 wide, counting vertices, rounding, names, which faces `--stacked` and `--only`
-  match, and which lines are refused.
+  match, and which other lines are refused.
 - Finding folds, that each collapsed triangle and flipped patch gets its own finding, and a straddle's span.
 - That a pair of islands gets only one overlap line, the order of the islands and of the findings,
   the totals, and printing the report, with each triangle's line.

@@ -69,6 +69,7 @@ pub table Problem       | message: LogLine {
   bad_corner            | "expected a corner as VERTEX:U,V, with no sign on the vertex"
   bad_position          | "a position has to be two whole numbers from -1000000000 to 1000000000"
   bad_line_ending       | "a line has to end with LF or CR LF, and not with CR alone"
+  zero_byte             | "the line has a zero byte, so the file is damaged or isn't plain text"
 
   // These are only found in OBJ.
   unknown_obj_statement | "expected `v`, `vt`, `f`, `o`, `g`, `vn`, `s`, `l`, `p`, `mtllib` or `usemtl`"
@@ -102,6 +103,8 @@ pub fn Reader.add_line(edit self, line: [u8]) {
   claim if line.has(0) { fails }
 
   @lines_read += 1
+  if line.has(0) { fail InvalidLine { line: @lines_read, problem: :zero_byte } }
+
   (statement, comment) = line.cut('#')
 
   // If a file's lines end with CR alone, a comment would hide all of the lines that follow it.

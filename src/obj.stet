@@ -102,6 +102,7 @@ pub fn Reader.add_line(edit self, line: [u8]) {
   claim if line.has(0) { fails }
 
   @lines_read += 1
+  if line.has(0) { fail InvalidLine { line: @lines_read, problem: :zero_byte } }
 
   // If a file's lines end with CR alone, any line that's ignored would hide all that follow it.
   if line.trim_end().has('\r') {
