@@ -221,7 +221,8 @@ of positions and resolutions, and slivers that run side by side for up to 1,500 
 to a billion pixels across are built so that their findings are known. The whole command is run on
 generated files, and every number that it prints is compared with the findings. Failed reads and writes
 are simulated, and scripts give the built program a million triangles, piles of 100,000 copies, and
-1,000 islands that nearly coincide.
+1,000 islands that nearly coincide. Another gives it 50,000 strands side by side, and the search's steps
+are counted on strands of generated lengths and orders.
 
 Cuts are judged by a slow model too, on every outline of up to five corners on a 3 by 3 grid, and on
 winding outlines across the whole range of positions. A script gives the built program half a million
@@ -241,5 +242,8 @@ time with the square of their size:
   4,000 of them make 8 million lines, in about 5 seconds and 620 MB.
 - An OBJ face with very many corners. One of 1,000 takes about 0.02 seconds, one of 10,000 about a
   second, and one of 50,000 about 20 seconds.
+
+Thin strands that lie side by side are quick if they're upright or on their sides, whatever their lengths
+and order. 50,000 of them, or a strip of 100,000 quads, take under half a second.
 
 A pile of 100,000 exact copies of a triangle takes about a tenth of a second, marked or not.

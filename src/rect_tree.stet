@@ -24,7 +24,7 @@ pub fn RectTree.new(rects: [Rect]) -> RectTree {
   RectTree { nodes, rects: proof_only(rects) }
 }
 
-// Halves the leaves, which are indexes in `rects`, across their longer side. Returns their root.
+// Halves the leaves, which are indexes in `rects`, and returns their root.
 fn add_subtree(edit nodes: List<Node>, edit leaves: [Int], rects: [Rect]) -> Int {
   proved require are_linked(nodes, rects), are_leaves_of(leaves, rects)
   claim are_linked(nodes, rects), (old nodes).is_prefix_of(nodes)
@@ -37,7 +37,7 @@ fn add_subtree(edit nodes: List<Node>, edit leaves: [Int], rects: [Rect]) -> Int
 
   bounds = bounds_of(leaves, rects)
   middle = leaves.size / 2
-  sort_along(edit leaves, rects, along_u: bounds.width() >= bounds.height())
+  sort_along(edit leaves, rects, along_u: prefers_upright_cut(leaves, rects, bounds))
   spec split = leaves
   low = add_subtree(edit nodes, edit leaves[..middle], rects)
   spec lower = nodes[low].below
@@ -61,6 +61,19 @@ fn bounds_of(leaves: [Int], rects: [Rect]) -> Rect {
   var bounds = rects[leaves[0]]
   for leaf in leaves { bounds = bounds.union(rects[leaf]) }
   bounds
+}
+
+// Whether an upright line through the bounds crosses no more leaves, on average, than a level one.
+// Leaves that a cut crosses make its halves overlap. So a row of strands is cut between them, even
+// if it's taller than it is wide. Squares are cut across the longer side of their bounds.
+fn prefers_upright_cut(leaves: [Int], rects: [Rect], bounds: Rect) -> Bool {
+  var widths = 0, heights = 0
+  for leaf in leaves {
+    widths += rects[leaf].width()
+    heights += rects[leaf].height()
+  }
+
+  i128(widths) * bounds.height() <= i128(heights) * bounds.width()
 }
 
 // `sorted.select_nth` would do, but the prover can't use its claim with this comparison.
