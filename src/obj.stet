@@ -195,8 +195,9 @@ fn names_to_match(object: [u8], shown: [u8], groups: [List<u8>]) -> List<[u8]> {
 // Returns whether any of the patterns matches one of a face's names, and records each that does.
 fn record_matches(edit patterns: [Pattern], names: [[u8]]) -> Bool {
   var is_matched = false
-  for edit pattern in patterns {
-    if names.any(name => matches(pattern.bytes, name)) {
+  for name in names {
+    for edit pattern in patterns {
+      if not matches(pattern.bytes, name) { continue }
       pattern.has_matched = true
       is_matched = true
     }
