@@ -55,8 +55,6 @@ None.
 - Lines end with LF or CR LF. A comment that has text after a CR is refused, since that text may be
   more lines. In OBJ, that goes for any line.
 - Unmarked copies take about as long to check as marked ones.
-- Strands that lie side by side, upright or on their sides, take about as long whatever their lengths and
-  the order of their faces.
 - Fans and diagonal strips needn't be faster than the limit that README.md gives.
 
 ### OBJ input
