@@ -2,25 +2,41 @@
 import random
 import server/scenarios { CommandResult, run_command }
 import ./model
+import ./samples { chest, corners_on_sheets, crate, one_triangle, vertices }
 import ./shapes { Place }
 
-const one_triangle = "sheet 64\ntriangle 1:0,0 2:8,0 3:0,8\n"
+pub fn with_files(files: [(Str, [u8])], scene: fn()) {
+  scenarios.run(main, autostart: false, files: files, scene)
+}
 
-fn with_tool(scene: fn()) {
-  scenarios.run(main, autostart: false, files: [("clean.uv", one_triangle)], scene)
+pub fn with_tool(scene: fn()) { with_files([("clean.uv", one_triangle)], scene) }
+
+// What a run gives if it prints these lines, and has no fault to report.
+pub fn no_faults(lines: [Str]) -> CommandResult {
+  CommandResult { stdout: lines.join("\n") + "\n" }
+}
+
+pub fn clean(totals: Str) -> CommandResult { no_faults(["{totals}: 0 faults"]) }
+
+pub fn faults(lines: [Str]) -> CommandResult { CommandResult { ..no_faults(lines), exit_code: 1 } }
+
+pub fn refusal(message: Str) -> CommandResult {
+  CommandResult { exit_code: 2, stderr: "uvcheck: {message}\n" }
+}
+
+pub fn numbers_in(line: Str) -> List<Int> {
+  line.bytes
+    .split_where(byte => byte != '-' and not byte.is_digit())
+    .filter_map(word => word.to_int())
 }
 
 test "a layout comes from a file or from standard input" with scenarios {
   with_tool(() => {
-    clean = CommandResult { stdout: "1 triangle in 1 island: 0 faults\n" }
-    expect run_command("clean.uv") == clean
-    expect run_command("", input: one_triangle) == clean
-    expect run_command("-", input: one_triangle.replace("\n", "\r\n")) == clean
+    expected = clean("1 triangle in 1 island")
+    expect run_command("clean.uv") == expected
+    expect run_command("", input: one_triangle) == expected
+    expect run_command("-", input: one_triangle.replace("\n", "\r\n")) == expected
   })
-}
-
-fn refusal(message: Str) -> CommandResult {
-  CommandResult { exit_code: 2, stderr: "uvcheck: {message}\n" }
 }
 
 test "input that can't be read in full gets no report" with scenarios {
@@ -30,10 +46,6 @@ test "input that can't be read in full gets no report" with scenarios {
     expect run_command("", input: "{one_triangle}tri")
       == refusal("line 3: expected `sheet` or `triangle`")
   })
-}
-
-fn faults(lines: [Str]) -> CommandResult {
-  CommandResult { exit_code: 1, stdout: lines.join("\n") + "\n" }
 }
 
 test "a layout with no triangles is refused" with scenarios {
@@ -64,7 +76,7 @@ test "collapsed triangles count as triangles, and the last line needs no ending"
 test "a fault on the last line is never passed over, whichever call fails" with scenarios {
   padding = "#{" ".repeat(100_000)}\n".repeat(3)
   text = "{one_triangle}{padding}triangle 4:20,20 5:20,28 6:28,20\n"
-  scenarios.run(main, autostart: false, files: [("long.uv", text)], () => {
+  with_files([("long.uv", text)], () => {
     outcome = simulate(only: [:error], () => run_command("long.uv"))
     if outcome.stderr.starts_with("uvcheck: \"long.uv\": ") {
       expect outcome.exit_code == 2 and outcome.stdout == ""
@@ -96,13 +108,11 @@ test "each fault is reported with its island and its lines" with scenarios {
 
 test "an excused stack is listed, and isn't a fault" with scenarios {
   input = "sheet 64\ntriangle 1:0,0 2:8,0 3:0,8 stacked\ntriangle 4:0,0 5:8,0 6:0,8 stacked\n"
-  stdout = """
-    stacked: islands 1 and 2, lines 2 and 3: excused, and checked as one island
-    2 triangles in 2 islands: 0 faults
-
-    """
   with_tool(() => {
-    expect run_command("", input: input) == CommandResult { stdout }
+    expect run_command("", input: input) == no_faults([
+      "stacked: islands 1 and 2, lines 2 and 3: excused, and checked as one island",
+      "2 triangles in 2 islands: 0 faults",
+    ])
   })
 }
 
@@ -223,8 +233,8 @@ test "the options choose the resolutions at which a pair is close" with scenario
       "2 triangles in 2 islands: 1 fault",
     ])
 
-    clean = CommandResult { stdout: "2 triangles in 2 islands: 0 faults\n" }
-    expect run_command(each("--halvings 3", "--resolution 128"), input: input) == clean
+    expect run_command(each("--halvings 3", "--resolution 128"), input: input)
+      == clean("2 triangles in 2 islands")
   })
 }
 
@@ -235,8 +245,6 @@ test "an option that's out of range is refused" with scenarios {
     expect outcome.exit_code == 2 and outcome.stdout == ""
   })
 }
-
-const crate: [u8] = embed "../examples/crate.uv"
 
 test "the example in README.md" with scenarios {
   with_tool(() => {
@@ -271,12 +279,6 @@ fn written(input: Layout, edit rng: random.Rng) -> Text {
 
 // A line of the report, as its first word and its numbers.
 type Gist = (Text, List<Int>)
-
-fn numbers_in(line: Str) -> List<Int> {
-  line.bytes
-    .split_where(byte => byte != '-' and not byte.is_digit())
-    .filter_map(word => word.to_int())
-}
 
 fn both(lines: [Int], a: Place, b: Place) -> List<Int> {
   if a.island == b.island {
@@ -347,10 +349,6 @@ test "the command reports all that's found in a layout, at the resolutions asked
   })
 }
 
-fn vertices(count: Int) -> Text { "v 0 0 0\n".repeat(count) }
-
-fn clean(summary: Str) -> CommandResult { CommandResult { stdout: "{summary}: 0 faults\n" } }
-
 const two_quads = "# exported\r\n" + """
   mtllib crate.mtl
   o crate
@@ -381,7 +379,7 @@ const two_quads = "# exported\r\n" + """
 test "OBJ is chosen by the file's name or by --obj, and shares edges by position" with scenarios {
   files =
     ["crate.OBJ", "crate.obj", "crate.obj.txt", "crate_obj"].map(name => (name, two_quads.bytes))
-  scenarios.run(main, autostart: false, files: files, () => {
+  with_files(files, () => {
     for command in ["crate.OBJ", "crate.obj --round", "--obj crate_obj", "--obj", "--obj -"] {
       expect run_command(command, input: two_quads) == clean("4 triangles in 1 island")
     }
@@ -540,7 +538,7 @@ test "a name can't drive the terminal, and needn't be UTF-8" with scenarios {
   })
 }
 
-const leaves = "v 0 0 0\n".repeat(16) + """
+const leaves = vertices(16) + """
   vt .1 .1
   vt .3 .1
   vt .3 .3
@@ -569,8 +567,6 @@ test "--stacked marks faces by name, and copies coincide however they're written
   })
 }
 
-const chest: [u8] = embed "../examples/chest.obj"
-
 test "the OBJ example in README.md" with scenarios {
   with_tool(() => {
     expect run_command("--obj --stacked 'handle*'", input: chest) == faults([
@@ -582,14 +578,11 @@ test "the OBJ example in README.md" with scenarios {
 }
 
 test "the example of --only in README.md" with scenarios {
-  stdout = """
-    stacked: islands 3 and 4, lines 26 (handle.left) and 28 (handle.right): excused, and checked as one island
-    7 triangles in 4 islands: 0 faults (1 left out)
-
-    """
   with_tool(() => {
-    expect run_command("--obj --stacked 'handle*' --only 'handle*'", input: chest)
-      == CommandResult { stdout }
+    expect run_command("--obj --stacked 'handle*' --only 'handle*'", input: chest) == no_faults([
+      "stacked: islands 3 and 4, lines 26 (handle.left) and 28 (handle.right): excused, and checked as one island",
+      "7 triangles in 4 islands: 0 faults (1 left out)",
+    ])
   })
 }
 
@@ -660,7 +653,7 @@ const six_parts = vertices(20) + """
   """
 
 test "--only keeps a finding between a chosen island and another" with scenarios {
-  scenarios.run(main, autostart: false, files: [("chest.obj", six_parts.bytes)], () => {
+  with_files([("chest.obj", six_parts.bytes)], () => {
     expect run_command("chest.obj --only hinge") == faults([
       "close: islands 1 and 2, lines 42 (lid) and 44 (hinge): first share a pixel at 1024x1024 (pixel 102,307 of sheet 1001)",
       "8 triangles in 6 islands: 1 fault (2 left out)",
@@ -671,7 +664,7 @@ test "--only keeps a finding between a chosen island and another" with scenarios
 test "faults in other islands are counted, and don't fail the check" with scenarios {
   with_tool(() => {
     expect run_command("--obj --only handle", input: six_parts)
-      == CommandResult { stdout: "8 triangles in 6 islands: 0 faults (3 left out)\n" }
+      == no_faults(["8 triangles in 6 islands: 0 faults (3 left out)"])
   })
 }
 
@@ -730,11 +723,6 @@ test "a collapsed face can be chosen, and one with no name can't" with scenarios
       "5 triangles in 4 islands: 2 faults (1 left out)",
     ])
   })
-}
-
-// Three vertices and three positions on each of the first sheets. In order, they aren't flipped.
-fn corners_on_sheets(count: Int) -> Text {
-  List.filled_by(count, u => "{vertices(3)}vt {u}.1 0.1\nvt {u}.9 0.1\nvt {u}.1 0.9\n").join("")
 }
 
 test "--only chooses the faces of an object that are in a group" with scenarios {

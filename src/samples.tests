@@ -33,3 +33,15 @@ pub fn all_triangles(low: Int, high: Int) -> List<Triangle> {
 
   triangles
 }
+
+pub const one_triangle = "sheet 64\ntriangle 1:0,0 2:8,0 3:0,8\n"
+pub const crate: [u8] = embed "../examples/crate.uv"
+pub const chest: [u8] = embed "../examples/chest.obj"
+
+// OBJ's `v` lines, whose numbers are ignored.
+pub fn vertices(count: Int) -> Text { "v 0 0 0\n".repeat(count) }
+
+// Three vertices and three positions on each of the first sheets. In order, they aren't flipped.
+pub fn corners_on_sheets(count: Int) -> Text {
+  List.filled_by(count, u => "{vertices(3)}vt {u}.1 0.1\nvt {u}.9 0.1\nvt {u}.1 0.9\n").join("")
+}
