@@ -50,6 +50,16 @@ test "the options choose the resolutions at which a pair is close" with scenario
   })
 }
 
+test "halvings can reach an odd resolution, whose pixels have new borders" with scenarios {
+  input = "sheet 60\ntriangle 1:-32,60 2:-30,60 3:-32,62\ntriangle 4:-30,60 5:-28,60 6:-30,62\n"
+  with_tool(() => {
+    expect run_command("--resolution 12 --halvings 2 -", input: input) == faults([
+      "close: islands 1 and 2, lines 2 and 3: first share a pixel at 3x3 (pixel 1,0 of sheet -1,1)",
+      "2 triangles in 2 islands: 1 fault",
+    ])
+  })
+}
+
 test "an OBJ sheet is 4096 pixels wide, unless --resolution is given" with scenarios {
   input = vertices(3) + """
     vt 0 0

@@ -139,3 +139,13 @@ test "a name can't drive the terminal, and needn't be UTF-8" with scenarios {
     ])
   })
 }
+
+test "an escape sequence at the end of a name is shown, and not obeyed" with scenarios {
+  input = vertices(3) + "vt .1 .1\nvt .9 .1\nvt .1 .9\no lid\u{1b}[2J\nf 1/1 3/3 2/2\n"
+  with_tool(() => {
+    expect run_command("--obj", input: input) == faults([
+      "flipped: island 1, line 8 (lid\u{fffd}[2J): a patch of 1 triangle runs clockwise",
+      "1 triangle in 1 island: 1 fault",
+    ])
+  })
+}

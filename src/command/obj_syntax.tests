@@ -87,6 +87,14 @@ test "a position that only begins as a number is refused" with scenarios {
   })
 }
 
+test "a lone CR can't hide a face behind a statement that's ignored" with scenarios {
+  input = vertices(3) + "vt .1 .1\nvt .9 .1\nvt .1 .9\nf 1/1 2/2 3/3\nusemtl wood\rf 1/1 3/3 2/2\n"
+  with_tool(() => {
+    expect run_command("--obj", input: input)
+      == refusal("line 8: a line has to end with LF or CR LF, and not with CR alone")
+  })
+}
+
 test "a concave face doesn't overlap an island in its notch" with scenarios {
   input = vertices(11) + """
     vt .9 .3

@@ -218,6 +218,41 @@ test "choosing a pile's neighbor doesn't choose the pile" with scenarios {
   })
 }
 
+const twig_on_pile = vertices(12) + """
+  vt .1 .1
+  vt .2 .1
+  vt .1 .2
+  vt .12 .12
+  vt .3 .12
+  vt .12 .3
+  o a
+  f 1/1 2/2 3/3
+  o b
+  f 4/1 5/2 6/3
+  o c
+  f 7/1 8/2 9/3
+  o twig
+  f 10/4 11/5 12/6
+  """
+
+test "an excused island gets its stack's copy line and its pile's overlap" with scenarios {
+  with_tool(() => {
+    expect run_command("--obj --stacked b --stacked c --only c", input: twig_on_pile) == faults([
+      "copy: islands 1 and 2, lines 20 (a) and 22 (b): they coincide, but aren't both marked as stacked",
+      "overlap: islands 1 and 4, lines 20 (a) and 26 (twig): the triangles have area in common",
+      "stacked: islands 2 and 3, lines 22 (b) and 24 (c): excused, and checked as one island",
+      "4 triangles in 4 islands: 2 faults",
+    ])
+  })
+}
+
+test "of the NAMEs that match no face, --stacked's first is given before --only's" with scenarios {
+  command = "--obj --only root --stacked a --stacked bark --stacked moss"
+  with_tool(() => {
+    expect run_command(command, input: twig_on_pile) == refusal("--stacked bark matches no face")
+  })
+}
+
 // Each face is an object of its own, named by its mark and its number.
 fn written_as_obj(faces: [Face]) -> Text {
   var text = vertices(50)

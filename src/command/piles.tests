@@ -12,6 +12,21 @@ test "an excused stack is listed, and isn't a fault" with scenarios {
   })
 }
 
+test "marked islands that are one unit off form no pile, and overlap" with scenarios {
+  input = """
+    sheet 64
+    triangle 1:8,0 2:16,0 3:8,8 stacked
+    triangle 4:8,0 5:17,0 6:8,8 stacked
+    triangle 7:0,0 8:8,0 9:8,8
+    """
+  with_tool(() => {
+    expect run_command("--halvings 0", input: input) == faults([
+      "overlap: islands 1 and 2, lines 2 and 3: the triangles have area in common",
+      "3 triangles in 3 islands: 1 fault",
+    ])
+  })
+}
+
 test "each unmarked copy is one fault" with scenarios {
   input = """
     sheet 64

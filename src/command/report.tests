@@ -35,6 +35,32 @@ test "collapsed triangles count as triangles, and the last line needs no ending"
   })
 }
 
+test "a fold on an edge of three triangles names the two on the same side" with scenarios {
+  input = "{one_triangle}triangle 2:8,0 4:8,8 3:0,8\ntriangle 2:8,0 5:9,9 3:0,8\n"
+  with_tool(() => {
+    expect run_command("", input: input) == faults([
+      "fold: island 1, lines 3 and 4: both lie on the same side of their shared edge",
+      "overlap: island 1, lines 3 and 4: the triangles have area in common",
+      "3 triangles in 1 island: 2 faults",
+    ])
+  })
+}
+
+test "a sliver is close to an island in a pixel that it barely covers" with scenarios {
+  input = """
+    sheet 1000000000
+    triangle 1:0,0 2:1000000000,999999999 3:1000000000,1000000000
+    triangle 4:700000000,300000000 5:710000000,300000000 6:700000000,310000000
+    triangle 7:300000000,700000000 8:310000000,700000000 9:300000000,710000000
+    """
+  with_tool(() => {
+    expect run_command("--resolution 4 --halvings 0", input: input) == faults([
+      "close: islands 1 and 2, lines 2 and 3: first share a pixel at 4x4 (pixel 2,1 of sheet 0,0)",
+      "3 triangles in 3 islands: 1 fault",
+    ])
+  })
+}
+
 test "findings give each face's name, and a sheet's UDIM number if it has one" with scenarios {
   input = vertices(12) + """
     vt 1.09 1.299
