@@ -1,9 +1,9 @@
 // Which findings `--only` keeps, and how it counts the rest.
 import random
 import server/scenarios { run_command }
+import ../generators
 import ../layout { Face }
 import ../main { faults, no_faults, numbers_in, refusal, with_files, with_tool }
-import ../model
 import ../samples { vertices }
 
 const six_parts = vertices(20) + """
@@ -274,7 +274,7 @@ test "--only prints lines of the full report in order, and its totals add up" wi
   with_tool(() => {
     var rng = random.new(4)
     for _ in 0..150 {
-      faces = model.scattered_faces(edit rng)
+      faces = generators.scattered_faces(edit rng)
       if not faces.any(face => face.is_marked_stacked) { continue }
       input = written_as_obj(faces)
       names = input.lines().filter_map(line => line.strip_prefix("o "))

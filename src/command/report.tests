@@ -3,9 +3,9 @@ import random
 import server/scenarios { run_command }
 import ../check
 import ../crowding
+import ../generators
 import ../layout { Layout }
 import ../main { faults, numbers_in, refusal, with_tool }
-import ../model
 import ../samples { one_triangle, vertices }
 import ../shapes { Place }
 
@@ -169,7 +169,7 @@ test "the command reports all that's found in a layout, at the resolutions asked
   with_tool(() => {
     var rng = random.new(3)
     for _ in 0..300 {
-      var faces = model.scattered_faces(edit rng)
+      var faces = generators.scattered_faces(edit rng)
       for edit face in faces { face.line = 2 * face.line + 2 + rng.below(2) }
       input = Layout { sheet_side: 6 + rng.below(7), faces }
       (full, halvings) = (1 + rng.below(1 << rng.below(30)), rng.below(32))
