@@ -1,4 +1,4 @@
-import ./samples
+import ./samples { lower, upper }
 
 fn findings_for(triangles: [Str]) -> Findings { check(samples.with_triangles(triangles), []) }
 
@@ -8,9 +8,6 @@ fn Place.line(self) -> Int { @face + 2 }
 fn lines(pairs: [(Place, Place)]) -> List<(Int, Int)> {
   pairs.map(((first, second)) => (first.line(), second.line()))
 }
-
-const lower = "1:0,0 2:8,0 3:0,8"
-const upper = "2:8,0 4:8,8 3:0,8"
 
 expect findings_for([lower, upper]).fault_count() == 0
 

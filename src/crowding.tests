@@ -1,5 +1,5 @@
 import ./check
-import ./samples
+import ./samples { lower }
 
 expect resolutions(4096, 4) == [4096, 2048, 1024, 512, 256]
 expect resolutions(4096, 0) == [4096]
@@ -10,8 +10,6 @@ fn first_shared(triangles: [Str], full: Length = 64, halvings: Size = 6) -> List
   found = check.check(samples.with_triangles(triangles), resolutions(full, halvings))
   found.close.map(pair => pair.resolution)
 }
-
-const lower = "1:0,0 2:8,0 3:0,8"
 
 expect first_shared([]).is_empty()
 
@@ -49,7 +47,7 @@ test "a stray corner a billion pixels away doesn't slow the search" {
   expect first_shared(strays).is_empty()
 }
 
-test "nor do stray corners that draw two islands out side by side" {
+test "stray corners that draw two islands out side by side don't slow the search" {
   stray = "1:0,0 2:8,0 3:1000000000,900000000"
   expect first_shared([stray, "4:0,100 5:1000000000,900000000 6:0,108"]) == [64]
   expect first_shared([stray, "4:0,500 5:1000000000,900000500 6:0,508"]).is_empty()
@@ -61,18 +59,18 @@ fn first_shared_among(count: Int, triangle: fn(Int) -> Text) -> List<Length> {
   first_shared(triangles.map(text => text[..]))
 }
 
-test "nor do 65 of them" {
+test "stray corners that draw 65 islands out side by side don't slow the search" {
   expect first_shared_among(65, at => {
     "1:0,{at * 500} 2:1000000000,{900_000_000 + at * 500} 3:0,{at * 500 + 8}"
   }).is_empty()
 }
 
-test "nor do edges that stay within a pixel of each other for a billion pixels" {
+test "edges that stay within a pixel of each other for a billion pixels don't slow the search" {
   below = "1:0,0 2:1000000000,0 3:1000000000,1000000000"
   expect first_shared([below, "4:0,1 5:999999999,1000000000 6:0,1000000000"]) == [32]
 }
 
-test "nor do 30 islands whose stray corners all went to one place" {
+test "30 islands whose stray corners all went to one place don't slow the search" {
   expect first_shared_among(30, at => "1:0,{at * 100} 2:1000000000,900000000 3:0,{at * 100 + 8}")
     == [64; 435]
 }

@@ -40,7 +40,10 @@ test "every small triangle claims the pixels that the model says" {
   }
 }
 
-test "so does any triangle, around its corners" (pixels: Grid, triangle: Triangle) {
+test "any triangle claims the pixels around its corners that the model says" (
+  pixels: Grid,
+  triangle: Triangle,
+) {
   for corner in [triangle.a, triangle.b, triangle.c] {
     near_column = corner.u * pixels.resolution / pixels.sheet_side
     near_row = corner.v * pixels.resolution / pixels.sheet_side

@@ -1,11 +1,8 @@
-import ./samples
+import ./samples { lower, upper }
 
 fn islands_of(triangles: [Str]) -> List<List<Int>> {
   Mesh(samples.with_triangles(triangles).faces).islands()
 }
-
-const lower = "1:0,0 2:8,0 3:0,8"
-const upper = "2:8,0 4:8,8 3:0,8"
 
 expect islands_of([]).is_empty()
 
@@ -13,7 +10,7 @@ test "a shared edge joins two triangles, whichever way each runs along it" {
   expect islands_of([lower, each(upper, "2:8,0 3:0,8 4:8,8")]) == [[0, 1]]
 }
 
-test "a shared corner doesn't, even if it's written twice" {
+test "a shared corner doesn't join two triangles, even if it's written twice" {
   expect islands_of([lower, "2:8,0 4:16,0 5:16,8"]) == [[0], [1]]
   expect islands_of(["1:0,0 1:0,0 2:8,0", "1:0,0 1:0,0 3:0,8"]) == [[0], [1]]
 }

@@ -41,7 +41,7 @@ test "what's ignored isn't read" {
   expect problem_with(line) is none
 }
 
-test "any other statement is refused" {
+test "a statement that's neither read nor ignored is refused" {
   line = each("vp 0 0", "curv 0 1 1 2", "fo 1/1 2/2 3/3", "F 1/1 2/2 3/3", "sheet 64", "1/1 2/2")
   expect problem_with(line) == :unknown_obj_statement
 }

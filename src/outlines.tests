@@ -148,7 +148,7 @@ fn grown(width: Int, spacing: Int, edit rng: random.Rng) -> List<Corner> {
   outline
 }
 
-test "so are winding outlines, from the smallest to the whole range of positions" {
+test "winding outlines are cut as the model says, from the smallest to the whole range of positions" {
   set_time_limit(120s)
   (width, spacing) = each((4, 1), (8, 250_000_000), (2 * max_coordinate, 1))
   var rng = random.new(u64(width)), long_count = 0

@@ -19,7 +19,7 @@ test "a decimal is read exactly, however it's spelled" {
   expect read(word, each(false, true)) == units
 }
 
-test "anything else isn't a decimal" {
+test "a word that's malformed, or only begins as a number, isn't a decimal" {
   word = each("", ".", "-", "e5", "1e", "1e+", "1e1.5", "1.2.3", "0,5", "--1", "1_0", "0x1", "nan")
   expect read(word, each(false, true)) fails :not_a_decimal
 }

@@ -14,6 +14,10 @@ pub fn with_triangles(triangles: [Str]) -> Layout {
   parse("sheet 64\n" + triangles.map(triangle => "triangle {triangle}\n").join(""))
 }
 
+// The two halves of a square, for `with_triangles`. They share an edge.
+pub const lower = "1:0,0 2:8,0 3:0,8"
+pub const upper = "2:8,0 4:8,8 3:0,8"
+
 // Every triangle whose corners have coordinates from `low` to `high`.
 pub fn all_triangles(low: Int, high: Int) -> List<Triangle> {
   var points = List<Point>(), triangles = List<Triangle>()

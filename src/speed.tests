@@ -7,7 +7,7 @@ import ./geometry { Point }
 import ./layout { Corner, Face, Layout }
 
 // Each triangle is an island of its own, and a pixel is one unit wide.
-fn findings_for(triangles: [[Point; 3]], halvings: Size) -> Findings {
+fn check_as_islands(triangles: [[Point; 3]], halvings: Size) -> Findings {
   faces = List.filled_by(triangles.size, line => {
     corners = triangles[line].map(position => Corner { vertex: u64(line), position })
     Face { corners: [corners[0], corners[1], corners[2]], is_marked_stacked: false, line }
@@ -52,7 +52,7 @@ test "a bundle of long slivers, some in piles, has only the close pair that's pl
     }
   }
 
-  found = findings_for(triangles, 4)
+  found = check_as_islands(triangles, 4)
   expect found.copies.size == if are_copies_exact { copy_count } else { 0 }
   expect found.overlaps.size == if are_copies_exact { 0 } else { pair_count }
   expect close_islands(found) == [(1, 2)]
@@ -83,7 +83,7 @@ test "long edges that just miss each other's pixels aren't close until they're n
     // With no nudge, a pixel just fits between the edges. With one, it can cross either of them.
     (u, v) = (nudges * nudge.u - 1, nudges * nudge.v + 1)
     above = [facing.point(u, v), facing.point(u + length, v + rise), facing.point(u, v + rise)]
-    found = findings_for([below, above], 0)
+    found = check_as_islands([below, above], 0)
     expect found.overlaps.is_empty()
     expect found.close.size == if nudges == 2 { 1 } else { 0 }
   }
@@ -97,5 +97,5 @@ test "slivers that meet only at a far-off corner are all close" (seed: u64, faci
     [facing.point(0, at * spacing), tip, facing.point(0, at * spacing + 1)]
   })
 
-  expect close_islands(findings_for(slivers, 0)) == [(1, 2), (1, 3), (2, 3)]
+  expect close_islands(check_as_islands(slivers, 0)) == [(1, 2), (1, 3), (2, 3)]
 }
