@@ -2,6 +2,7 @@
 # Checks a film-sized layout with the built program, $PROGRAM: a million triangles in 2,000 islands
 # on twenty 8K sheets, with one overlap and one close pair planted at the end.
 set -eu
+. "$(dirname "$0")/helpers.sh"
 
 awk 'function corner(i, j) { return (base + i * 17 + j) ":" (left + i * 45) "," (bottom + j * 45) }
 BEGIN {
@@ -21,13 +22,6 @@ BEGIN {
 }' > large.uv
 
 # The last triangle is 1 unit from island 2, but a pixel's border parts them down to 256x256.
-cat > expected <<'END'
-overlap: islands 1 and 2001, lines 2 and 1024002: the triangles have area in common
+expect_report 1 'overlap: islands 1 and 2001, lines 2 and 1024002: the triangles have area in common
 close: islands 2 and 2002, lines 514 and 1024003: first share a pixel at 128x128 (pixel 12,0 of sheet 0,0)
-1,024,002 triangles in 2,002 islands: 2 faults
-END
-
-code=0
-"$PROGRAM" large.uv --halvings 6 > out || code=$?
-[ "$code" = 1 ] || { echo "expected exit code 1, but got $code"; exit 1; }
-diff expected out
+1,024,002 triangles in 2,002 islands: 2 faults' large.uv --halvings 6

@@ -2,18 +2,12 @@
 # Gives the built program, $PROGRAM, thin strands that lie side by side, as hair is laid out. Each
 # layout should take under a second, and a search that tries every pair would take about a minute.
 set -eu
-
-# Checks the file `layout`, with any options. It has to be clean, and have these totals.
-expect_clean() {
-  echo "$1: 0 faults" > expected
-  shift
-  timeout 15 "$PROGRAM" layout "$@" > out || { echo "$name: exit code $?"; exit 1; }
-  diff expected out
-}
+. "$(dirname "$0")/helpers.sh"
+time_limit=15
 
 # Separate triangles, whose lengths differ.
 for upright in 1 0; do
-  name="strands, upright=$upright"
+  layout=strands-upright-$upright.uv
   awk -v upright=$upright 'BEGIN {
     print "sheet 1000000"
     for (i = 0; i < 50000; i++) {
@@ -22,13 +16,13 @@ for upright in 1 0; do
       if (upright) print "triangle", i ":" at ",0", i ":" (at + 5) ",0", i ":" at "," tip
       else print "triangle", i ":0," at, i ":" tip "," at, i ":0," (at + 5)
     }
-  }' > layout
-  expect_clean '50,000 triangles in 50,000 islands' --halvings 2
+  }' > "$layout"
+  expect_report 0 '50,000 triangles in 50,000 islands: 0 faults' "$layout" --halvings 2
 done
 
 # One strip of equal quads, whose faces are out of order.
 for upright in 1 0; do
-  name="strip, upright=$upright"
+  layout=strip-upright-$upright.obj
   awk -v upright=$upright -v count=100000 'BEGIN {
     for (i = 0; i <= count; i++) {
       at = 0.05 + i / count / 2
@@ -39,6 +33,6 @@ for upright in 1 0; do
       a = 2 * (i * 7919 % count) + 1
       print "f", a "/" a, (a + 2) "/" (a + 2), (a + 3) "/" (a + 3), (a + 1) "/" (a + 1)
     }
-  }' > layout
-  expect_clean '200,000 triangles in 1 island' --obj
+  }' > "$layout"
+  expect_report 0 '200,000 triangles in 1 island: 0 faults' "$layout" --obj
 done

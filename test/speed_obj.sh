@@ -2,17 +2,7 @@
 # Gives the built program, $PROGRAM, large OBJ files. Each should take a second or two at most, so
 # the time limit is only reached by work that grows much faster than it should.
 set -eu
-
-# Checks the OBJ file on standard input, with any options, and compares the whole report.
-expect_report() {
-  expected_code=$1
-  printf '%s\n' "$2" > expected
-  shift 2
-  code=0
-  timeout 60 "$PROGRAM" --obj "$@" > out || code=$?
-  [ "$code" = "$expected_code" ] || { echo "expected exit code $expected_code, but got $code"; exit 1; }
-  diff expected out
-}
+. "$(dirname "$0")/helpers.sh"
 
 # Half a million quads in 2,000 objects on twenty sheets, with one overlap planted at the end.
 awk 'function corner(i, j) { at = base + i * 17 + j; return at "/" at }
@@ -32,7 +22,7 @@ BEGIN {
   }
   print "o chip\nvt .001 .001\nvt .002 .001\nvt .001 .002\nf 1/-3 1/-2 1/-1"
 }' | expect_report 1 'overlap: islands 1 and 2001, lines 580 (part.1) and 1670005 (chip): the triangles have area in common
-1,024,001 triangles in 2,001 islands: 1 fault' --round
+1,024,001 triangles in 2,001 islands: 1 fault' --obj --round
 
 # Prints a face of the given shape and number of corners, and then a copy that starts elsewhere.
 face_and_copy() {
@@ -61,11 +51,11 @@ face_and_copy() {
 
 for shape in disc star spiral strip comb; do
   face_and_copy "$shape" 1000 | expect_report 0 'stacked: islands 1 and 2, lines 3002 (cap) and 3003 (cap): excused, and checked as one island
-1,996 triangles in 2 islands: 0 faults' --stacked cap
+1,996 triangles in 2 islands: 0 faults' --obj --stacked cap
 done
 
 face_and_copy spiral 10000 | expect_report 0 'stacked: islands 1 and 2, lines 30002 (cap) and 30003 (cap): excused, and checked as one island
-19,996 triangles in 2 islands: 0 faults' --stacked cap
+19,996 triangles in 2 islands: 0 faults' --obj --stacked cap
 
 # The last of a stack of 100,000 leaves is chosen. A twig overlaps them, and 100,000 chips are collapsed.
 awk 'BEGIN {
@@ -73,4 +63,4 @@ awk 'BEGIN {
   for (i = 1; i <= 100000; i++) print "v 0 0 0\no leaf." i "\nf -1/1 -1/2 -1/3\no chip\nf 1/1 1/1 1/1"
 }' | expect_report 1 'overlap: islands 1 and 2, lines 7 (twig) and 10 (leaf.1): the triangles have area in common
 stacked: islands 2 and 200000, lines 10 (leaf.1) and 500005 (leaf.100000): excused, and checked as one island
-200,001 triangles in 200,001 islands: 1 fault (100,000 left out)' --stacked 'leaf*' --only leaf.100000
+200,001 triangles in 200,001 islands: 1 fault (100,000 left out)' --obj --stacked 'leaf*' --only leaf.100000
