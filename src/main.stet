@@ -5,7 +5,9 @@ import ./check
 import ./crowding
 import ./geometry { Length }
 import ./layout { Layout }
+import ./native
 import ./obj
+import ./reading
 import ./report
 import ./selection
 
@@ -46,7 +48,7 @@ fn read_layout(options: Options) -> Layout {
   // Neither a failed read nor a refused line is passed over.
   claim if succeeds {
     io.Reader.each_line returned _
-      and layout.Reader.add_line never failed
+      and native.Reader.add_line never failed
       and obj.Reader.add_line never failed
   }
 
@@ -59,7 +61,7 @@ fn read_layout(options: Options) -> Layout {
     input.each_line(line => reader.add_line(line))
     reader.finish()
   } else {
-    var reader = layout.Reader.new()
+    var reader = native.Reader.new()
     input.each_line(line => reader.add_line(line))
     reader.finish()
   }
@@ -122,9 +124,9 @@ fn main() -> u8 {
   options = cli.read<Options>("uvcheck") catch e { return cli.report(e) }
   input = read_layout(options) catch e {
     return match e {
-      layout.InvalidLine(invalid) =>
-        io.report(exit_bad_input, "uvcheck: line {invalid.line}: {invalid.problem.message}")
-      layout.NoTriangles(_) => io.report(exit_bad_input, "uvcheck: the layout has no triangles")
+      reading.InvalidLine(invalid) =>
+        io.report(exit_bad_input, "uvcheck: line {invalid.line}: {invalid.message}")
+      reading.NoTriangles(_) => io.report(exit_bad_input, "uvcheck: the layout has no triangles")
       obj.UnmatchedPattern(unmatched) => io.report(
         exit_bad_input,
         "uvcheck: --{unmatched.option.name} {unmatched.pattern} matches no face",

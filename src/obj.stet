@@ -1,11 +1,24 @@
 // Reads a layout from an OBJ file, as modelling tools export it. README.md says what's accepted.
 import system
 import ./geometry { Coordinate, Point }
-import ./layout { Corner, Face, InvalidLine, Layout, Name, NoTriangles, Problem }
+import ./layout { Corner, Face, Layout, Name }
 import ./outlines
 import ./positions
+import ./reading { LineCounter, NoTriangles }
 
 const ignored_keywords: List<Text> = ["vn", "s", "l", "p", "mtllib", "usemtl"]
+
+table Problem       | message: LogLine {
+  unknown_statement | "expected `v`, `vt`, `f`, `o`, `g`, `vn`, `s`, `l`, `p`, `mtllib` or `usemtl`"
+  bad_vt            | "expected `vt` and two or three numbers"
+  bad_decimal       | "a position has to be two decimals from -100 to 100"
+  too_fine          | "a position isn't a whole number of ten-millionths; use --round to take the nearest"
+  too_few_corners   | "a face needs three corners or more"
+  bad_corner        | "expected a corner as VERTEX/POSITION or VERTEX/POSITION/NORMAL"
+  no_position       | "a corner has no texture position; expected VERTEX/POSITION"
+  unknown_vertex    | "a corner's vertex isn't the number of an earlier `v` line"
+  unknown_position  | "a corner's position isn't the number of an earlier `vt` line"
+}
 
 // An option's pattern that matches no face, which is probably a slip.
 pub data UnmatchedPattern { option: PatternOption, pattern: Text }
@@ -49,7 +62,7 @@ pub type Reader {
   next_name: List<u8>? = none,  // a name that no face has followed yet
   is_marking: Bool = false,     // whether one of `stacked` matches the latest face
   is_choosing: Bool = false,    // whether one of `only` does
-  lines_read: Int = 0,
+  lines: LineCounter = LineCounter(),
 }
 
 pub fn Reader.new(may_round: Bool, stacked: [Text], only: [Text]) -> Reader {
@@ -101,17 +114,9 @@ pub fn Reader.add_line(edit self, line: [u8]) {
   // A crash can leave zeros where lines used to be, so no part of a line may have one.
   claim if line.has(0) { fails }
 
-  @lines_read += 1
-  if line.has(0) { fail InvalidLine { line: @lines_read, problem: :zero_byte } }
-
-  // If a file's lines end with CR alone, any line that's ignored would hide all that follow it.
-  if line.trim_end().has('\r') {
-    fail InvalidLine { line: @lines_read, problem: :bad_line_ending }
-  }
-
-  @add_statement(statement_words(line)) catch problem {
-    fail InvalidLine { line: @lines_read, problem }
-  }
+  @lines.begin(line)
+  @lines.refuse_lone_cr(line)  // OBJ skips whole statements, and not just comments.
+  @add_statement(statement_words(line)) catch problem { fail @lines.invalid(problem.message) }
 }
 
 pub fn Reader.finish(take self) -> Layout {
@@ -160,7 +165,7 @@ fn Reader.add_statement(edit self, words: [[u8]]) {
     @groups = words[1..].map(word => copy word)
     @next_name = @groups.join(" ")
   } else if not ignored_keywords.any(ignored => keyword == ignored) {
-    fail Problem.unknown_obj_statement
+    fail Problem.unknown_statement
   }
 }
 
@@ -171,7 +176,7 @@ fn Reader.add_face(edit self, words: [[u8]]) {
     names = names_to_match(@object, bytes, @groups)
     @is_marking = record_matches(edit @stacked, names)
     @is_choosing = record_matches(edit @only, names)
-    @names.push(Name { first_line: @lines_read, bytes })
+    @names.push(Name { first_line: @lines.number, bytes })
   }
 
   for corners in outlines.cut(outline) {
@@ -179,7 +184,7 @@ fn Reader.add_face(edit self, words: [[u8]]) {
       corners,
       is_marked_stacked: @is_marking,
       is_chosen: @is_choosing,
-      line: @lines_read,
+      line: @lines.number,
     })
   }
 }
@@ -238,7 +243,7 @@ fn parse_corner(word: [u8], vertex_count: Int, points: [Point]) -> Corner {
   (vertex, some(rest)) = word.cut('/') else fail Problem.no_position
   (position, normal) = rest.cut('/')
   if position.is_empty() { fail Problem.no_position }
-  if normal is some(text) and (text.is_empty() or text.has('/')) { fail Problem.bad_obj_corner }
+  if normal is some(text) and (text.is_empty() or text.has('/')) { fail Problem.bad_corner }
 
   vertex_at = index_of(vertex, vertex_count) else fail Problem.unknown_vertex
   position_at = index_of(position, points.size) else fail Problem.unknown_position

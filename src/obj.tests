@@ -1,5 +1,6 @@
 import random
 import ./check
+import ./reading { Damage, InvalidLine }
 
 fn parse(text: [u8], may_round: Bool = false, stacked: [Text] = [], only: [Text] = []) -> Layout {
   var reader = Reader(may_round, stacked, only)
@@ -26,10 +27,10 @@ test "each triangle has its face's line" {
   expect found.faces.map(face => face.line) == [9, 9, 12, 12, 12]
 }
 
-fn problem_with(line: Str) -> Problem? {
+fn refusal_of(line: Str) -> LogLine? {
   _ = parse("{square}{line}\nf 1/1 2/2 3/3\nv 0 0 0\nvt 1 1") catch InvalidLine(e) {
     expect e.line == 9
-    return e.problem
+    return e.message
   }
 
   none
@@ -38,33 +39,36 @@ fn problem_with(line: Str) -> Problem? {
 test "what's ignored isn't read" {
   line =
     each("vn 0 0 1", "s off", "l 1 99", "p 1", "mtllib a b.mtl", "usemtl", "v nan", "vt 0 0 1e999")
-  expect problem_with(line) is none
+  expect refusal_of(line) is none
 }
 
 test "a statement that's neither read nor ignored is refused" {
   line = each("vp 0 0", "curv 0 1 1 2", "fo 1/1 2/2 3/3", "F 1/1 2/2 3/3", "sheet 64", "1/1 2/2")
-  expect problem_with(line) == :unknown_obj_statement
+  expect refusal_of(line) == Problem.unknown_statement.message
 }
 
 test "text after a lone CR is refused on any line" {
   start = each("", "# made by hand", "v 0 0 0", "usemtl wood", "g lid", "f 1/1 2/2 3/3", "vt 0 0")
-  expect problem_with("{start}\r{each("f 1/1 2/2 3/3", "# a comment")}") == :bad_line_ending
-  expect problem_with("{start}\r \r") is none
+  expect refusal_of("{start}\r{each("f 1/1 2/2 3/3", "# a comment")}") == Damage.lone_cr.message
+  expect refusal_of("{start}\r \r") is none
 }
 
-expect problem_with(each("vt", "vt 0", "vt 0 0 0 0")) == :bad_vt
-expect problem_with(each("vt 0,5 0", "vt 0 inf", "vt -101 0", "vt 0 100.0000001")) == :bad_decimal
-expect problem_with(each("vt 1e-8 0", "vt 0 0.33333333")) == :too_fine
-expect problem_with(each("f", "f 1/1", "f 1/1 2/2 # 3/3")) == :too_few_corners
+expect refusal_of(each("vt", "vt 0", "vt 0 0 0 0")) == Problem.bad_vt.message
+
+expect refusal_of(each("vt 0,5 0", "vt 0 inf", "vt -101 0", "vt 0 100.0000001"))
+  == Problem.bad_decimal.message
+
+expect refusal_of(each("vt 1e-8 0", "vt 0 0.33333333")) == Problem.too_fine.message
+expect refusal_of(each("f", "f 1/1", "f 1/1 2/2 # 3/3")) == Problem.too_few_corners.message
 
 test "a corner needs a vertex and a position that already exist" {
   face = "f 1/1 2/2 3/3"
-  expect problem_with("{face} {each("4", "4/", "4//1", "\\")}") == :no_position
-  expect problem_with("{face} {each("4/4/", "4/4/1/1")}") == :bad_obj_corner
+  expect refusal_of("{face} {each("4", "4/", "4//1", "\\")}") == Problem.no_position.message
+  expect refusal_of("{face} {each("4/4/", "4/4/1/1")}") == Problem.bad_corner.message
 
   index = each("0", "-0", "5", "-5", "1.0", "x", "-9223372036854775808", "18446744073709551617")
-  expect problem_with("{face} {index}/4") == :unknown_vertex
-  expect problem_with("{face} 4/{index}") == :unknown_position
+  expect refusal_of("{face} {index}/4") == Problem.unknown_vertex.message
+  expect refusal_of("{face} 4/{index}") == Problem.unknown_position.message
 }
 
 test "a file needs a face" {

@@ -1,9 +1,10 @@
 // Helpers with which the tests write their layouts.
 import ./geometry { Point, Triangle }
 import ./layout { Layout }
+import ./native
 
 pub fn parse(text: [u8]) -> Layout {
-  var reader = layout.Reader.new()
+  var reader = native.Reader.new()
   for line in text.split('\n') { reader.add_line(line) }
   reader.finish()
 }
