@@ -7,6 +7,7 @@ import ./geometry { Length }
 import ./layout { Layout }
 import ./native
 import ./obj
+import ./patterns
 import ./reading
 import ./report
 import ./selection
@@ -127,7 +128,7 @@ fn main() -> u8 {
       reading.InvalidLine(invalid) =>
         io.report(exit_bad_input, "uvcheck: line {invalid.line}: {invalid.message}")
       reading.NoTriangles(_) => io.report(exit_bad_input, "uvcheck: the layout has no triangles")
-      obj.UnmatchedPattern(unmatched) => io.report(
+      patterns.UnmatchedPattern(unmatched) => io.report(
         exit_bad_input,
         "uvcheck: --{unmatched.option.name} {unmatched.pattern} matches no face",
       )

@@ -1,8 +1,8 @@
 // Reads a layout from an OBJ file, as modelling tools export it. README.md says what's accepted.
-import system
 import ./geometry { Coordinate, Point }
 import ./layout { Corner, Face, Layout, Name }
 import ./outlines
+import ./patterns { Patterns }
 import ./positions
 import ./reading { LineCounter, NoTriangles }
 
@@ -19,13 +19,6 @@ table Problem       | message: LogLine {
   unknown_vertex    | "a corner's vertex isn't the number of an earlier `v` line"
   unknown_position  | "a corner's position isn't the number of an earlier `vt` line"
 }
-
-// An option's pattern that matches no face, which is probably a slip.
-pub data UnmatchedPattern { option: PatternOption, pattern: Text }
-pub type PatternOption = stacked | only
-
-// One NAME of `--stacked` or `--only`.
-data Pattern { bytes: List<u8>, has_matched: Bool = false }
 
 spec fn before_comment(words: [List<u8>]) -> [List<u8>] {
   words[..words.find_where(word => word.starts_with("#")) else words.size]
@@ -51,8 +44,8 @@ pub spec fn counts_to(word: [u8], at: Int, count: Int) -> Bool {
 // Takes a file one line at a time, so that its text needn't be held in memory.
 pub type Reader {
   may_round: Bool,
-  stacked: List<Pattern>,  // for the faces that are marked
-  only: List<Pattern>,     // and for those that are chosen
+  stacked: Patterns,
+  only: Patterns,
   vertex_count: Int = 0,
   points: List<Point> = [],  // one for each `vt` line
   faces: List<Face> = [],
@@ -60,19 +53,13 @@ pub type Reader {
   object: List<u8> = [],        // the whole name on the latest `o` line
   groups: List<List<u8>> = [],  // the words of the latest `g` line, unless an `o` line came since
   next_name: List<u8>? = none,  // a name that no face has followed yet
-  is_marking: Bool = false,     // whether one of `stacked` matches the latest face
-  is_choosing: Bool = false,    // whether one of `only` does
   lines: LineCounter = LineCounter(),
 }
 
 pub fn Reader.new(may_round: Bool, stacked: [Text], only: [Text]) -> Reader {
   claim result.may_round == may_round
 
-  Reader {
-    may_round,
-    stacked: stacked.map(pattern => Pattern { bytes: system.raw_name_bytes(pattern) }),
-    only: only.map(pattern => Pattern { bytes: system.raw_name_bytes(pattern) }),
-  }
+  Reader { may_round, stacked: Patterns(:stacked, stacked), only: Patterns(:only, only) }
 }
 
 pub fn Reader.add_line(edit self, line: [u8]) {
@@ -123,8 +110,8 @@ pub fn Reader.finish(take self) -> Layout {
   claim if succeeds { result.faces == @faces and not result.faces.is_empty() }
 
   if @faces.is_empty() { fail NoTriangles {} }
-  refuse_unmatched(:stacked, @stacked)
-  refuse_unmatched(:only, @only)
+  @stacked.refuse_unmatched()
+  @only.refuse_unmatched()
 
   // allow(slow-guard): it's one pass, once in a run
   Layout {
@@ -174,16 +161,16 @@ fn Reader.add_face(edit self, words: [[u8]]) {
   outline = words.map(word => parse_corner(word, @vertex_count, @points))
   if @next_name.take() is some(bytes) {
     names = names_to_match(@object, bytes, @groups)
-    @is_marking = record_matches(edit @stacked, names)
-    @is_choosing = record_matches(edit @only, names)
+    @stacked.try_names(names)
+    @only.try_names(names)
     @names.push(Name { first_line: @lines.number, bytes })
   }
 
   for corners in outlines.cut(outline) {
     @faces.push(Face {
       corners,
-      is_marked_stacked: @is_marking,
-      is_chosen: @is_choosing,
+      is_marked_stacked: @stacked.is_matching,
+      is_chosen: @only.is_matching,
       line: @lines.number,
     })
   }
@@ -195,32 +182,6 @@ fn names_to_match(object: [u8], shown: [u8], groups: [List<u8>]) -> List<[u8]> {
   for group in groups { names.push(group) }
   names.dedup()
   names
-}
-
-// Returns whether any of the patterns matches one of a face's names, and records each that does.
-fn record_matches(edit patterns: [Pattern], names: [[u8]]) -> Bool {
-  var is_matched = false
-  for name in names {
-    for edit pattern in patterns {
-      if not matches(pattern.bytes, name) { continue }
-      pattern.has_matched = true
-      is_matched = true
-    }
-  }
-
-  is_matched
-}
-
-fn refuse_unmatched(option: PatternOption, patterns: [Pattern]) {
-  if patterns.first_where(pattern => not pattern.has_matched) is some(unmatched) {
-    fail UnmatchedPattern { option, pattern: system.decode_file_name(unmatched.bytes) }
-  }
-}
-
-// A final `*` matches any ending. Nothing matches an empty name.
-fn matches(pattern: [u8], name: [u8]) -> Bool {
-  if name.is_empty() { return false }
-  if pattern.strip_suffix("*") is some(start) { name.starts_with(start) } else { name == pattern }
 }
 
 fn parse_point(words: [[u8]], may_round: Bool) -> Point {

@@ -1,5 +1,7 @@
 import random
+import system
 import ./check
+import ./patterns { UnmatchedPattern }
 import ./reading { Damage, InvalidLine }
 
 fn parse(text: [u8], may_round: Bool = false, stacked: [Text] = [], only: [Text] = []) -> Layout {
