@@ -1,6 +1,7 @@
 // Reads a layout from an OBJ file, as modelling tools export it. README.md says what's accepted.
 import ./geometry { Coordinate, Point }
-import ./layout { Corner, Face, Layout, Name }
+import ./layout { Corner, Face, Layout }
+import ./naming { Naming }
 import ./outlines
 import ./patterns { Patterns }
 import ./positions
@@ -49,10 +50,7 @@ pub type Reader {
   vertex_count: Int = 0,
   points: List<Point> = [],  // one for each `vt` line
   faces: List<Face> = [],
-  names: List<Name> = [],
-  object: List<u8> = [],        // the whole name on the latest `o` line
-  groups: List<List<u8>> = [],  // the words of the latest `g` line, unless an `o` line came since
-  next_name: List<u8>? = none,  // a name that no face has followed yet
+  naming: Naming = Naming(),
   lines: LineCounter = LineCounter(),
 }
 
@@ -118,7 +116,7 @@ pub fn Reader.finish(take self) -> Layout {
     sheet_side: positions.units_per_sheet,
     faces: take @faces,
     format: :obj,
-    names: take @names,
+    names: (take @naming).finish(),
   }
 }
 
@@ -145,12 +143,9 @@ fn Reader.add_statement(edit self, words: [[u8]]) {
   } else if keyword == "f" {
     @add_face(words[1..])
   } else if keyword == "o" {
-    @object = words[1..].join(" ")
-    @groups = []
-    @next_name = @object
+    @naming.set_object(words[1..])
   } else if keyword == "g" {
-    @groups = words[1..].map(word => copy word)
-    @next_name = @groups.join(" ")
+    @naming.set_groups(words[1..])
   } else if not ignored_keywords.any(ignored => keyword == ignored) {
     fail Problem.unknown_statement
   }
@@ -159,11 +154,13 @@ fn Reader.add_statement(edit self, words: [[u8]]) {
 fn Reader.add_face(edit self, words: [[u8]]) {
   if words.size < 3 { fail Problem.too_few_corners }
   outline = words.map(word => parse_corner(word, @vertex_count, @points))
-  if @next_name.take() is some(bytes) {
-    names = names_to_match(@object, bytes, @groups)
+
+  // The patterns are tried once for each run of faces, and never on a name that has no face.
+  if @naming.has_changed {
+    @naming.begin_run(@lines.number)
+    names = @naming.names_to_match()
     @stacked.try_names(names)
     @only.try_names(names)
-    @names.push(Name { first_line: @lines.number, bytes })
   }
 
   for corners in outlines.cut(outline) {
@@ -174,14 +171,6 @@ fn Reader.add_face(edit self, words: [[u8]]) {
       line: @lines.number,
     })
   }
-}
-
-// The name that's shown is usually the object or the only group, and then it's listed once.
-fn names_to_match(object: [u8], shown: [u8], groups: [List<u8>]) -> List<[u8]> {
-  var names: List<[u8]> = [object, shown]
-  for group in groups { names.push(group) }
-  names.dedup()
-  names
 }
 
 fn parse_point(words: [[u8]], may_round: Bool) -> Point {
