@@ -46,8 +46,8 @@ fn expect_true_places(found: Findings, groups: [List<Face>]) {
 fn expect_piles(found: Findings, islands: [Island]) {
   var stacked = List<(Int, Int)>(), copies = List<(Int, Int)>()
   for island in islands {
-    if islands.first_where(other => island.is_stacked_on(other)) is some(base) {
-      stacked.push((base.faces[0].line, island.faces[0].line))
+    if islands.first_where(other => island.is_stacked_on(other)) is some(earlier) {
+      stacked.push((earlier.faces[0].line, island.faces[0].line))
     } else if islands.first_where(other => island.is_piled_on(other)) is some(first) {
       copies.push((first.faces[0].line, island.faces[0].line))
     }
@@ -110,9 +110,9 @@ fn expect_same_as_model(input: Layout, full: Int, halvings: Int) -> Findings {
   expect_straddles(found, input.sheet_side, islands)
   expect_piles(found, islands)
 
-  distinct = islands.filter(island => not islands.any(other => island.is_piled_on(other)))
-  expect_overlaps(found, faces, distinct)
-  expect_close_pairs(found, input, distinct, full, halvings)
+  firsts = islands.filter(island => not islands.any(other => island.is_piled_on(other)))
+  expect_overlaps(found, faces, firsts)
+  expect_close_pairs(found, input, firsts, full, halvings)
   found
 }
 
@@ -138,8 +138,8 @@ fn expect_every_pixel_is_drawn(input: Layout, full: Int, halvings: Int) {
 }
 
 fn expect_narrowed(found: Findings, kept: Findings, chosen: [Int], islands: [Island]) {
-  stacked = model.under_chosen(chosen, islands, (top, base) => top.is_stacked_on(base))
-  piled = model.under_chosen(chosen, islands, (top, base) => top.is_piled_on(base))
+  stacked = model.under_chosen(chosen, islands, (top, earlier) => top.is_stacked_on(earlier))
+  piled = model.under_chosen(chosen, islands, (top, earlier) => top.is_piled_on(earlier))
   expect (kept.triangle_count, kept.island_count) == (found.triangle_count, found.island_count)
   expect kept.collapsed == found.collapsed.filter(place => chosen.has(place.island))
   expect kept.flipped == found.flipped.filter(patch => chosen.has(patch.first.island))

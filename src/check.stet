@@ -159,10 +159,10 @@ pub fn check(input: Layout, resolutions: [Length]) -> Findings {
   claim shapes.are_shapes_of(result.all_shapes, input.faces, result.places)
 
   // An island is excused exactly when it and an earlier one are both marked, and they coincide.
-  claim result.stacked == piles.excused(result.all_shapes, result.all_shapes.size)
+  claim result.stacked == piles.stacked(result.all_shapes, result.all_shapes.size)
 
   // Each other island that coincides with an earlier one is a copy of the first in its pile.
-  claim result.copies == piles.unexcused(result.all_shapes, result.all_shapes.size)
+  claim result.copies == piles.copies(result.all_shapes, result.all_shapes.size)
 
   // So a pile of N islands gets N - 1 lines in all, whichever of them are marked.
   claim piles.are_lines_of(result.copies + result.stacked, result.all_shapes)
@@ -179,7 +179,7 @@ pub fn check(input: Layout, resolutions: [Length]) -> Findings {
     result.overlaps,
   )
 
-  // Leaving the copies out of those searches loses nothing.
+  // Leaving the later islands of each pile out of those searches loses nothing.
   claim result.loses_no_overlap()
   claim every resolution in resolutions {
     result.loses_no_close_pair(Grid { sheet_side: input.sheet_side, resolution })
@@ -210,9 +210,9 @@ pub fn check(input: Layout, resolutions: [Length]) -> Findings {
   places = shapes.place_faces(faces, islands)
   all_shapes = shapes.of_islands(faces, islands, places)
   straddles = sheets.find_straddles(all_shapes, input.sheet_side)
-  before_stacking: ProofOnly<List<Shape>> = proof_only(all_shapes)
+  before_piling: ProofOnly<List<Shape>> = proof_only(all_shapes)
   piled = piles.gather(all_shapes)
-  overlapping = overlaps.find(piled.distinct)
+  overlapping = overlaps.find(piled.firsts)
 
   found = Findings {
     triangle_count: faces.size,
@@ -224,13 +224,13 @@ pub fn check(input: Layout, resolutions: [Length]) -> Findings {
     straddles,
     copies: piled.copies,
     overlaps: overlapping,
-    close: crowding.find(piled.distinct, input.sheet_side, resolutions, overlapping),
+    close: crowding.find(piled.firsts, input.sheet_side, resolutions, overlapping),
     stacked: piled.stacked,
     places,
-    all_shapes: before_stacking,
+    all_shapes: before_piling,
   }
 
-  proof piles.each_copy_gets_one_line(found.all_shapes)
+  proof piles.each_later_island_gets_one_line(found.all_shapes)
   proof nothing_is_lost(found, input.sheet_side, resolutions)
   proof if found.fault_count() == 0 {
     nothing_is_hidden(found, faces, input.sheet_side, resolutions)

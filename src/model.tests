@@ -121,5 +121,6 @@ pub fn under_chosen(
   lies_on: fn(Island, Island) -> Bool,
 ) -> List<Int> {
   tops = islands.filter(island => chosen.has(island.number))
-  chosen + islands.filter(base => tops.any(top => lies_on(top, base))).map(base => base.number)
+  under = islands.filter(earlier => tops.any(top => lies_on(top, earlier)))
+  chosen + under.map(island => island.number)
 }

@@ -1,13 +1,14 @@
-// Gathers the islands that coincide into piles. A pile's copies cover just what its first island
-// does, so that one stands for them all in the checks of overlap and pixels. The marked islands of
-// a pile are its stack, and are excused from each other.
+// Gathers the islands that coincide into piles. They all cover just what a pile's first island
+// does, so that one stands for them in the checks of overlap and pixels. The marked islands of a
+// pile are its stack. Each island after a stack's first is stacked, which excuses it, and each
+// other island after a pile's first is a copy.
 import ./geometry { Triangle }
 import ./shapes { Piece, Place, Shape }
 
 part proofs/piles
 
 pub data Piles {
-  distinct: List<Shape>,          // the first shape of each pile, which may be its only one
+  firsts: List<Shape>,            // the first shape of each pile, which may be its only one
   copies: List<(Place, Place)>,   // the first island of a pile, and a later one that isn't excused
   stacked: List<(Place, Place)>,  // the first island of a stack, and a later one
 }
@@ -34,7 +35,7 @@ pub spec fn has_same_corners(first: Triangle, second: Triangle) -> Bool {
 }
 
 // The first shape in the pile of the one at `at`, which may be that shape itself.
-pub spec fn original_of(all_shapes: [Shape], at: Int) -> Int {
+pub spec fn first_in_pile(all_shapes: [Shape], at: Int) -> Int {
   opaque
 
   require 0 <= at < all_shapes.size
@@ -48,12 +49,13 @@ pub spec fn original_of(all_shapes: [Shape], at: Int) -> Int {
 pub spec fn first_islands(all_shapes: [Shape], a: Int, b: Int) -> (Int, Int) {
   require 0 <= a < all_shapes.size, 0 <= b < all_shapes.size
 
-  (first, second) = (all_shapes[original_of(all_shapes, a)], all_shapes[original_of(all_shapes, b)])
+  (first, second) =
+    (all_shapes[first_in_pile(all_shapes, a)], all_shapes[first_in_pile(all_shapes, b)])
   shapes.island_pair(first.pieces[0].place, second.pieces[0].place)
 }
 
 // The first earlier shape that the one at `at` may stack on, or else that shape itself.
-pub spec fn base_of(all_shapes: [Shape], at: Int) -> Int {
+pub spec fn first_in_stack(all_shapes: [Shape], at: Int) -> Int {
   opaque
 
   require 0 <= at < all_shapes.size
@@ -63,7 +65,7 @@ pub spec fn base_of(all_shapes: [Shape], at: Int) -> Int {
   all_shapes[..at].find_where(earlier => may_stack(earlier, all_shapes[at])) else at
 }
 
-// Of the shapes before `end`, those that are their own originals.
+// Of the shapes before `end`, those that are the first in their piles.
 pub spec fn firsts(all_shapes: [Shape], end: Int) -> [Shape] {
   require end <= all_shapes.size
   claim every shape in result {
@@ -76,46 +78,47 @@ pub spec fn firsts(all_shapes: [Shape], end: Int) -> [Shape] {
 
   if end <= 0 { return [] }
   at = end - 1
-  firsts(all_shapes, at) + if original_of(all_shapes, at) == at { [all_shapes[at]] } else { [] }
+  firsts(all_shapes, at) + if first_in_pile(all_shapes, at) == at { [all_shapes[at]] } else { [] }
 }
 
-// Where each shape that may stack on an earlier one begins, after where its base does.
-pub spec fn excused(all_shapes: [Shape], end: Int) -> [(Place, Place)] {
+// Where each shape that may stack on an earlier one begins, after where its stack's first does.
+pub spec fn stacked(all_shapes: [Shape], end: Int) -> [(Place, Place)] {
   require end <= all_shapes.size
 
   if end <= 0 { return [] }
-  (at, base) = (end - 1, base_of(all_shapes, end - 1))
-  pair = (all_shapes[base].pieces[0].place, all_shapes[at].pieces[0].place)
-  excused(all_shapes, at) + if base == at { [] } else { [pair] }
+  (at, stack_first) = (end - 1, first_in_stack(all_shapes, end - 1))
+  pair = (all_shapes[stack_first].pieces[0].place, all_shapes[at].pieces[0].place)
+  stacked(all_shapes, at) + if stack_first == at { [] } else { [pair] }
 }
 
-// Where each of the other copies begins, after where its original does.
-pub spec fn unexcused(all_shapes: [Shape], end: Int) -> [(Place, Place)] {
+// Where each copy begins, after where its pile's first does.
+pub spec fn copies(all_shapes: [Shape], end: Int) -> [(Place, Place)] {
   require end <= all_shapes.size
 
   if end <= 0 { return [] }
-  (at, original) = (end - 1, original_of(all_shapes, end - 1))
-  pair = (all_shapes[original].pieces[0].place, all_shapes[at].pieces[0].place)
-  is_fault = original != at and base_of(all_shapes, at) == at
-  unexcused(all_shapes, at) + if is_fault { [pair] } else { [] }
+  (at, pile_first) = (end - 1, first_in_pile(all_shapes, end - 1))
+  pair = (all_shapes[pile_first].pieces[0].place, all_shapes[at].pieces[0].place)
+  is_copy = pile_first != at and first_in_stack(all_shapes, at) == at
+  copies(all_shapes, at) + if is_copy { [pair] } else { [] }
 }
 
 // Each line names two islands of one pile, and each island after a pile's first ends just one line.
 pub spec fn are_lines_of(lines: [(Place, Place)], all_shapes: [Shape]) -> Bool {
   opaque
 
-  (every line in lines { names_a_copy(line, all_shapes) }) and every at, shape in all_shapes {
-    lines_for(lines, shape.island()) == if is_copy(all_shapes, at) { 1 } else { 0 }
-  }
+  (every line in lines { names_two_of_a_pile(line, all_shapes) })
+    and every at, shape in all_shapes {
+      lines_for(lines, shape.island()) == if is_later_in_pile(all_shapes, at) { 1 } else { 0 }
+    }
 }
 
-pub spec fn is_copy(all_shapes: [Shape], at: Int) -> Bool {
+pub spec fn is_later_in_pile(all_shapes: [Shape], at: Int) -> Bool {
   require 0 <= at < all_shapes.size
 
   any earlier in 0..at { coincide(all_shapes[earlier], all_shapes[at]) }
 }
 
-pub spec fn names_a_copy(line: (Place, Place), all_shapes: [Shape]) -> Bool {
+pub spec fn names_two_of_a_pile(line: (Place, Place), all_shapes: [Shape]) -> Bool {
   opaque
 
   any at, shape in all_shapes {
@@ -131,21 +134,21 @@ pub spec fn lines_for(lines: [(Place, Place)], island: Int) -> Int {
 }
 
 pub fn gather(take all_shapes: List<Shape>) -> Piles {
-  claim result.distinct == firsts(all_shapes, all_shapes.size)
-  claim result.copies == unexcused(all_shapes, all_shapes.size)
-  claim result.stacked == excused(all_shapes, all_shapes.size)
+  claim result.firsts == firsts(all_shapes, all_shapes.size)
+  claim result.copies == copies(all_shapes, all_shapes.size)
+  claim result.stacked == stacked(all_shapes, all_shapes.size)
 
-  originals = find_originals(all_shapes)
-  bases = find_bases(all_shapes, originals)
+  pile_firsts = find_pile_firsts(all_shapes)
+  stack_firsts = find_stack_firsts(all_shapes, pile_firsts)
   starts = all_shapes.map(shape => shape.pieces[0].place)
-  var piles = Piles { distinct: [], copies: [], stacked: [] }
+  var piles = Piles { firsts: [], copies: [], stacked: [] }
   for at, shape in take all_shapes {
-    if bases[at] != at {
-      piles.stacked.push((starts[bases[at]], starts[at]))
-    } else if originals[at] != at {
-      piles.copies.push((starts[originals[at]], starts[at]))
+    if stack_firsts[at] != at {
+      piles.stacked.push((starts[stack_firsts[at]], starts[at]))
+    } else if pile_firsts[at] != at {
+      piles.copies.push((starts[pile_firsts[at]], starts[at]))
     } else {
-      piles.distinct.push(shape)
+      piles.firsts.push(shape)
     }
   }
 
@@ -153,43 +156,48 @@ pub fn gather(take all_shapes: List<Shape>) -> Piles {
 }
 
 // For each shape, the index of the first in its stack. That's its own, unless it's excused.
-fn find_bases(all_shapes: [Shape], originals: [Int]) -> List<Int> {
-  proved require originals.size == all_shapes.size
-  proved require every at, original in originals { original == original_of(all_shapes, at) }
+fn find_stack_firsts(all_shapes: [Shape], pile_firsts: [Int]) -> List<Int> {
+  proved require pile_firsts.size == all_shapes.size
+  proved require every at, pile_first in pile_firsts { pile_first == first_in_pile(all_shapes, at) }
   claim result.size == all_shapes.size
-  claim every at, base in result { base == base_of(all_shapes, at) }
+  claim every at, stack_first in result { stack_first == first_in_stack(all_shapes, at) }
 
-  var first_marked = Map<Int, Int>(), bases = List<Int>()
+  var first_marked = Map<Int, Int>(), stack_firsts = List<Int>()
   for at, shape in all_shapes {
-    invariant bases.size == at, has_first_marked_of_each(first_marked, all_shapes, at)
+    invariant stack_firsts.size == at, has_first_marked_of_each(first_marked, all_shapes, at)
 
-    proof first_marked_is_base(first_marked, all_shapes, at)
-    base = if shape.is_marked_stacked { first_marked.get_or_insert(originals[at], at) } else { at }
-    bases.push(base)
+    proof first_marked_begins_stack(first_marked, all_shapes, at)
+    stack_first = if shape.is_marked_stacked {
+      first_marked.get_or_insert(pile_firsts[at], at)
+    } else {
+      at
+    }
+
+    stack_firsts.push(stack_first)
   }
 
-  bases
+  stack_firsts
 }
 
 // For each shape, the index of the first in its pile.
-fn find_originals(all_shapes: [Shape]) -> List<Int> {
+fn find_pile_firsts(all_shapes: [Shape]) -> List<Int> {
   claim result.size == all_shapes.size
-  claim every at, original in result { original == original_of(all_shapes, at) }
+  claim every at, pile_first in result { pile_first == first_in_pile(all_shapes, at) }
 
-  var first_with = Map<List<Corners>, Int>(), originals = List<Int>()
+  var first_with = Map<List<Corners>, Int>(), pile_firsts = List<Int>()
   for at in 0..all_shapes.size {
-    invariant originals.size == at
+    invariant pile_firsts.size == at
 
-    originals.push(look_up(edit first_with, all_shapes, at))
+    pile_firsts.push(look_up(edit first_with, all_shapes, at))
   }
 
-  originals
+  pile_firsts
 }
 
 fn look_up(edit first_with: Map<List<Corners>, Int>, all_shapes: [Shape], at: Int) -> Int {
   proved require 0 <= at < all_shapes.size, has_first_of_each(first_with, all_shapes, at)
   claim has_first_of_each(first_with, all_shapes, at + 1)
-  claim result == original_of(all_shapes, at)
+  claim result == first_in_pile(all_shapes, at)
 
   prove every earlier in 0..at {
     (sorted_corners(all_shapes[earlier]) == sorted_corners(all_shapes[at]))

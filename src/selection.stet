@@ -23,7 +23,7 @@ pub spec fn stands_in_stack(island: Int, faces: [Face], found: Findings) -> Bool
 
   is_chosen(island, faces, found.places) or any at, shape in found.all_shapes {
     is_chosen(shape.island(), faces, found.places)
-      and found.all_shapes[piles.base_of(found.all_shapes, at)].island() == island
+      and found.all_shapes[piles.first_in_stack(found.all_shapes, at)].island() == island
   }
 }
 
@@ -33,14 +33,15 @@ pub spec fn stands_in_pile(island: Int, faces: [Face], found: Findings) -> Bool 
 
   stands_in_stack(island, faces, found) or any at, shape in found.all_shapes {
     is_chosen(shape.island(), faces, found.places)
-      and found.all_shapes[piles.original_of(found.all_shapes, at)].island() == island
+      and found.all_shapes[piles.first_in_pile(found.all_shapes, at)].island() == island
   }
 }
 
-pub spec fn has_piles(found: Findings) -> Bool {
+// The `stacked` and `copy` findings are just those that the shapes call for, which may be none.
+pub spec fn has_right_pile_lines(found: Findings) -> Bool {
   found.all_shapes.all_distinct(shape => shape.island())
-    and found.stacked == piles.excused(found.all_shapes, found.all_shapes.size)
-    and found.copies == piles.unexcused(found.all_shapes, found.all_shapes.size)
+    and found.stacked == piles.stacked(found.all_shapes, found.all_shapes.size)
+    and found.copies == piles.copies(found.all_shapes, found.all_shapes.size)
 }
 
 pub spec fn is_either_chosen(a: Int, b: Int, faces: [Face], places: [Place]) -> Bool {
@@ -92,7 +93,7 @@ pub fn narrow(take found: Findings, faces: [Face]) -> Findings {
   spec full = old found
   spec places = full.places
 
-  proved require has_piles(found), found.loses_no_overlap()
+  proved require has_right_pile_lines(found), found.loses_no_overlap()
 
   claim (result.triangle_count, result.island_count) == (full.triangle_count, full.island_count)
   claim result.places == places, result.all_shapes == full.all_shapes

@@ -1,4 +1,4 @@
-// Why a clean report speaks for every face, including those of the copies that weren't searched.
+// Why a clean report speaks for every face, though only each pile's first island was searched.
 part of check
 
 spec fn Findings.is_about(self, faces: [Face]) -> Bool {
@@ -6,7 +6,7 @@ spec fn Findings.is_about(self, faces: [Face]) -> Bool {
 
   shapes.are_places_of(@places, faces)
     and shapes.are_shapes_of(@all_shapes, faces, @places)
-    and @copies == piles.unexcused(@all_shapes, @all_shapes.size)
+    and @copies == piles.copies(@all_shapes, @all_shapes.size)
 }
 
 proof fn nothing_is_hidden(found: Findings, faces: [Face], sheet_side: Length, levels: [Length]) {
@@ -183,7 +183,7 @@ proof fn pieces_are_stood_for(found: Findings, i: Int, a: Piece, j: Int, b: Piec
     0 <= j < all_shapes.size,
     all_shapes.all_distinct(shape => shape.island())
   require all_shapes[i].pieces.has(a), all_shapes[j].pieces.has(b), a != b
-  require piles.unexcused(all_shapes, all_shapes.size).size == 0
+  require piles.copies(all_shapes, all_shapes.size).size == 0
 
   claim (i != j and piles.may_stack(all_shapes[i], all_shapes[j]))
     or any p in found.checked_pieces() {
@@ -195,14 +195,14 @@ proof fn pieces_are_stood_for(found: Findings, i: Int, a: Piece, j: Int, b: Piec
       }
     }
 
-  spec first = all_shapes[piles.original_of(all_shapes, i)]
-  spec second = all_shapes[piles.original_of(all_shapes, j)]
-  piles.originals_are_kept(all_shapes, i)
-  piles.originals_are_kept(all_shapes, j)
+  spec first = all_shapes[piles.first_in_pile(all_shapes, i)]
+  spec second = all_shapes[piles.first_in_pile(all_shapes, j)]
+  piles.firsts_are_kept(all_shapes, i)
+  piles.firsts_are_kept(all_shapes, j)
   if i == j {
     piles.two_pieces_have_two_twins(first, all_shapes[i], a, b)
   } else {
-    piles.copies_may_stack(all_shapes, i, j)
+    piles.piles_are_stacks(all_shapes, i, j)
     piles.a_piece_has_a_twin(first, all_shapes[i], a)
     piles.a_piece_has_a_twin(second, all_shapes[j], b)
   }

@@ -34,12 +34,12 @@ proof fn no_overlap_is_lost(found: Findings) {
       }
     }
   } by {
-    piles.originals_are_kept(all_shapes, i)
-    piles.originals_are_kept(all_shapes, j)
-    piles.originals_decide(all_shapes, i, j)  // Two piles have different first islands.
-    spec a = all_shapes[piles.original_of(all_shapes, i)]
-    spec b = all_shapes[piles.original_of(all_shapes, j)]
-    originals_overlap_too(a, first, b, second)
+    piles.firsts_are_kept(all_shapes, i)
+    piles.firsts_are_kept(all_shapes, j)
+    piles.firsts_decide(all_shapes, i, j)  // Two piles have different first islands.
+    spec a = all_shapes[piles.first_in_pile(all_shapes, i)]
+    spec b = all_shapes[piles.first_in_pile(all_shapes, j)]
+    firsts_overlap_too(a, first, b, second)
     overlap_is_listed(found, a, b)
   }
 }
@@ -59,12 +59,12 @@ proof fn no_close_pair_is_lost(found: Findings, pixels: Grid) {
       }
     }
   } by {
-    piles.originals_are_kept(all_shapes, i)
-    piles.originals_are_kept(all_shapes, j)
-    piles.originals_decide(all_shapes, i, j)  // Two piles have different first islands.
-    spec a = all_shapes[piles.original_of(all_shapes, i)]
-    spec b = all_shapes[piles.original_of(all_shapes, j)]
-    originals_share_it_too(a, first, b, second, pixels)
+    piles.firsts_are_kept(all_shapes, i)
+    piles.firsts_are_kept(all_shapes, j)
+    piles.firsts_decide(all_shapes, i, j)  // Two piles have different first islands.
+    spec a = all_shapes[piles.first_in_pile(all_shapes, i)]
+    spec b = all_shapes[piles.first_in_pile(all_shapes, j)]
+    firsts_share_it_too(a, first, b, second, pixels)
     sharers_are_listed(found, a, b, pixels)
   }
 }
@@ -86,21 +86,21 @@ proof fn sharers_are_listed(found: Findings, a: Shape, b: Shape, pixels: Grid) {
   claim found.reports_by(shapes.island_pair(a.pieces[0].place, b.pieces[0].place), pixels)
 }
 
-proof fn originals_overlap_too(first: Shape, first_copy: Shape, second: Shape, second_copy: Shape) {
-  require piles.coincide(first, first_copy), piles.coincide(second, second_copy)
-  require first.island() != second.island() or (first == second and first_copy == second_copy)
-  require have_overlap(first_copy, second_copy)
+proof fn firsts_overlap_too(first: Shape, like_first: Shape, second: Shape, like_second: Shape) {
+  require piles.coincide(first, like_first), piles.coincide(second, like_second)
+  require first.island() != second.island() or (first == second and like_first == like_second)
+  require have_overlap(like_first, like_second)
   claim have_overlap(first, second)
 
-  prove every a in first_copy.pieces {
-    every b in second_copy.pieces {
+  prove every a in like_first.pieces {
+    every b in like_second.pieces {
       if overlaps.lie_on_each_other(a, b) { have_overlap(first, second) }
     }
   } by {
-    piles.a_piece_has_a_twin(first, first_copy, a)
-    piles.a_piece_has_a_twin(second, second_copy, b)
+    piles.a_piece_has_a_twin(first, like_first, a)
+    piles.a_piece_has_a_twin(second, like_second, b)
     if first.island() == second.island() {
-      piles.two_pieces_have_two_twins(first, first_copy, a, b)
+      piles.two_pieces_have_two_twins(first, like_first, a, b)
     }
 
     twins_overlap_too(a, b)
@@ -118,24 +118,24 @@ proof fn twins_overlap_too(a: Piece, b: Piece) {
   }
 }
 
-proof fn originals_share_it_too(
+proof fn firsts_share_it_too(
   first: Shape,
-  first_copy: Shape,
+  like_first: Shape,
   second: Shape,
-  second_copy: Shape,
+  like_second: Shape,
   pixels: Grid,
 ) {
-  require piles.coincide(first, first_copy), piles.coincide(second, second_copy)
-  require share_a_pixel(first_copy, second_copy, pixels)
+  require piles.coincide(first, like_first), piles.coincide(second, like_second)
+  require share_a_pixel(like_first, like_second, pixels)
   claim share_a_pixel(first, second, pixels)
 
-  prove every a in first_copy.pieces {
-    every b in second_copy.pieces {
+  prove every a in like_first.pieces {
+    every b in like_second.pieces {
       if pixels.are_close(a.triangle, b.triangle) { share_a_pixel(first, second, pixels) }
     }
   } by {
-    piles.a_piece_has_a_twin(first, first_copy, a)
-    piles.a_piece_has_a_twin(second, second_copy, b)
+    piles.a_piece_has_a_twin(first, like_first, a)
+    piles.a_piece_has_a_twin(second, like_second, b)
     twins_are_close_too(a, b, pixels)
   }
 }

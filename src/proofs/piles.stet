@@ -33,30 +33,30 @@ spec fn has_first_marked_of_each(
   end: Int,
 ) -> Bool {
   end <= all_shapes.size
-    and (every original, first in first_marked {
+    and (every pile_first, first in first_marked {
       0 <= first < end
         and all_shapes[first].is_marked_stacked
-        and original == original_of(all_shapes, first)
+        and pile_first == first_in_pile(all_shapes, first)
     })
     and every at in 0..end {
       if all_shapes[at].is_marked_stacked {
-        first_marked.get(original_of(all_shapes, at)) is some(first) and first <= at
+        first_marked.get(first_in_pile(all_shapes, at)) is some(first) and first <= at
       }
     }
 }
 
-proof fn first_marked_is_base(first_marked: Map<Int, Int>, all_shapes: [Shape], at: Int) {
+proof fn first_marked_begins_stack(first_marked: Map<Int, Int>, all_shapes: [Shape], at: Int) {
   require 0 <= at < all_shapes.size, has_first_marked_of_each(first_marked, all_shapes, at)
 
-  spec first = first_marked.get(original_of(all_shapes, at)) else at
-  claim base_of(all_shapes, at) == if all_shapes[at].is_marked_stacked { first } else { at }
+  spec first = first_marked.get(first_in_pile(all_shapes, at)) else at
+  claim first_in_stack(all_shapes, at) == if all_shapes[at].is_marked_stacked { first } else { at }
 
-  originals_decide(all_shapes, first, at)
+  firsts_decide(all_shapes, first, at)
 }
 
-pub proof fn originals_decide(all_shapes: [Shape], a: Int, b: Int) {
+pub proof fn firsts_decide(all_shapes: [Shape], a: Int, b: Int) {
   require 0 <= a < all_shapes.size, 0 <= b < all_shapes.size
-  claim (original_of(all_shapes, a) == original_of(all_shapes, b))
+  claim (first_in_pile(all_shapes, a) == first_in_pile(all_shapes, b))
     == coincide(all_shapes[a], all_shapes[b])
 }
 
@@ -96,67 +96,67 @@ pub proof fn equal_footprints_coincide(first: Shape, second: Shape) {
 }
 
 // Whatever `gather` drops, it keeps a shape with the same triangles.
-pub proof fn originals_are_kept(all_shapes: [Shape], at: Int) {
+pub proof fn firsts_are_kept(all_shapes: [Shape], at: Int) {
   require 0 <= at < all_shapes.size
 
-  spec original = original_of(all_shapes, at)
-  claim coincide(all_shapes[original], all_shapes[at])
-  claim firsts(all_shapes, all_shapes.size).has(all_shapes[original])
+  spec pile_first = first_in_pile(all_shapes, at)
+  claim coincide(all_shapes[pile_first], all_shapes[at])
+  claim firsts(all_shapes, all_shapes.size).has(all_shapes[pile_first])
 
-  prove original_of(all_shapes, original) == original
+  prove first_in_pile(all_shapes, pile_first) == pile_first
 }
 
-pub proof fn copies_may_stack(all_shapes: [Shape], a: Int, b: Int) {
+pub proof fn piles_are_stacks(all_shapes: [Shape], a: Int, b: Int) {
   require 0 <= a < all_shapes.size, 0 <= b < all_shapes.size, a != b
-  require unexcused(all_shapes, all_shapes.size).size == 0
-  claim if original_of(all_shapes, a) == original_of(all_shapes, b) {
+  require copies(all_shapes, all_shapes.size).size == 0
+  claim if first_in_pile(all_shapes, a) == first_in_pile(all_shapes, b) {
     may_stack(all_shapes[a], all_shapes[b])
   }
 
-  copy_stacks_on_original(all_shapes, a)
-  copy_stacks_on_original(all_shapes, b)  // So both are marked, even if one is the original.
+  later_island_stacks_on_first(all_shapes, a)
+  later_island_stacks_on_first(all_shapes, b)  // So both are marked, even if one is the first.
 }
 
-// If no copy is a fault, the base of a stack can't be a copy, so it's the first of its pile.
-proof fn copy_stacks_on_original(all_shapes: [Shape], at: Int) {
-  require 0 <= at < all_shapes.size, unexcused(all_shapes, all_shapes.size).size == 0
+// If there are no copies, a stack's first island has to be the first of its pile.
+proof fn later_island_stacks_on_first(all_shapes: [Shape], at: Int) {
+  require 0 <= at < all_shapes.size, copies(all_shapes, all_shapes.size).size == 0
 
-  spec original = original_of(all_shapes, at)
-  claim original == at or may_stack(all_shapes[original], all_shapes[at])
+  spec pile_first = first_in_pile(all_shapes, at)
+  claim pile_first == at or may_stack(all_shapes[pile_first], all_shapes[at])
 
-  every_copy_is_excused(all_shapes, all_shapes.size)
-  originals_decide(all_shapes, base_of(all_shapes, at), at)
+  every_later_island_is_excused(all_shapes, all_shapes.size)
+  firsts_decide(all_shapes, first_in_stack(all_shapes, at), at)
 }
 
-proof fn every_copy_is_excused(all_shapes: [Shape], end: Int) {
-  require end <= all_shapes.size, unexcused(all_shapes, end).size == 0
+proof fn every_later_island_is_excused(all_shapes: [Shape], end: Int) {
+  require end <= all_shapes.size, copies(all_shapes, end).size == 0
   claim every at in 0..end {
-    original_of(all_shapes, at) == at or base_of(all_shapes, at) != at
+    first_in_pile(all_shapes, at) == at or first_in_stack(all_shapes, at) != at
   }
 
-  if end > 0 { every_copy_is_excused(all_shapes, end - 1) }
+  if end > 0 { every_later_island_is_excused(all_shapes, end - 1) }
 }
 
-pub proof fn each_copy_gets_one_line(all_shapes: [Shape]) {
+pub proof fn each_later_island_gets_one_line(all_shapes: [Shape]) {
   require all_shapes.all_distinct(shape => shape.island())
 
-  spec lines = unexcused(all_shapes, all_shapes.size) + excused(all_shapes, all_shapes.size)
+  spec lines = copies(all_shapes, all_shapes.size) + stacked(all_shapes, all_shapes.size)
   claim are_lines_of(lines, all_shapes)
 
-  lines_name_copies(all_shapes, all_shapes.size)
+  lines_stay_in_piles(all_shapes, all_shapes.size)
   prove every at, shape in all_shapes {
-    lines_for(lines, shape.island()) == if is_copy(all_shapes, at) { 1 } else { 0 }
+    lines_for(lines, shape.island()) == if is_later_in_pile(all_shapes, at) { 1 } else { 0 }
   } by {
     lines_add_up(all_shapes, at, all_shapes.size)
   }
 }
 
-proof fn lines_name_copies(all_shapes: [Shape], end: Int) {
+proof fn lines_stay_in_piles(all_shapes: [Shape], end: Int) {
   require end <= all_shapes.size
-  claim every line in unexcused(all_shapes, end) { names_a_copy(line, all_shapes) }
-  claim every line in excused(all_shapes, end) { names_a_copy(line, all_shapes) }
+  claim every line in copies(all_shapes, end) { names_two_of_a_pile(line, all_shapes) }
+  claim every line in stacked(all_shapes, end) { names_two_of_a_pile(line, all_shapes) }
 
-  if end > 0 { lines_name_copies(all_shapes, end - 1) }
+  if end > 0 { lines_stay_in_piles(all_shapes, end - 1) }
 }
 
 proof fn lines_add_up(all_shapes: [Shape], at: Int, end: Int) {
@@ -164,8 +164,8 @@ proof fn lines_add_up(all_shapes: [Shape], at: Int, end: Int) {
   require all_shapes.all_distinct(shape => shape.island())
 
   spec island = all_shapes[at].island()
-  claim lines_for(unexcused(all_shapes, end), island) + lines_for(excused(all_shapes, end), island)
-    == if at < end and original_of(all_shapes, at) != at { 1 } else { 0 }
+  claim lines_for(copies(all_shapes, end), island) + lines_for(stacked(all_shapes, end), island)
+    == if at < end and first_in_pile(all_shapes, at) != at { 1 } else { 0 }
 
   if end > 0 { lines_add_up(all_shapes, at, end - 1) }
 }
@@ -176,23 +176,24 @@ pub spec fn are_twins(first: Piece, second: Piece) -> Bool {
   has_same_corners(first.triangle, second.triangle)
 }
 
-pub proof fn a_piece_has_a_twin(original: Shape, shape: Shape, piece: Piece) {
-  require coincide(original, shape), shape.pieces.has(piece)
-  claim any twin in original.pieces { are_twins(twin, piece) }
+pub proof fn a_piece_has_a_twin(pile_first: Shape, shape: Shape, piece: Piece) {
+  require coincide(pile_first, shape), shape.pieces.has(piece)
+  claim any twin in pile_first.pieces { are_twins(twin, piece) }
 }
 
-// So if a copy overlaps itself, so does its original, even where one triangle is written twice.
-pub proof fn two_pieces_have_two_twins(original: Shape, shape: Shape, a: Piece, b: Piece) {
-  require coincide(original, shape), shape.pieces.has(a), shape.pieces.has(b), a != b
-  claim any p in original.pieces {
-    any q in original.pieces { p.place != q.place and are_twins(p, a) and are_twins(q, b) }
+// So if an island overlaps itself, so does its pile's first, even where a triangle is written
+// twice.
+pub proof fn two_pieces_have_two_twins(pile_first: Shape, shape: Shape, a: Piece, b: Piece) {
+  require coincide(pile_first, shape), shape.pieces.has(a), shape.pieces.has(b), a != b
+  claim any p in pile_first.pieces {
+    any q in pile_first.pieces { p.place != q.place and are_twins(p, a) and are_twins(q, b) }
   }
 
-  a_piece_has_a_twin(original, shape, a)
-  a_piece_has_a_twin(original, shape, b)
+  a_piece_has_a_twin(pile_first, shape, a)
+  a_piece_has_a_twin(pile_first, shape, b)
   if are_twins(a, b) {
     comes_twice(shape.pieces, a.triangle)
-    comes_twice(original.pieces, a.triangle)
+    comes_twice(pile_first.pieces, a.triangle)
     prove times_in(shape, a.triangle) >= 2
   }
 }

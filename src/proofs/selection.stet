@@ -16,49 +16,50 @@ spec fn line_of(all_shapes: [Shape], first: Int, later: Int) -> (Place, Place) {
   (all_shapes[first].pieces[0].place, all_shapes[later].pieces[0].place)
 }
 
-proof fn stacked_lines_name_bases(all_shapes: [Shape], end: Int) {
+proof fn stacked_lines_name_firsts(all_shapes: [Shape], end: Int) {
   require end <= all_shapes.size
   claim every at in 0..end {
-    if piles.base_of(all_shapes, at) != at {
-      piles.excused(all_shapes, end).has(line_of(all_shapes, piles.base_of(all_shapes, at), at))
+    if piles.first_in_stack(all_shapes, at) != at {
+      piles.stacked(all_shapes, end)
+        .has(line_of(all_shapes, piles.first_in_stack(all_shapes, at), at))
     }
   }
 
-  claim every line in piles.excused(all_shapes, end) {
+  claim every line in piles.stacked(all_shapes, end) {
     any at in 0..end {
-      line == line_of(all_shapes, piles.base_of(all_shapes, at), at)
+      line == line_of(all_shapes, piles.first_in_stack(all_shapes, at), at)
     }
   }
 
-  if end > 0 { stacked_lines_name_bases(all_shapes, end - 1) }
+  if end > 0 { stacked_lines_name_firsts(all_shapes, end - 1) }
 }
 
-proof fn copy_lines_name_originals(all_shapes: [Shape], end: Int) {
+proof fn copy_lines_name_firsts(all_shapes: [Shape], end: Int) {
   require end <= all_shapes.size
   claim every at in 0..end {
-    if piles.base_of(all_shapes, at) == at and piles.original_of(all_shapes, at) != at {
-      piles.unexcused(all_shapes, end)
-        .has(line_of(all_shapes, piles.original_of(all_shapes, at), at))
+    if piles.first_in_stack(all_shapes, at) == at and piles.first_in_pile(all_shapes, at) != at {
+      piles.copies(all_shapes, end)
+        .has(line_of(all_shapes, piles.first_in_pile(all_shapes, at), at))
     }
   }
 
-  claim every line in piles.unexcused(all_shapes, end) {
+  claim every line in piles.copies(all_shapes, end) {
     any at in 0..end {
-      line == line_of(all_shapes, piles.original_of(all_shapes, at), at)
+      line == line_of(all_shapes, piles.first_in_pile(all_shapes, at), at)
     }
   }
 
-  if end > 0 { copy_lines_name_originals(all_shapes, end - 1) }
+  if end > 0 { copy_lines_name_firsts(all_shapes, end - 1) }
 }
 
 // A stack's first island isn't excused, and is in the same pile as the rest of the stack.
-proof fn bases_are_in_the_pile(all_shapes: [Shape]) {
+proof fn stacks_are_in_their_piles(all_shapes: [Shape]) {
   claim every at in 0..all_shapes.size {
-    base = piles.base_of(all_shapes, at)
-    piles.base_of(all_shapes, base) == base
-      and piles.original_of(all_shapes, base) == piles.original_of(all_shapes, at)
+    stack_first = piles.first_in_stack(all_shapes, at)
+    piles.first_in_stack(all_shapes, stack_first) == stack_first
+      and piles.first_in_pile(all_shapes, stack_first) == piles.first_in_pile(all_shapes, at)
   } by {
-    piles.originals_decide(all_shapes, piles.base_of(all_shapes, at), at)
+    piles.firsts_decide(all_shapes, piles.first_in_stack(all_shapes, at), at)
   }
 }
 
@@ -69,7 +70,7 @@ proof fn firsts_stand_in(
   for_stacks: Set<Int>,
   for_piles: Set<Int>,
 ) {
-  require has_piles(found)
+  require has_right_pile_lines(found)
   require every island: Int { chosen.has(island) == is_chosen(island, faces, found.places) }
   require adds_firsts(for_stacks, chosen, found.stacked),
     adds_firsts(for_piles, for_stacks, found.copies)
@@ -81,13 +82,13 @@ proof fn firsts_stand_in(
     for_piles.has(island) == stands_in_pile(island, faces, found)
   }
 
-  stacked_lines_name_bases(found.all_shapes, found.all_shapes.size)
+  stacked_lines_name_firsts(found.all_shapes, found.all_shapes.size)
   prove every island: Int {
     for_stacks.has(island) == stands_in_stack(island, faces, found)
   }
 
-  copy_lines_name_originals(found.all_shapes, found.all_shapes.size)
-  bases_are_in_the_pile(found.all_shapes)
+  copy_lines_name_firsts(found.all_shapes, found.all_shapes.size)
+  stacks_are_in_their_piles(found.all_shapes)
 }
 
 spec fn keeps_pairs(full: Findings, kept: Findings, faces: [Face]) -> Bool {
@@ -119,7 +120,7 @@ proof fn no_close_pair_is_lost(full: Findings, kept: Findings, faces: [Face], pi
 proof fn no_copy_is_hidden(found: Findings, faces: [Face]) {
   spec all_shapes = found.all_shapes
 
-  require has_piles(found)
+  require has_right_pile_lines(found)
   require every line in found.copies {
     not stands_in_stack(line.0.island, faces, found)
       and not stands_in_stack(line.1.island, faces, found)
@@ -127,8 +128,8 @@ proof fn no_copy_is_hidden(found: Findings, faces: [Face]) {
 
   claim chosen_piles_are_stacks(found, faces)
 
-  copy_lines_name_originals(all_shapes, all_shapes.size)
-  bases_are_in_the_pile(all_shapes)
+  copy_lines_name_firsts(all_shapes, all_shapes.size)
+  stacks_are_in_their_piles(all_shapes)
   prove every i, first in all_shapes {
     every j, second in all_shapes {
       if i != j
@@ -138,10 +139,14 @@ proof fn no_copy_is_hidden(found: Findings, faces: [Face]) {
       }
     }
   } by {
-    piles.originals_decide(all_shapes, i, j)
-    spec base = piles.base_of(all_shapes, i)
-    prove stands_in_stack(all_shapes[base].island(), faces, found)
-    prove base == piles.original_of(all_shapes, i)  // Or its `copy` line would have been kept.
-    prove base == piles.base_of(all_shapes, j)  // And so would the line of the other stack's first.
+    piles.firsts_decide(all_shapes, i, j)
+    spec stack_first = piles.first_in_stack(all_shapes, i)
+    prove stands_in_stack(all_shapes[stack_first].island(), faces, found)
+
+    // Or its `copy` line would have been kept.
+    prove stack_first == piles.first_in_pile(all_shapes, i)
+
+    // And so would the line of the other stack's first.
+    prove stack_first == piles.first_in_stack(all_shapes, j)
   }
 }
