@@ -16,22 +16,22 @@ pub data ClosePair { first: Place, second: Place, resolution: Length, column: In
 pub spec fn ClosePair.islands(self) -> (Int, Int) { shapes.island_pair(@first, @second) }
 
 // Each pair that's listed does share its pixel, and is listed once. Islands that share a pixel at
-// any of the levels, and don't overlap, are listed at that resolution or a finer one. So each pair
-// is listed at the first.
+// any of the resolutions, and don't overlap, are listed at that resolution or a finer one. So each
+// pair is listed at the first.
 pub spec fn are_close_pairs_of(
   found: [ClosePair],
   pieces: [Piece],
   sheet_side: Length,
-  levels: [Length],
+  resolutions: [Length],
   overlapping: [(Place, Place)],
 ) -> Bool {
   found.all_distinct(pair => pair.islands())
     and (every pair in found {
-      levels.has(pair.resolution)
+      resolutions.has(pair.resolution)
         and is_real(pair, pieces, sheet_side)
         and not overlaps.is_listed(overlapping, pair.islands())
     })
-    and every resolution in levels {
+    and every resolution in resolutions {
       lists_sharers(found, pieces, Grid { sheet_side, resolution }, overlapping)
     }
 }
@@ -75,9 +75,9 @@ pub spec fn is_listed_by(found: [ClosePair], islands: (Int, Int), resolution: In
   any pair in found { pair.islands() == islands and pair.resolution >= resolution }
 }
 
-pub spec fn is_finest_first(levels: [Length]) -> Bool {
-  every at, level in levels {
-    every earlier in 0..at { levels[earlier] >= level }
+pub spec fn is_finest_first(resolutions: [Length]) -> Bool {
+  every at, resolution in resolutions {
+    every earlier in 0..at { resolutions[earlier] >= resolution }
   }
 }
 
@@ -87,46 +87,52 @@ pub fn resolutions(full: Length, halvings: Size) -> List<Length> {
   claim every at in 1..result.size { result[at] == result[at - 1] / 2 }
   claim result.size == halvings + 1 or result.last() == 1
 
-  var levels: List<Length> = [full], resolution = full
-  while levels.size <= halvings and resolution > 1 {
+  var listed: List<Length> = [full], resolution = full
+  while listed.size <= halvings and resolution > 1 {
     resolution /= 2
-    levels.push(resolution)
+    listed.push(resolution)
   }
 
-  levels
+  listed
 }
 
 // Leaves out the pairs of islands in `overlapping`, which share a pixel at every resolution. The
-// result is in the order of `levels`, and then of the islands.
+// result is in the order of `resolutions`, and then of the islands.
 pub fn find(
   all_shapes: [Shape],
   sheet_side: Length,
-  levels: [Length],
+  resolutions: [Length],
   overlapping: [(Place, Place)],
 ) -> List<ClosePair> {
-  proved require is_finest_first(levels)
-  claim are_close_pairs_of(result, shapes.all_pieces(all_shapes), sheet_side, levels, overlapping)
+  proved require is_finest_first(resolutions)
+  claim are_close_pairs_of(
+    result,
+    shapes.all_pieces(all_shapes),
+    sheet_side,
+    resolutions,
+    overlapping,
+  )
 
   if all_shapes.is_empty() { return [] }
 
   spec pieces = shapes.all_pieces(all_shapes)
   var trees = overlaps.trees_of(all_shapes), pairs = Pairs(overlapping)
   var islands = RectTree(trees.map(tree => tree.bounds()))
-  for at, resolution in levels {
-    // What has been found is the whole answer for the levels so far.
-    invariant are_close_pairs_of(pairs.found, pieces, sheet_side, levels[..at], overlapping)
+  for at, resolution in resolutions {
+    // What has been found is the whole answer for the resolutions so far.
+    invariant are_close_pairs_of(pairs.found, pieces, sheet_side, resolutions[..at], overlapping)
 
     spec was = pairs
     level = Level { pixels: Grid { sheet_side, resolution }, all_shapes }
     level.refit(edit trees)
     islands.refit(trees.map(tree => tree.bounds()))
     level.search(islands, trees, edit pairs)
-    proof one_more_level(level, was, pairs, levels, at)
+    proof one_more_resolution(level, was, pairs, resolutions, at)
   }
 
   spec unsorted = pairs.found
   found = pairs.found.sorted_by(pair => (-pair.resolution, pair.first.island, pair.second.island))
-  proof any_order_will_do(unsorted, found, pieces, sheet_side, levels, overlapping)
+  proof any_order_will_do(unsorted, found, pieces, sheet_side, resolutions, overlapping)
   found
 }
 

@@ -81,9 +81,9 @@ fn main() -> u8 {
   claim before check.check(checked, _) { not checked.faces.is_empty() }
 
   // It's checked at the resolutions that were asked for.
-  claim before check.check(checked, levels) {
+  claim before check.check(checked, used) {
     last cli.read<Options> returned asked
-      and levels == crowding.resolutions(
+      and used == crowding.resolutions(
         asked.resolution else (if checked.format is :obj { 4096 } else { checked.sheet_side }),
         asked.halvings,
       )

@@ -9,23 +9,28 @@ spec fn Findings.is_about(self, faces: [Face]) -> Bool {
     and @copies == piles.copies(@all_shapes, @all_shapes.size)
 }
 
-proof fn nothing_is_hidden(found: Findings, faces: [Face], sheet_side: Length, levels: [Length]) {
+proof fn nothing_is_hidden(
+  found: Findings,
+  faces: [Face],
+  sheet_side: Length,
+  resolutions: [Length],
+) {
   require found.is_about(faces), found.fault_count() == 0
   require overlaps.are_overlaps_of(found.overlaps, found.checked_pieces())
   require crowding.are_close_pairs_of(
     found.close,
     found.checked_pieces(),
     sheet_side,
-    levels,
+    resolutions,
     found.overlaps,
   )
   claim found.only_stacks_share_points(faces)
-  claim every resolution in levels {
+  claim every resolution in resolutions {
     found.only_stacks_share_pixels(faces, Grid { sheet_side, resolution })
   }
 
   no_point_is_hidden(found, faces)
-  prove every resolution in levels {
+  prove every resolution in resolutions {
     found.only_stacks_share_pixels(faces, Grid { sheet_side, resolution })
   } by {
     no_pixel_is_hidden(found, faces, Grid { sheet_side, resolution })

@@ -1,18 +1,20 @@
 // Why searching just the first island of each pile loses no overlap and no close pair.
 part of check
 
-proof fn nothing_is_lost(found: Findings, sheet_side: Length, levels: [Length]) {
+proof fn nothing_is_lost(found: Findings, sheet_side: Length, resolutions: [Length]) {
   spec pieces = found.checked_pieces()
 
   require found.all_shapes.all_distinct(shape => shape.island())
   require overlaps.are_overlaps_of(found.overlaps, pieces)
-  require crowding.are_close_pairs_of(found.close, pieces, sheet_side, levels, found.overlaps)
+  require crowding.are_close_pairs_of(found.close, pieces, sheet_side, resolutions, found.overlaps)
 
   claim found.loses_no_overlap()
-  claim every resolution in levels { found.loses_no_close_pair(Grid { sheet_side, resolution }) }
+  claim every resolution in resolutions {
+    found.loses_no_close_pair(Grid { sheet_side, resolution })
+  }
 
   no_overlap_is_lost(found)
-  prove every resolution in levels {
+  prove every resolution in resolutions {
     found.loses_no_close_pair(Grid { sheet_side, resolution })
   } by {
     no_close_pair_is_lost(found, Grid { sheet_side, resolution })

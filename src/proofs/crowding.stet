@@ -7,7 +7,7 @@ spec fn Pairs.keeps_settled(self, was: Pairs) -> Bool {
   }
 }
 
-// Nothing is forgotten, and each new pair does share its pixel at this level.
+// Nothing is forgotten, and each new pair does share its pixel at this resolution.
 spec fn Level.only_adds_real(self, was: Pairs, now: Pairs) -> Bool {
   now.keeps_settled(was)
     and now.overlapping == was.overlapping
@@ -57,7 +57,7 @@ spec fn Level.is_pair_of(self, pair: ClosePair, first: Shape, second: Shape) -> 
   }
 }
 
-// These two islands have nothing left to report at this level.
+// These two islands have nothing left to report at this resolution.
 spec fn Level.is_clear(self, first: Shape, second: Shape, pairs: Pairs) -> Bool {
   not pairs.is_open(first.island(), second.island()) or @are_apart(first, second)
 }
@@ -158,19 +158,32 @@ proof fn rows_cover_all(level: Level, pairs: Pairs) {
   }
 }
 
-proof fn one_more_level(level: Level, was: Pairs, now: Pairs, levels: [Length], at: Int) {
+proof fn one_more_resolution(level: Level, was: Pairs, now: Pairs, resolutions: [Length], at: Int) {
   spec sheet_side = level.pixels.sheet_side
 
-  require is_finest_first(levels), 0 <= at < levels.size and levels[at] == level.pixels.resolution
+  require is_finest_first(resolutions),
+    0 <= at < resolutions.size and resolutions[at] == level.pixels.resolution
   require level.only_adds_real(was, now), level.is_done(now)
-  require are_close_pairs_of(was.found, level.pieces(), sheet_side, levels[..at], was.overlapping)
+  require are_close_pairs_of(
+    was.found,
+    level.pieces(),
+    sheet_side,
+    resolutions[..at],
+    was.overlapping,
+  )
 
-  claim are_close_pairs_of(now.found, level.pieces(), sheet_side, levels[..at + 1], now.overlapping)
+  claim are_close_pairs_of(
+    now.found,
+    level.pieces(),
+    sheet_side,
+    resolutions[..at + 1],
+    now.overlapping,
+  )
 
-  // Whatever settled a pair was found at this level, or at a finer one.
-  prove every pair in now.found { pair.resolution >= levels[at] }
+  // Whatever settled a pair was found at this resolution, or at a finer one.
+  prove every pair in now.found { pair.resolution >= resolutions[at] }
   prove lists_sharers(now.found, level.pieces(), level.pixels, now.overlapping)
-  prove every resolution in levels[..at] {
+  prove every resolution in resolutions[..at] {
     lists_sharers(now.found, level.pieces(), Grid { sheet_side, resolution }, now.overlapping)
   } by {
     stays_listed(
@@ -199,13 +212,14 @@ proof fn any_order_will_do(
   now: [ClosePair],
   pieces: [Piece],
   sheet_side: Length,
-  levels: [Length],
+  resolutions: [Length],
   overlapping: [(Place, Place)],
 ) {
-  require is_permutation(now, was), are_close_pairs_of(was, pieces, sheet_side, levels, overlapping)
-  claim are_close_pairs_of(now, pieces, sheet_side, levels, overlapping)
+  require is_permutation(now, was),
+    are_close_pairs_of(was, pieces, sheet_side, resolutions, overlapping)
+  claim are_close_pairs_of(now, pieces, sheet_side, resolutions, overlapping)
 
-  prove every resolution in levels {
+  prove every resolution in resolutions {
     lists_sharers(now, pieces, Grid { sheet_side, resolution }, overlapping)
   } by {
     stays_listed(was, now, pieces, Grid { sheet_side, resolution }, overlapping)
