@@ -4,6 +4,7 @@
 // triangles whose blocks of pixels overlap, in the pairs of islands that haven't been reported yet.
 import ./geometry { Length, Rect }
 import ./grid { Grid }
+import ./neighbors { Forest }
 import ./overlaps
 import ./rect_tree { RectTree }
 import ./shapes { Piece, Place, Shape }
@@ -116,18 +117,16 @@ pub fn find(
   if all_shapes.is_empty() { return [] }
 
   spec pieces = shapes.all_pieces(all_shapes)
-  var trees = overlaps.trees_of(all_shapes), pairs = Pairs(overlapping)
-  var islands = RectTree(trees.map(tree => tree.bounds()))
+  var forest = Forest(all_shapes), pairs = Pairs(overlapping)
   for at, resolution in resolutions {
     // What has been found is the whole answer for the resolutions so far.
     invariant are_close_pairs_of(pairs.found, pieces, sheet_side, resolutions[..at], overlapping)
 
     spec was = pairs
-    level = Level { pixels: Grid { sheet_side, resolution }, all_shapes }
-    level.refit(edit trees)
-    islands.refit(trees.map(tree => tree.bounds()))
-    level.search(islands, trees, edit pairs)
-    proof one_more_resolution(level, was, pairs, resolutions, at)
+    pixels = Grid { sheet_side, resolution }
+    forest.refit(all_shapes, triangle => pixels.block_around(triangle))
+    search(all_shapes, forest, pixels, edit pairs)
+    proof one_more_resolution(was, pairs, all_shapes, pixels, resolutions, at)
   }
 
   spec unsorted = pairs.found
@@ -169,95 +168,59 @@ fn Pairs.report(edit self, pair: ClosePair) {
   @found.push(pair)
 }
 
-// The islands at one resolution.
-data Level { pixels: Grid, all_shapes: [Shape] }
+// Reports each open pair of islands that shares one of these pixels.
+fn search(all_shapes: [Shape], forest: Forest, pixels: Grid, edit pairs: Pairs) {
+  proved require is_forest_of(forest, all_shapes, pixels)
+  claim only_adds_real(old pairs, pairs, all_shapes, pixels), is_done(pairs, all_shapes, pixels)
 
-// Gives each shape's tree the blocks of pixels around its triangles.
-fn Level.refit(self, edit trees: [RectTree]) {
-  proved require have_sizes_of(trees, @all_shapes)
-  claim have_sizes_of(trees, @all_shapes), @are_fitted(trees)
-
-  for at, shape in @all_shapes {
-    trees[at].refit(shape.pieces.map(piece => @pixels.block_around(piece.triangle)))
-  }
-}
-
-// `islands` has the bounds of each of the `trees`.
-fn Level.search(self, islands: RectTree, trees: [RectTree], edit pairs: Pairs) {
-  proved require @are_fitted(trees), islands.rects.size == trees.size
-  proved require every at, tree in trees { islands.rects[at] == tree.bounds() }
-  claim @only_adds_real(old pairs, pairs), @is_done(pairs)
-
-  order = islands.indexes()  // This keeps the part of the tree that's being searched in the cache.
-  for at, low in order {
-    invariant every done in order[..at] { @is_row_clear(done, pairs) }
-
-    near = islands.overlapping(trees[low].bounds())
-    prove every high, other in @all_shapes {
-      near.has(high) or @are_apart(@all_shapes[low], other)
-    } by {
-      bounds_part_shapes(self, @all_shapes[low], trees[low], other, trees[high])
+  proof only_neighbors_meet(all_shapes, forest, pixels)
+  var walk = forest.neighbors()
+  while walk.next() is some((low, high)) {
+    invariant every i, first in all_shapes {
+      every j, second in all_shapes {
+        if i <= j {
+          walk.is_ahead(i, j) or is_accounted_for(pairs, first, second, pixels)
+        }
+      }
     }
 
-    spec was = pairs
-    @search_row(trees, low, near, edit pairs)
-    proof rows_stay_clear(self, was, pairs)
-  }
-
-  proof rows_cover_all(self, pairs)
-}
-
-// Tries the shape at `low` against the later ones among those `near` it.
-fn Level.search_row(self, trees: [RectTree], low: Int, near: [Int], edit pairs: Pairs) {
-  proved require @are_fitted(trees), 0 <= low < @all_shapes.size
-  proved require every high, other in @all_shapes {
-    near.has(high) or @are_apart(@all_shapes[low], other)
-  }
-
-  claim @only_adds_real(old pairs, pairs), @is_row_clear(low, pairs)
-
-  first = @all_shapes[low]
-  for at, high in near {
-    invariant every done in 0..at {
-      if low < near[done] < @all_shapes.size { @is_clear(first, @all_shapes[near[done]], pairs) }
-    }
-
-    if high <= low { continue }
-    second = @all_shapes[high]
+    if low == high { continue }  // An island is never close to itself.
+    (first, second) = (all_shapes[low], all_shapes[high])
     if not pairs.is_open(first.island(), second.island()) { continue }
-    if @between(first, trees[low], second, trees[high]) is some(pair) {
-      proof pair_is_real(self, pair, low, high)
-      pairs.report(pair)
-    }
+    pair = between(first, forest.trees[low], second, forest.trees[high], pixels) else continue
+    proof pair_is_real(pair, all_shapes, low, high, pixels)
+    pairs.report(pair)
   }
+
+  proof pairs_cover_all(pairs, all_shapes, pixels)
 }
 
-fn Level.between(
-  self,
+fn between(
   first: Shape,
   first_tree: RectTree,
   second: Shape,
   second_tree: RectTree,
+  pixels: Grid,
 ) -> ClosePair? {
-  proved require @is_fitted(first_tree, first), @is_fitted(second_tree, second)
+  proved require is_tree_of(first_tree, first, pixels), is_tree_of(second_tree, second, pixels)
   claim if result is some(pair) {
-    @is_pair_of(pair, first, second)
+    is_pair_of(pair, first, second, pixels)
   } else {
-    @are_apart(first, second)
+    are_apart(first, second, pixels)
   }
 
-  proof blocks_overlap_too(self, first, first_tree, second, second_tree)
+  proof rects_overlap_too(first, first_tree, second, second_tree, pixels)
   var walk = first_tree.pairs_with(second_tree)
   while walk.next() is some((i, j)) {
     invariant every p, a in first.pieces {
       every q, b in second.pieces {
-        if @pixels.are_close(a.triangle, b.triangle) { walk.is_ahead(p, q) }
+        if pixels.are_close(a.triangle, b.triangle) { walk.is_ahead(p, q) }
       }
     }
 
     (a, b) = (first.pieces[i], second.pieces[j])
-    pixel = @pixels.shared_pixel(a.triangle, b.triangle) else continue
-    (resolution, column, row) = (@pixels.resolution, pixel.left, pixel.bottom)
+    pixel = pixels.shared_pixel(a.triangle, b.triangle) else continue
+    (resolution, column, row) = (pixels.resolution, pixel.left, pixel.bottom)
     return ClosePair { first: a.place, second: b.place, resolution, column, row }
   }
 

@@ -8,75 +8,58 @@ spec fn Pairs.keeps_settled(self, was: Pairs) -> Bool {
 }
 
 // Nothing is forgotten, and each new pair does share its pixel at this resolution.
-spec fn Level.only_adds_real(self, was: Pairs, now: Pairs) -> Bool {
+spec fn only_adds_real(was: Pairs, now: Pairs, all_shapes: [Shape], pixels: Grid) -> Bool {
   now.keeps_settled(was)
     and now.overlapping == was.overlapping
     and (every pair in was.found { now.found.has(pair) })
     and every pair in now.found {
       was.found.has(pair)
-        or (pair.resolution == @pixels.resolution and is_real(pair, @pieces(), @pixels.sheet_side))
+        or (pair.resolution == pixels.resolution
+          and is_real(pair, shapes.all_pieces(all_shapes), pixels.sheet_side))
     }
 }
 
-spec fn Level.pieces(self) -> [Piece] { shapes.all_pieces(@all_shapes) }
-
-spec fn have_sizes_of(trees: [RectTree], all_shapes: [Shape]) -> Bool {
-  trees.size == all_shapes.size
-    and every at, shape in all_shapes { trees[at].rects.size == shape.pieces.size }
+spec fn is_tree_of(tree: RectTree, shape: Shape, pixels: Grid) -> Bool {
+  neighbors.is_tree_of(tree, shape, triangle => pixels.block_around(triangle))
 }
 
-spec fn Level.is_fitted(self, tree: RectTree, shape: Shape) -> Bool {
-  opaque
-
-  tree.rects.size == shape.pieces.size
-    and every at, piece in shape.pieces { tree.rects[at] == @pixels.block_around(piece.triangle) }
+spec fn is_forest_of(forest: Forest, all_shapes: [Shape], pixels: Grid) -> Bool {
+  forest.is_of(all_shapes, triangle => pixels.block_around(triangle))
 }
 
-spec fn Level.are_fitted(self, trees: [RectTree]) -> Bool {
-  trees.size == @all_shapes.size and every at, shape in @all_shapes { @is_fitted(trees[at], shape) }
-}
-
-spec fn Level.are_apart(self, first: Shape, second: Shape) -> Bool {
+spec fn are_apart(first: Shape, second: Shape, pixels: Grid) -> Bool {
   opaque
 
   every a in first.pieces {
-    every b in second.pieces { not @pixels.are_close(a.triangle, b.triangle) }
+    every b in second.pieces { not pixels.are_close(a.triangle, b.triangle) }
   }
 }
 
-spec fn Level.is_pair_of(self, pair: ClosePair, first: Shape, second: Shape) -> Bool {
+spec fn is_pair_of(pair: ClosePair, first: Shape, second: Shape, pixels: Grid) -> Bool {
   opaque
 
-  pair.resolution == @pixels.resolution and any a in first.pieces {
+  pair.resolution == pixels.resolution and any a in first.pieces {
     any b in second.pieces {
       (a.place, b.place) == (pair.first, pair.second) and any pixel: Rect {
         (pixel.left, pixel.bottom) == (pair.column, pair.row)
-          and @pixels.is_shared(pixel, a.triangle, b.triangle)
+          and pixels.is_shared(pixel, a.triangle, b.triangle)
       }
     }
   }
 }
 
 // These two islands have nothing left to report at this resolution.
-spec fn Level.is_clear(self, first: Shape, second: Shape, pairs: Pairs) -> Bool {
-  not pairs.is_open(first.island(), second.island()) or @are_apart(first, second)
+spec fn is_accounted_for(pairs: Pairs, first: Shape, second: Shape, pixels: Grid) -> Bool {
+  are_apart(first, second, pixels) or not pairs.is_open(first.island(), second.island())
 }
 
-spec fn Level.is_row_clear(self, low: Int, pairs: Pairs) -> Bool {
+spec fn is_done(pairs: Pairs, all_shapes: [Shape], pixels: Grid) -> Bool {
   opaque
 
-  0 <= low and every high in low + 1..@all_shapes.size {
-    @is_clear(@all_shapes[low], @all_shapes[high], pairs)
-  }
-}
-
-spec fn Level.is_done(self, pairs: Pairs) -> Bool {
-  opaque
-
-  every a in @pieces() {
-    every b in @pieces() {
+  every a in shapes.all_pieces(all_shapes) {
+    every b in shapes.all_pieces(all_shapes) {
       every pixel: Rect {
-        if @pixels.is_shared(pixel, a.triangle, b.triangle) {
+        if pixels.is_shared(pixel, a.triangle, b.triangle) {
           not pairs.is_open(a.place.island, b.place.island)
         }
       }
@@ -84,67 +67,62 @@ spec fn Level.is_done(self, pairs: Pairs) -> Bool {
   }
 }
 
-proof fn blocks_overlap_too(
-  level: Level,
+proof fn rects_overlap_too(
   first: Shape,
   first_tree: RectTree,
   second: Shape,
   second_tree: RectTree,
+  pixels: Grid,
 ) {
-  require level.is_fitted(first_tree, first), level.is_fitted(second_tree, second)
-  claim first_tree.rects.size == first.pieces.size, second_tree.rects.size == second.pieces.size
+  require is_tree_of(first_tree, first, pixels), is_tree_of(second_tree, second, pixels)
   claim every i, a in first.pieces {
     every j, b in second.pieces {
-      if level.pixels.are_close(a.triangle, b.triangle) {
+      if pixels.are_close(a.triangle, b.triangle) {
         first_tree.rects[i].overlaps(second_tree.rects[j])
       }
     }
   }
 }
 
-proof fn bounds_part_shapes(
-  level: Level,
-  first: Shape,
-  first_tree: RectTree,
-  second: Shape,
-  second_tree: RectTree,
-) {
-  require level.is_fitted(first_tree, first), level.is_fitted(second_tree, second)
-  claim second_tree.bounds().overlaps(first_tree.bounds()) or level.are_apart(first, second)
-
-  blocks_overlap_too(level, first, first_tree, second, second_tree)
-}
-
-proof fn pair_is_real(level: Level, pair: ClosePair, low: Int, high: Int) {
-  require 0 <= low < high < level.all_shapes.size
-
-  spec first = level.all_shapes[low]
-  spec second = level.all_shapes[high]
-
-  require level.is_pair_of(pair, first, second), first.island() != second.island()
-
-  claim pair.first.island == first.island(), pair.second.island == second.island()
-  claim pair.resolution == level.pixels.resolution
-  claim is_real(pair, level.pieces(), level.pixels.sheet_side)
-}
-
-proof fn rows_stay_clear(level: Level, was: Pairs, now: Pairs) {
-  require now.keeps_settled(was)
-  claim every low: Int {
-    if level.is_row_clear(low, was) { level.is_row_clear(low, now) }
+proof fn only_neighbors_meet(all_shapes: [Shape], forest: Forest, pixels: Grid) {
+  require is_forest_of(forest, all_shapes, pixels)
+  claim every i, first in all_shapes {
+    every j, second in all_shapes {
+      forest.are_neighbors(i, j) or are_apart(first, second, pixels)
+    }
+  } by {
+    rects_overlap_too(first, forest.trees[i], second, forest.trees[j], pixels)
   }
 }
 
-proof fn rows_cover_all(level: Level, pairs: Pairs) {
-  require every low in 0..level.all_shapes.size { level.is_row_clear(low, pairs) }
-  claim level.is_done(pairs)
+proof fn pair_is_real(pair: ClosePair, all_shapes: [Shape], low: Int, high: Int, pixels: Grid) {
+  require 0 <= low < high < all_shapes.size
 
-  prove every i, first in level.all_shapes {
-    every j, second in level.all_shapes {
+  spec first = all_shapes[low]
+  spec second = all_shapes[high]
+
+  require is_pair_of(pair, first, second, pixels), first.island() != second.island()
+
+  claim pair.first.island == first.island(), pair.second.island == second.island()
+  claim pair.resolution == pixels.resolution
+  claim is_real(pair, shapes.all_pieces(all_shapes), pixels.sheet_side)
+}
+
+proof fn pairs_cover_all(pairs: Pairs, all_shapes: [Shape], pixels: Grid) {
+  require every i, first in all_shapes {
+    every j, second in all_shapes {
+      if i <= j { is_accounted_for(pairs, first, second, pixels) }
+    }
+  }
+
+  claim is_done(pairs, all_shapes, pixels)
+
+  prove every first in all_shapes {
+    every second in all_shapes {
       every a in first.pieces {
         every b in second.pieces {
           every pixel: Rect {
-            if level.pixels.is_shared(pixel, a.triangle, b.triangle) {
+            if pixels.is_shared(pixel, a.triangle, b.triangle) {
               not pairs.is_open(a.place.island, b.place.island)
             }
           }
@@ -152,47 +130,36 @@ proof fn rows_cover_all(level: Level, pairs: Pairs) {
       }
     }
   } by {
-    prove level.pixels.is_shared(pixel, b.triangle, a.triangle)
-    prove not level.are_apart(first, second), not level.are_apart(second, first)
-    prove level.is_row_clear(min(i, j), pairs)
+    prove pixels.is_shared(pixel, b.triangle, a.triangle)
+    prove not are_apart(first, second, pixels), not are_apart(second, first, pixels)
   }
 }
 
-proof fn one_more_resolution(level: Level, was: Pairs, now: Pairs, resolutions: [Length], at: Int) {
-  spec sheet_side = level.pixels.sheet_side
+proof fn one_more_resolution(
+  was: Pairs,
+  now: Pairs,
+  all_shapes: [Shape],
+  pixels: Grid,
+  resolutions: [Length],
+  at: Int,
+) {
+  spec sheet_side = pixels.sheet_side
+  spec pieces = shapes.all_pieces(all_shapes)
 
-  require is_finest_first(resolutions),
-    0 <= at < resolutions.size and resolutions[at] == level.pixels.resolution
-  require level.only_adds_real(was, now), level.is_done(now)
-  require are_close_pairs_of(
-    was.found,
-    level.pieces(),
-    sheet_side,
-    resolutions[..at],
-    was.overlapping,
-  )
+  require is_finest_first(resolutions), 0 <= at < resolutions.size
+  require resolutions[at] == pixels.resolution
+  require only_adds_real(was, now, all_shapes, pixels), is_done(now, all_shapes, pixels)
+  require are_close_pairs_of(was.found, pieces, sheet_side, resolutions[..at], was.overlapping)
 
-  claim are_close_pairs_of(
-    now.found,
-    level.pieces(),
-    sheet_side,
-    resolutions[..at + 1],
-    now.overlapping,
-  )
+  claim are_close_pairs_of(now.found, pieces, sheet_side, resolutions[..at + 1], now.overlapping)
 
   // Whatever settled a pair was found at this resolution, or at a finer one.
   prove every pair in now.found { pair.resolution >= resolutions[at] }
-  prove lists_sharers(now.found, level.pieces(), level.pixels, now.overlapping)
+  prove lists_sharers(now.found, pieces, pixels, now.overlapping)
   prove every resolution in resolutions[..at] {
-    lists_sharers(now.found, level.pieces(), Grid { sheet_side, resolution }, now.overlapping)
+    lists_sharers(now.found, pieces, Grid { sheet_side, resolution }, now.overlapping)
   } by {
-    stays_listed(
-      was.found,
-      now.found,
-      level.pieces(),
-      Grid { sheet_side, resolution },
-      now.overlapping,
-    )
+    stays_listed(was.found, now.found, pieces, Grid { sheet_side, resolution }, now.overlapping)
   }
 }
 
