@@ -2,6 +2,9 @@
 //
 // Drawing every island would take time in proportion to the pixels. So the search tries just the
 // triangles whose blocks of pixels overlap, in the pairs of islands that haven't been reported yet.
+//
+// This is one of a pair with overlaps.stet, and uses its names for the same steps. Here the search
+// runs once for each resolution, and has to remember which pairs are settled.
 import ./geometry { Length, Rect }
 import ./grid { Grid }
 import ./neighbors { Forest }

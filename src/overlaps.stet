@@ -1,5 +1,10 @@
 // Finds the islands that lie on each other, or on themselves.
+//
+// This is one of a pair with crowding.stet. In each, `search` walks the neighboring islands and
+// `between` tries their triangles, and their proofs use the same names. They're kept apart because
+// what they look for differs, and only here is an island tried against itself.
 import ./geometry
+import ./neighbors { Forest }
 import ./rect_tree { RectTree }
 import ./shapes { Piece, Place, Shape }
 
@@ -47,70 +52,41 @@ pub fn find(all_shapes: [Shape]) -> List<(Place, Place)> {
 
   if all_shapes.is_empty() { return [] }
 
-  trees = trees_of(all_shapes)
-  islands = RectTree(trees.map(tree => tree.bounds()))
-  order = islands.indexes()  // This keeps the part of the tree that's being searched in the cache.
-  var found = List<(Place, Place)>()
-  for at, low in order {
-    // Each shape so far has been tried against itself and every later one.
-    invariant every done in order[..at] { lists_row(found, all_shapes, done) }
-
-    near = islands.overlapping(trees[low].bounds())
-    prove every high, other in all_shapes {
-      near.has(high) or are_clear(all_shapes[low], other)
-    } by {
-      bounds_part_shapes(all_shapes[low], trees[low], other, trees[high])
-    }
-
-    row = find_row(all_shapes, trees, low, near)
-    found.append(row)
-  }
-
+  var found = search(all_shapes, Forest(all_shapes))
   spec unsorted = found
   found.sort_by(((first, second)) => (first.island, second.island))
-  proof rows_cover_all(unsorted, found, all_shapes)
+  proof pairs_cover_all(unsorted, found, all_shapes)
   found
 }
 
-// A tree for each shape, of the bounds of its triangles.
-pub fn trees_of(all_shapes: [Shape]) -> List<RectTree> {
-  claim are_trees_of(result, all_shapes)
+fn search(all_shapes: [Shape], forest: Forest) -> List<(Place, Place)> {
+  proved require is_forest_of(forest, all_shapes), all_shapes.all_distinct(shape => shape.island())
+  claim are_real(result, all_shapes), is_done(result, all_shapes)
 
-  all_shapes.map(shape => RectTree(shape.pieces.map(piece => piece.triangle.bounds())))
-}
-
-// The overlaps of the shape at `low` with itself, and with the later ones among those `near` it.
-fn find_row(all_shapes: [Shape], trees: [RectTree], low: Int, near: [Int]) -> List<(Place, Place)> {
-  proved require are_trees_of(trees, all_shapes), 0 <= low < all_shapes.size
-  proved require all_shapes.all_distinct(shape => shape.island())
-  proved require every high, other in all_shapes {
-    near.has(high) or are_clear(all_shapes[low], other)
-  }
-
-  claim are_real(result, all_shapes), lists_row(result, all_shapes, low)
-
-  var row = List<(Place, Place)>()
-  for at, high in near {
-    invariant every done in 0..at {
-      if low <= near[done] < all_shapes.size {
-        lists_pair(row, all_shapes[low], all_shapes[near[done]])
+  proof only_neighbors_meet(all_shapes, forest)
+  var walk = forest.neighbors(), found = List<(Place, Place)>()
+  while walk.next() is some((low, high)) {
+    invariant every i, first in all_shapes {
+      every j, second in all_shapes {
+        if i <= j {
+          walk.is_ahead(i, j) or is_accounted_for(found, first, second)
+        }
       }
     }
 
-    if high < low { continue }
     (first, second) = (all_shapes[low], all_shapes[high])
-    overlap = if high == low {
-      within(first, trees[low])
+    overlap = if low == high {
+      within(first, forest.trees[low])
     } else {
-      between(first, trees[low], second, trees[high])
+      between(first, forest.trees[low], second, forest.trees[high])
     }
 
     pair = overlap else continue
-    proof overlap_is_real(pair, all_shapes, low, high)
-    row.push(pair)
+    proof pair_is_real(pair, all_shapes, low, high)
+    found.push(pair)
   }
 
-  row
+  found
 }
 
 fn within(shape: Shape, tree: RectTree) -> (Place, Place)? {
@@ -118,7 +94,7 @@ fn within(shape: Shape, tree: RectTree) -> (Place, Place)? {
   claim if result is some(pair) {
     is_overlap_of(pair, shape.pieces, shape.pieces)
   } else {
-    are_clear(shape, shape)
+    are_apart(shape, shape)
   }
 
   proof rects_overlap_too(shape, tree, shape, tree)
@@ -151,7 +127,7 @@ fn between(
   claim if result is some(pair) {
     is_overlap_of(pair, first.pieces, second.pieces)
   } else {
-    are_clear(first, second)
+    are_apart(first, second)
   }
 
   proof rects_overlap_too(first, first_tree, second, second_tree)

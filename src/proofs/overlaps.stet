@@ -1,16 +1,15 @@
-// Why searching each shape against those that are near it finds every overlap.
+// Why trying each shape against its neighbors finds every overlap.
 part of overlaps
 
-pub spec fn is_tree_of(tree: RectTree, shape: Shape) -> Bool {
-  tree.rects.size == shape.pieces.size
-    and every at, piece in shape.pieces { tree.rects[at] == piece.triangle.bounds() }
+spec fn is_tree_of(tree: RectTree, shape: Shape) -> Bool {
+  neighbors.is_tree_of(tree, shape, triangle => triangle.bounds())
 }
 
-pub spec fn are_trees_of(trees: [RectTree], all_shapes: [Shape]) -> Bool {
-  trees.size == all_shapes.size and every at, shape in all_shapes { is_tree_of(trees[at], shape) }
+spec fn is_forest_of(forest: Forest, all_shapes: [Shape]) -> Bool {
+  forest.is_of(all_shapes, triangle => triangle.bounds())
 }
 
-spec fn are_clear(first: Shape, second: Shape) -> Bool {
+spec fn are_apart(first: Shape, second: Shape) -> Bool {
   opaque
 
   every a in first.pieces {
@@ -24,17 +23,18 @@ spec fn are_real(found: [(Place, Place)], all_shapes: [Shape]) -> Bool {
   }
 }
 
-spec fn lists_pair(found: [(Place, Place)], first: Shape, second: Shape) -> Bool {
-  are_clear(first, second)
+// These two islands have nothing left to report.
+spec fn is_accounted_for(found: [(Place, Place)], first: Shape, second: Shape) -> Bool {
+  are_apart(first, second)
     or is_listed(found, shapes.island_pair(first.pieces[0].place, second.pieces[0].place))
 }
 
-spec fn lists_row(found: [(Place, Place)], all_shapes: [Shape], low: Int) -> Bool {
-  opaque
-
-  require 0 <= low < all_shapes.size
-
-  every high in low..all_shapes.size { lists_pair(found, all_shapes[low], all_shapes[high]) }
+spec fn is_done(found: [(Place, Place)], all_shapes: [Shape]) -> Bool {
+  every i, first in all_shapes {
+    every j, second in all_shapes {
+      if i <= j { is_accounted_for(found, first, second) }
+    }
+  }
 }
 
 proof fn rects_overlap_too(
@@ -55,41 +55,37 @@ proof fn rects_overlap_too(
   }
 }
 
-proof fn bounds_part_shapes(
-  first: Shape,
-  first_tree: RectTree,
-  second: Shape,
-  second_tree: RectTree,
-) {
-  require is_tree_of(first_tree, first), is_tree_of(second_tree, second)
-  claim second_tree.bounds().overlaps(first_tree.bounds()) or are_clear(first, second)
-
-  rects_overlap_too(first, first_tree, second, second_tree)
+proof fn only_neighbors_meet(all_shapes: [Shape], forest: Forest) {
+  require is_forest_of(forest, all_shapes)
+  claim every i, first in all_shapes {
+    every j, second in all_shapes { forest.are_neighbors(i, j) or are_apart(first, second) }
+  } by {
+    rects_overlap_too(first, forest.trees[i], second, forest.trees[j])
+  }
 }
 
-proof fn overlap_is_real(pair: (Place, Place), all_shapes: [Shape], low: Int, high: Int) {
+proof fn pair_is_real(pair: (Place, Place), all_shapes: [Shape], low: Int, high: Int) {
   require 0 <= low <= high < all_shapes.size,
     is_overlap_of(pair, all_shapes[low].pieces, all_shapes[high].pieces)
   claim is_overlap_of(pair, shapes.all_pieces(all_shapes), shapes.all_pieces(all_shapes))
   claim pair.0.island == all_shapes[low].island(), pair.1.island == all_shapes[high].island()
 }
 
-proof fn rows_cover_all(unsorted: [(Place, Place)], found: [(Place, Place)], all_shapes: [Shape]) {
+proof fn pairs_cover_all(unsorted: [(Place, Place)], found: [(Place, Place)], all_shapes: [Shape]) {
   require is_permutation(found, unsorted), are_real(unsorted, all_shapes)
-  require every low in 0..all_shapes.size { lists_row(unsorted, all_shapes, low) }
+  require is_done(unsorted, all_shapes)
   claim are_overlaps_of(found, shapes.all_pieces(all_shapes))
 
   permutation_has_same_items(found, unsorted)
-  prove every i, first in all_shapes {
-    every j, second in all_shapes { lists_overlaps(found, first.pieces, second.pieces) }
+  prove every first in all_shapes {
+    every second in all_shapes { lists_overlaps(found, first.pieces, second.pieces) }
   } by {
-    prove lists_row(unsorted, all_shapes, min(i, j))
     one_pair_lists_all(found, first, second)
   }
 }
 
 proof fn one_pair_lists_all(found: [(Place, Place)], first: Shape, second: Shape) {
-  require lists_pair(found, first, second) or lists_pair(found, second, first)
+  require is_accounted_for(found, first, second) or is_accounted_for(found, second, first)
   claim lists_overlaps(found, first.pieces, second.pieces)
 
   prove every a in first.pieces {
