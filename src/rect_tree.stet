@@ -227,7 +227,12 @@ pub fn PairWalk.next(edit self) -> (Int, Int)? {
   next_pair(@first, @second, edit @waiting)
 }
 
-fn next_pair(first: RectTree, second: RectTree, edit waiting: List<(Int, Int)>) -> (Int, Int)? {
+// Most walks end within a step or two, so a call would be much of their cost.
+inline fn next_pair(
+  first: RectTree,
+  second: RectTree,
+  edit waiting: List<(Int, Int)>,
+) -> (Int, Int)? {
   claim is_step(first, second, old waiting, waiting, result)
   claim result is not none or waiting.is_empty()
 
