@@ -33,8 +33,9 @@
   The triangles and the pixel that a line names are one example, and needn't be the first.
 
 ### Piles
-- A mirrored copy coincides, but the same outline cut into different triangles doesn't. So a copy of an OBJ
-  face that was exported as triangles only coincides with it if it happens to have the same cuts.
+- Islands coincide only if they have each triangle as many times. A mirrored copy coincides, but the same
+  outline cut into different triangles doesn't. So a copy of an OBJ face that was exported as triangles only
+  coincides with it if it happens to have the same cuts.
 - Collapsed triangles, flips, folds and straddles are reported for every island of a pile, marked or not.
 - A mark on an island that coincides with no other marked one does nothing, and isn't a fault.
 - A `copy` line names the pile's first island and then the copy. A `stacked` line begins with the first

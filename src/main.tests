@@ -113,7 +113,7 @@ test "the example of --only in README.md" with scenarios {
   })
 }
 
-test "the native example in README.md" with scenarios {
+test "the native example has five kinds of fault, as README.md says" with scenarios {
   with_tool(() => {
     expect run_command("", input: crate) == faults([
       "flipped: island 3, line 13: a patch of 1 triangle runs clockwise",
