@@ -3,6 +3,9 @@
 # has to get the same report, for at most 2% more instructions. Valgrind counts those, so a busy
 # computer doesn't change the result.
 #
+# A change that helps one kind of layout can cost another, so each busy loop has a layout that spends
+# much of its time there.
+#
 # Usage: slow/compare_work.sh [COMMIT]
 set -eu
 project=$(cd "$(dirname "$0")/.." && pwd)
@@ -55,12 +58,14 @@ draw() {
   BEGIN { print "sheet 10000000"; '"$1"' }'
 }
 
+# Long walks of two trees, which offer few pairs of triangles.
 draw 'for (n = 0; n < 200; n++) for (k = 0; k < 64; k++) {
   inner = 500000 + 20000 * n
   outer = inner + 5000
   quad(polar(n, inner, k / 64), polar(n, outer, k / 64), polar(n, outer, (k + 1) / 64), polar(n, inner, (k + 1) / 64))
 }' | compare 'nested rings' 0
 
+# Long walks of one tree, which offer many.
 draw 'for (k = 0; k < 8000; k++) {
   triangle(polar(0, 0, 0), polar(0, 4e6, k / 8000), polar(0, 4e6, (k + 1) / 8000))
 }' | compare 'a fan' 0 --resolution 4096
@@ -68,6 +73,46 @@ draw 'for (k = 0; k < 8000; k++) {
 draw 'for (u = 0; u < 300000; u += 100) {
   quad(at(0, u, 0), at(0, u + 100, 0), at(0, u + 100 + 5e6, 5e6), at(0, u + 5e6, 5e6))
 }' | compare 'a diagonal strip' 0 --resolution 4096
+
+# A short walk for every pair of islands, which offers one pair of triangles or none.
+draw 'for (n = 0; n < 1000; n++) {
+  triangle(at(n, 1000 * n, 0), at(n, 1000 * n + 500, 0), at(n, 1000 * n + 5e6, 5e6))
+}' | compare 'slanted strands' 0
+
+draw 'for (n = 0; n < 1000; n++) {
+  a = 1000 * n
+  quad(at(n, a, a), at(n, 5e6, a), at(n, a + 100, a + 100), at(n, a, 5e6))
+}' | compare 'nested corners' 0
+
+# Every island is every other's neighbor, and their pairs are settled before the last resolution.
+draw 'for (n = 0; n < 500; n++) triangle(at(n, 0, 0), at(n, 8000, 0), at(n, 0, 8000 - n))' > near_copies
+compare 'near copies' 1 < near_copies
+compare 'near copies, down to a pixel' 1 --halvings 30 < near_copies
+
+# Each island has a few neighbors at most.
+draw 'for (n = 0; n < 20000; n++) {
+  triangle(at(n, 100 * n, 0), at(n, 100 * n + 50, 0), at(n, 100 * n, 9e6 + n * 7919 % 500000))
+}' | compare 'upright strands' 0
+
+draw 'for (n = 0; n < 40000; n++) {
+  u = n % 200 * 50000
+  v = int(n / 200) * 50000
+  triangle(at(n, u, v), at(n, u + 30000, v), at(n, u, v + 30000))
+}' | compare 'small islands' 1 --resolution 4096
+
+# Most of the work comes before the searches, in reading, cutting, joining and piling.
+draw 'for (n = 0; n < 200; n++) for (i = 0; i < 16; i++) for (j = 0; j < 16; j++) {
+  u = n % 20 * 500000 + i * 25000
+  v = int(n / 20) * 500000 + j * 25000
+  quad(at(n, u, v), at(n, u + 25000, v), at(n, u + 25000, v + 25000), at(n, u, v + 25000))
+}' | compare 'an ordinary mesh' 0 --resolution 4096
+
+draw 'for (n = 0; n < 50000; n++) triangle(at(n, 0, 0), at(n, 4, 0), at(n, 0, 4))' | compare 'a pile' 1
+
+awk 'BEGIN {
+  print "vt .1 .1\nvt .2 .1\nvt .2 .2\nvt .1 .2"
+  for (n = 0; n < 20000; n++) print "v 0 0 0\no leaf." n "\nf -1/1 -1/2 -1/3 -1/4"
+}' | compare 'named quads in OBJ' 0 --obj --stacked 'leaf*' --only leaf.7
 
 [ ! -e slower ] || fail "these take over 2% more instructions than at $baseline:
 $(cat slower)"
