@@ -245,7 +245,12 @@ inline fn next_pair(
   none
 }
 
-fn open_last(first: RectTree, second: RectTree, edit waiting: List<(Int, Int)>) -> (Int, Int)? {
+// This has to be inlined along with `next_pair`, or a long walk makes a call for each of its steps.
+inline fn open_last(
+  first: RectTree,
+  second: RectTree,
+  edit waiting: List<(Int, Int)>,
+) -> (Int, Int)? {
   claim is_step(first, second, old waiting, waiting, result)
 
   (first_at, second_at) = try waiting.pop()
