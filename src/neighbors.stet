@@ -66,7 +66,8 @@ pub fn Forest.neighbors(self) -> NeighborWalk {
 }
 
 // The first `begun` shapes in `order` have had their turn. `low` is the latest of those, and the
-// first `tried` of the shapes that are `near` it have been dealt with.
+// first `tried` of the shapes that are `near` it have been dealt with. Those with a lower index
+// aren't listed, since each pair is offered in its lower shape's turn.
 pub type NeighborWalk {
   pub readonly forest: read Forest,
   order: List<Int>,
@@ -77,7 +78,7 @@ pub type NeighborWalk {
 }
   claim 0 <= @low < @forest.trees.size
   claim every at in @order { 0 <= at < @forest.trees.size }
-  claim every at in @near { 0 <= at < @forest.trees.size }
+  claim every at in @near { @low <= at < @forest.trees.size }
 
 // The walk has yet to come to this pair of shapes.
 pub spec fn NeighborWalk.is_ahead(self, low: Int, high: Int) -> Bool {
@@ -106,12 +107,12 @@ pub fn NeighborWalk.next(edit self) -> (Int, Int)? {
 
     if @near.get(@tried) is some(high) {
       @tried += 1
-      if @low <= high { return (@low, high) }
-    } else {
-      @low = try @order.get(@begun)
-      @begun += 1
-      @near = @forest.islands.overlapping(@forest.trees[@low].bounds())
-      @tried = 0
+      return (@low, high)
     }
+
+    @low = try @order.get(@begun)
+    @begun += 1
+    @near = @forest.islands.overlapping(@forest.trees[@low].bounds(), lowest: @low)
+    @tried = 0
   }
 }

@@ -164,33 +164,34 @@ pub fn RectTree.indexes(self) -> List<Int> {
   found
 }
 
-// The indexes of this tree's rectangles that overlap `rect`, each once.
-pub fn RectTree.overlapping(self, rect: Rect) -> List<Int> {
-  claim every i in result { 0 <= i < @rects.size }
+// The indexes of this tree's rectangles that overlap `rect`, each once. Those below `lowest` are
+// left out.
+pub fn RectTree.overlapping(self, rect: Rect, lowest: Size) -> List<Int> {
+  claim every i in result { lowest <= i < @rects.size }
   claim every i, other in @rects {
-    if other.overlaps(rect) { result.has(i) }
+    if lowest <= i and other.overlaps(rect) { result.has(i) }
   }
 
   var found = List<Int>()
-  @add_overlapping(@root(), rect, edit found)
+  @add_overlapping(@root(), rect, lowest, edit found)
   found
 }
 
-fn RectTree.add_overlapping(self, at: Int, rect: Rect, edit found: List<Int>) {
+fn RectTree.add_overlapping(self, at: Int, rect: Rect, lowest: Size, edit found: List<Int>) {
   proved require 0 <= at < @nodes.size
-  claim every i in found { (old found).has(i) or 0 <= i < @rects.size }
+  claim every i in found { (old found).has(i) or lowest <= i < @rects.size }
   claim every i in old found { found.has(i) }
   claim every i in @nodes[at].below {
-    if @rects[i].overlaps(rect) { found.has(i) }
+    if lowest <= i and @rects[i].overlaps(rect) { found.has(i) }
   }
 
   node = @nodes[at]
   if not node.bounds.overlaps(rect) { return }
   match node.content {
-    :leaf(index) => found.push(index)
+    :leaf(index) => if lowest <= index { found.push(index) }
     :branch(low, high) => {
-      @add_overlapping(low, rect, edit found)
-      @add_overlapping(high, rect, edit found)
+      @add_overlapping(low, rect, lowest, edit found)
+      @add_overlapping(high, rect, lowest, edit found)
     }
   }
 }

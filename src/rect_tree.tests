@@ -40,11 +40,13 @@ test "each overlapping pair between two trees is offered once" (seed: u64) {
   expect offered.sorted() == overlapping_pairs(first, second)
 }
 
-test "each rectangle that overlaps a given one is listed once" (seed: u64) {
+test "each rectangle that overlaps a given one is listed once, from any index on" (seed: u64) {
   var rng = random.new(seed)
   (rects, given) = (scattered(edit rng), scattered(edit rng)[0])
-  expect RectTree(rects).overlapping(given).sorted()
-    == overlapping_pairs(rects, [given]).map(pair => pair.0)
+  (tree, expected) = (RectTree(rects), overlapping_pairs(rects, [given]).map(pair => pair.0))
+  for lowest in 0..=rects.size {
+    expect tree.overlapping(given, lowest).sorted() == expected.filter(at => at >= lowest)
+  }
 }
 
 type Lengths = equal | similar | any_length | of_every_scale | one_far_longer
