@@ -219,3 +219,6 @@ the proof of the cut rests on. The other is that a layout's triangles are in the
 `--only` keeps with slow models, on generated input. The tests in src/command/ run the whole command, with
 damaged files and failed reads and writes too. The scripts in test/ give the built program a million
 triangles, and layouts that are awkward to search.
+
+`slow/compare_work.sh` checks that no kind of layout in it takes over 2% more instructions than at an earlier
+commit. It needs Valgrind and about a minute, so run it yourself after you change a search.
